@@ -1,0 +1,36 @@
+// What's wrong with a method file, and where.
+import ./source { Line }
+
+pub type Kind =
+  | syntax  // The line isn't well formed.
+  | unknown_field
+  | missing_field
+  | duplicate   // A field, a key or an item of a set is given twice.
+  | wrong_type  // The field's type has no such value.
+
+// One broken rule. `field` leads from the record to the value, as in `adducts[2].charge`, where
+// items are counted from 1. It's empty if the problem isn't about one field.
+pub data Problem { line: Line, field: Text, kind: Kind, message: Text }
+
+pub Problem is Shown {
+  fn text(self) -> Text {
+    if @field.is_empty() { "{@line}: {@message}" } else { "{@line}: {@field}: {@message}" }
+  }
+}
+
+// Where a value is, in the file and in the record.
+pub data Place { line: Line, field: Text = "" }
+
+pub fn Place.problem(self, kind: Kind, take message: Text) -> Problem {
+  Problem { line: @line, field: @field, kind, message }
+}
+
+// Returns the place of one of this value's fields.
+pub fn Place.of_field(self, name: Str, line: Line) -> Place {
+  Place { line, field: if @field.is_empty() { copy name } else { "{@field}.{name}" } }
+}
+
+// Returns the place of one of this value's items.
+pub fn Place.of_item(self, index: Size, line: Line) -> Place {
+  Place { line, field: "{@field}[{index + 1}]" }
+}
