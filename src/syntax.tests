@@ -1,0 +1,40 @@
+import ./source
+
+fn outline(value: Value) -> Text {
+  match value {
+    :word(text) => text
+    :quoted(text) => "'{text}'"
+    :block(entries) => "({entries.map(outline_entry).join(" ")})"
+    :broken => "?"
+  }
+}
+
+fn outline_entry(entry: Entry) -> Text {
+  key = if entry.key is some(name) { "{outline(name)}=" } else { "" }
+  "{entry.line.number}:{key}{outline(entry.value)}"
+}
+
+// Returns the tree with each entry's line, and then the lines that were refused.
+fn parsed(text: Str) -> (Text, List<Int>) {
+  var problems = List<Problem>()
+  entries = parse(source.lines_of("a.method", text), edit problems)
+  (entries.map(outline_entry).join(" "), problems.map(problem => problem.line.number))
+}
+
+test "entries end at a line's end or a comma" {
+  expect parsed("# Lipids\na = 1, b = \"x\"\n\nc = 5 ppm") == ("2:a=1 2:b='x' 4:c=5 ppm", [])
+}
+
+test "a block may take one line or several, and needs no =" {
+  expect parsed("a = \{ 1, \{ b = 2 } }\nc \{\n  3\n}") == ("1:a=(1:1 1:(1:b=2)) 2:c=(3:3)", [])
+}
+
+test "a bad entry keeps its name, and the next line is still read" {
+  bad = each("a =", "a = b = c", "a = \"b", "a = b \"c\"", "a = 1,5")
+  expect parsed("{bad}\nd = 1") == ("1:a=? 2:d=1", [1])
+}
+
+test "a brace that has no partner is refused" {
+  expect parsed("a = 1\n}\nb = 2") == ("1:a=1 3:b=2", [2])
+  expect parsed("a = \{\n  1") == ("1:a=(2:1)", [1])
+}
