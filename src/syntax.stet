@@ -32,19 +32,70 @@ type Level {
   pieces: List<Piece> = [],
 }
 
-type Parser { current: Level, outer: List<Level> = [], problems: List<Problem> = [] }
+// How many braces have no partner. Indentation means nothing unless some don't. It's then used to
+// find which, since blaming the wrong one would put good lines in the wrong block.
+type Unpaired { opening: Int = 0, closing: Int = 0 }
+
+type Parser {
+  current: Level,
+  outer: List<Level> = [],
+  unpaired: Unpaired,
+  problems: List<Problem> = [],
+}
 
 pub fn parse(lines: [Line], edit problems: List<Problem>) -> List<Entry> {
   first = lines.first() else return []
-  var parser = Parser { current: Level { opened: first } }
-  for line in lines {
-    for token in tokens.split(line.bytes()) { parser.add_token(line, token) }
-    parser.end_entry()
-  }
-
+  rows = lines.map(line => tokens.split(line.bytes()))
+  var parser = Parser { current: Level { opened: first }, unpaired: count_unpaired(rows) }
+  for index, row in take rows { parser.add_line(lines[index], row) }
   while not parser.outer.is_empty() { parser.abandon_block() }
   problems.append(parser.problems)
   parser.current.entries
+}
+
+fn count_unpaired(rows: [List<Token>]) -> Unpaired {
+  var unpaired = Unpaired {}
+  for row in rows {
+    for token in row {
+      match token {
+        :open => unpaired.opening += 1
+        :close if unpaired.opening > 0 => unpaired.opening -= 1
+        :close => unpaired.closing += 1
+        else => {}
+      }
+    }
+  }
+
+  unpaired
+}
+
+fn indent(line: Line) -> Int { line.bytes().skip(0, tokens.blanks) }
+
+// Says whether the indentation shows that this block should have ended before `line`.
+fn Level.has_ended_before(self, line: Line, first: Token) -> Bool {
+  last = @entries.last() else return false
+  is_indented = last.line.number == @opened.number or indent(last.line) > indent(@opened)
+  is_indented
+    and if first is :close {
+      indent(line) < indent(@opened)
+    } else {
+      indent(line) <= indent(@opened)
+    }
+}
+
+fn Parser.add_line(edit self, line: Line, take row: List<Token>) {
+  first = row.first() else return
+  while @unpaired.opening > 0 and not @outer.is_empty() and @current.has_ended_before(line, first) {
+    @unpaired.opening -= 1
+    @abandon_block()
+  }
+
+  for token in take row { @add_token(line, token) }
+  @end_entry()
+}
+
+fn Parser.is_stray_close(self, line: Line) -> Bool {
+  @outer.is_empty() or (@unpaired.closing > 0 and indent(line) > indent(@current.opened))
 }
 
 fn Parser.refuse(edit self, line: Line, take message: Text) {
@@ -58,7 +109,10 @@ fn Parser.add_token(edit self, line: Line, take token: Token) {
     :equals => @add_piece(line, :equals)
     :comma => @end_entry()
     :open => @outer.push(replace(edit @current, Level { opened: line }))
-    :close if @outer.is_empty() => @refuse(line, `this } has no { to close`)
+    :close if @is_stray_close(line) => {
+      @unpaired.closing -= 1
+      @refuse(line, `this } has no { to close`)
+    }
     :close => @close_block()
     :bad(why) => {
       @refuse(line, why)

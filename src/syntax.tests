@@ -38,3 +38,20 @@ test "a brace that has no partner is refused" {
   expect parsed("a = 1\n}\nb = 2") == ("1:a=1 3:b=2", [2])
   expect parsed("a = \{\n  1") == ("1:a=(2:1)", [1])
 }
+
+test "a row that isn't closed is blamed, and not the list around it" {
+  expect parsed("a = \{\n  \{ 1\n  \{ 2 }\n}\nb = 3") == ("1:a=(2:(2:1) 3:(3:2)) 5:b=3", [2])
+  expect parsed("a = \{\n  \{ 1\n}\nb = 3") == ("1:a=(2:(2:1)) 4:b=3", [2])
+}
+
+test "a block that isn't closed doesn't swallow the fields after it" {
+  expect parsed("a = \{\n  1\n\nb = 3") == ("1:a=(2:1) 4:b=3", [1])
+}
+
+test "a row that isn't opened doesn't close the list around it" {
+  expect parsed("a = \{\n  1 }\n  2\n}") == ("1:a=(2:1 3:2)", [2])
+}
+
+test "indentation means nothing when the braces pair up" {
+  expect parsed("  a = \{ 1\n2\n    }\n b = 3") == ("1:a=(1:1 2:2) 4:b=3", [])
+}
