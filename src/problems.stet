@@ -7,6 +7,7 @@ pub type Kind =
   | missing_field
   | duplicate   // A field, a key or an item of a set is given twice.
   | wrong_type  // The field's type has no such value.
+  | unmet_rule  // A condition that the type declares is false.
 
 // One broken rule. `field` leads from the record to the value, as in `adducts[2].charge`, where
 // items are counted from 1. It's empty if the problem isn't about one field.
@@ -33,4 +34,11 @@ pub fn Place.of_field(self, name: Str, line: Line) -> Place {
 // Returns the place of one of this value's items.
 pub fn Place.of_item(self, index: Size, line: Line) -> Place {
   Place { line, field: "{@field}[{index + 1}]" }
+}
+
+// Puts the problems in the order that a reader meets them, with the method file's first.
+pub fn in_order(method_file: Str, problems: [Problem]) -> List<Problem> {
+  problems.sorted_by(problem => {
+    (problem.line.file() != method_file, problem.line.file(), problem.line.number)
+  })
 }

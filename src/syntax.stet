@@ -45,13 +45,16 @@ type Parser {
 
 pub fn parse(lines: [Line], edit problems: List<Problem>) -> List<Entry> {
   first = lines.first() else return []
-  rows = lines.map(line => tokens.split(line.bytes()))
+  rows = lines.map(line => tokens.split(without_mark(line)))
   var parser = Parser { current: Level { opened: first }, unpaired: count_unpaired(rows) }
   for index, row in take rows { parser.add_line(lines[index], row) }
   while not parser.outer.is_empty() { parser.abandon_block() }
   problems.append(parser.problems)
   parser.current.entries
 }
+
+// Leaves out the byte order mark that some editors start a file with.
+fn without_mark(line: Line) -> [u8] { line.bytes().strip_prefix("\u{feff}") else line.bytes() }
 
 fn count_unpaired(rows: [List<Token>]) -> Unpaired {
   var unpaired = Unpaired {}
@@ -69,7 +72,7 @@ fn count_unpaired(rows: [List<Token>]) -> Unpaired {
   unpaired
 }
 
-fn indent(line: Line) -> Int { line.bytes().skip(0, tokens.blanks) }
+fn indent(line: Line) -> Int { without_mark(line).skip(0, tokens.blanks) }
 
 // Says whether the indentation shows that this block should have ended before `line`.
 fn Level.has_ended_before(self, line: Line, first: Token) -> Bool {
