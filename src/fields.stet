@@ -1,7 +1,10 @@
 // Reads a value of any type from a file's tree, by going through the type's parts.
-import type_parts { Each, Optional, Unmet }
+part collections
+
+import arrays
+import type_parts { Array, Each, Optional, Unmet }
 import ./problems { Place, Problem }
-import ./records
+import ./records { Part }
 import ./rules
 import ./scalars { Scalar }
 import ./syntax { Entry, Value }
@@ -11,6 +14,9 @@ pub trait Field: Owned reads, builds {
   // Returns none only if a problem has been reported. It may report one and still return a value,
   // which lets the rules of the record around it be checked too.
   internal read(value: Value, place: Place, edit problems: List<Problem>) -> Self? uses nothing
+
+  // Says whether `none` is one of its values.
+  internal is_optional() -> Bool uses nothing { false }
 
   else "A method file can hold numbers, text, records, variants, optionals and collections."
 }
@@ -77,18 +83,26 @@ every wrapper of Field is Field {
       none
     }
   }
+
+  fn is_optional() -> Bool {
+    for _<F> in Self {
+      if F.is_optional() { return true }
+    }
+
+    false
+  }
 }
 
 every record of Field is Field {
   fn read(value: Value, place: Place, edit problems: List<Problem>) -> Self? {
     entries = try entries_of(value, place, edit problems)
-    var names = List<Str>()
-    for part in Self { names.push(part.name) }
-    records.refuse_strays(names, entries, place, edit problems)
+    var parts = List<Part>()
+    for part in Self { parts.push(Part { name: part.name, index: part.index }) }
+    records.refuse_strays(parts, entries, place, edit problems)
 
     // Every field is read before any is unwrapped, so that one problem doesn't hide the next.
     var slots = Each<Self, Optional> {
-      for part<F> => read_field<F>(part.name, part.default(), entries, place, edit problems)
+      for part<F> => read_part<F>(parts[part.index], part.default(), entries, place, edit problems)
     }
 
     (Self { for part => try slots[part].take() }) catch Unmet(unmet) {
@@ -98,29 +112,75 @@ every record of Field is Field {
   }
 }
 
-fn read_field<T: Field>(
-  name: Str,
+fn read_part<T: Field>(
+  part: Part,
   take default: T?,
   entries: [Entry],
   record: Place,
   edit problems: List<Problem>,
 ) -> T? {
-  given = records.entries_for(name, entries)
+  given = part.entries_in(entries)
   [first, ..] = given else {
     if records.has_gap(entries) { return none }
-    if default is none {
-      problems.push(record.of_field(name, record.line).problem(:missing_field, "is missing"))
-    }
-
-    return default
+    if default is not none { return default }
+    place = part.place_in(record, record.line)
+    if T.is_optional() { return read<T>(:word("none"), place, edit problems) }
+    problems.push(place.problem(:missing_field, "is missing"))
+    return none
   }
 
-  found = read<T>(first.value, record.of_field(name, first.line), edit problems)
+  found = read<T>(first.value, part.place_in(record, first.line), edit problems)
   for again in given[1..] {
-    place = record.of_field(name, again.line)
+    place = part.place_in(record, again.line)
     problems.push(place.problem(:duplicate, "is already given at {first.line}"))
     _ = read<T>(again.value, place, edit problems)
   }
 
   found
+}
+
+// A case that holds nothing is its name. Any other is `{ name = value }`, where several values go
+// in a block, as a record's do.
+every variant of Field is Field {
+  fn read(value: Value, place: Place, edit problems: List<Problem>) -> Self? {
+    var choices = List<Text>()
+    for case in Self {
+      if case.size == 0 {
+        if value.text() == case.name { return case { for _ => panic("the case holds nothing") } }
+        choices.push(copy case.name)
+        continue
+      }
+
+      choices.push("\{ {case.name} = … }")
+      :block([entry]) = value else continue
+      if entry.key?.text() != case.name { continue }
+      here = place.of_field(case.name, entry.line)
+      if case.size == 1 {
+        return case { for _<F> => try read<F>(entry.value, here, edit problems) }
+      }
+
+      if entry.value is :broken { return none }
+
+      entries = try entries_of(entry.value, here, edit problems)
+      var parts = List<Part>()
+      for part in case { parts.push(Part { name: part.name, index: part.index }) }
+      records.refuse_strays(parts, entries, here, edit problems)
+      return case {
+        for part<F> => read_part<F>(parts[part.index], none, entries, here, edit problems) else {
+          // The case can't be built now, but its other values may have problems too.
+          for later<G> in case {
+            if later.index > part.index {
+              _ = read_part<G>(parts[later.index], none, entries, here, edit problems)
+            }
+          }
+
+          return none
+        }
+      }
+    }
+
+    if value is :block(entries) and records.has_gap(entries) { return none }
+    problems.push(wrong_type(choices.join(" or "), value, place))
+    none
+  }
 }

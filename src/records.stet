@@ -1,16 +1,30 @@
-// Pairs a block's entries with the names of a record's fields.
+// Pairs a block's entries with a record's fields.
 import ./problems { Place, Problem }
+import ./source { Line }
 import ./syntax { Entry }
 import ./tokens
 
-// Returns the entries that give this field. There's more than one only by mistake.
-pub fn entries_for(name: Str, entries: [Entry]) -> List<read Entry> {
+// A record's field, or one of the values of a tuple or a case. One with no name goes by its index.
+pub data Part { name: Str, index: Size }
+
+fn Part.is_given_by(self, entry: Entry, index: Int) -> Bool {
+  if @name.is_empty() { entry.key is none and index == @index } else { entry.key?.text() == @name }
+}
+
+// Returns the entries that give this part. There's more than one only by mistake.
+pub fn Part.entries_in(self, entries: [Entry]) -> List<read Entry> {
+  from entries
+
   var found = List<read Entry>()
-  for entry in entries {
-    if entry.key?.text() == name { found.push(entry) }
+  for index, entry in entries {
+    if @is_given_by(entry, index) { found.push(entry) }
   }
 
   found
+}
+
+pub fn Part.place_in(self, record: Place, line: Line) -> Place {
+  if @name.is_empty() { record.of_item(@index, line) } else { record.of_field(@name, line) }
 }
 
 // Says whether part of a block was too broken to read, so that nobody can tell what it lacks.
@@ -18,17 +32,27 @@ pub fn has_gap(entries: [Entry]) -> Bool {
   entries.any(entry => entry.key is some(:broken) or (entry.key is none and entry.value is :broken))
 }
 
-// Refuses each entry that isn't for one of the fields. A misspelled name mustn't be ignored, since
+// Refuses each entry that isn't for one of the parts. A misspelled name mustn't be ignored, since
 // its field would then get its default.
-pub fn refuse_strays(names: [Str], entries: [Entry], place: Place, edit problems: List<Problem>) {
-  for entry in entries {
-    if has_gap([entry]) { continue }
+pub fn refuse_strays(parts: [Part], entries: [Entry], place: Place, edit problems: List<Problem>) {
+  for index, entry in entries {
+    if has_gap([entry]) or parts.any(part => part.is_given_by(entry, index)) { continue }
     here = Place { ..place, line: entry.line }
-    if entry.key?.text() is not some(_) {
-      problems.push(here.problem(:syntax, "expected a field, as in `name = value`"))
-    } else if entry.key?.text() is some(name) and not names.has(name) {
-      message = "{tokens.quote(name)} isn't a field here, where there's {names.join(", ")}"
-      problems.push(here.problem(:unknown_field, message))
-    }
+    names = parts.map(part => part.name).filter(name => not name.is_empty())
+    problems.push(
+      if names.is_empty() {
+        here.problem(
+          :unknown_field,
+          "expected just {parts.size.with_noun("value", "values")}, with no names",
+        )
+      } else if entry.key?.text() is some(name) {
+        here.problem(
+          :unknown_field,
+          "{tokens.quote(name)} isn't a field here, where there's {names.join(", ")}",
+        )
+      } else {
+        here.problem(:syntax, "expected a field, as in `name = value`")
+      }
+    )
   }
 }

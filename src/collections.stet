@@ -1,0 +1,119 @@
+// Optionals, and the types that hold any number of values.
+part of fields
+
+// If T has a `none` of its own, its value goes in braces to tell the two apart.
+Optional<T: Field> is Field {
+  fn read(value: Value, place: Place, edit problems: List<Problem>) -> T?? {
+    if value is :word("none") { return some(none) }
+    if not T.is_optional() { return some(some(try read<T>(value, place, edit problems))) }
+    if value is :block([entry]) and entry.key is none {
+      return some(some(try read<T>(entry.value, place, edit problems)))
+    }
+
+    problems.push(wrong_type(`none or { a value }`, value, place))
+    none
+  }
+
+  fn is_optional() -> Bool { true }
+}
+
+// Passes each item that can be read to `add`, and returns whether they all could.
+fn read_items<T: Field>(
+  entries: [Entry],
+  place: Place,
+  edit problems: List<Problem>,
+  add: fn(take T, Place) -> Problem?,
+) -> Bool {
+  var is_whole = true
+  for index, entry in entries {
+    here = place.of_item(index, entry.line)
+    if entry.key is not none {
+      problems.push(
+        here.problem(
+          :syntax,
+          `a list's items have no names, so put a record's fields in { }, and text that has = in quotes`,
+        )
+      )
+      is_whole = false
+    } else if read<T>(entry.value, here, edit problems) is some(item) {
+      if add(item, here) is some(problem) { problems.push(problem) }
+    } else {
+      is_whole = false
+    }
+  }
+
+  is_whole
+}
+
+List<T: Field> is Field {
+  fn read(value: Value, place: Place, edit problems: List<Problem>) -> List<T>? {
+    entries = try entries_of(value, place, edit problems)
+    var items = List<T>()
+    is_whole = read_items<T>(entries, place, edit problems, (take item, _) => {
+      items.push(item)
+      none
+    })
+
+    if is_whole { items } else { none }
+  }
+}
+
+Set<T: Field + Key + Copy> is Field {
+  fn read(value: Value, place: Place, edit problems: List<Problem>) -> Set<T>? {
+    entries = try entries_of(value, place, edit problems)
+    var items = Set<T>()
+    is_whole = read_items<T>(entries, place, edit problems, (take item, here) => {
+      if items.has(item) { return here.problem(:duplicate, "is already in the set") }
+      items.add(item)
+      none
+    })
+
+    if is_whole { items } else { none }
+  }
+}
+
+Map<K: Field + Key + Copy, V: Field> is Field {
+  fn read(value: Value, place: Place, edit problems: List<Problem>) -> Map<K, V>? {
+    entries = try entries_of(value, place, edit problems)
+
+    // A key is remembered even if its value is refused, so that a repeat of it is still found.
+    var slots = Map<K, V?>(), is_whole = true
+    for index, entry in entries {
+      here = place.of_item(index, entry.line)
+      written_key = entry.key else {
+        if entry.value is not :broken {
+          problems.push(here.problem(:syntax, "expected `key = value`"))
+        }
+
+        is_whole = false
+        continue
+      }
+
+      key = read<K>(written_key, here, edit problems)
+      item = read<V>(entry.value, here, edit problems)
+      match take key {
+        none => is_whole = false
+        some(known) if slots.has(known) =>
+          problems.push(here.problem(:duplicate, "its key is already given"))
+        some(known) => slots[known] = item
+      }
+    }
+
+    if not is_whole { return none }
+    var map = Map<K, V>()
+    for key, slot in take slots { map[key] = try slot }
+    map
+  }
+}
+
+Array<T: Field, n> is Field {
+  fn read(value: Value, place: Place, edit problems: List<Problem>) -> [T; n]? {
+    items = read<List<T>>(value, place, edit problems)
+    if value is :block(entries) and entries.size != n and not records.has_gap(entries) {
+      message = "expected {n.with_noun("item", "items")}, but found {entries.size}"
+      problems.push(place.problem(:wrong_type, message))
+    }
+
+    arrays.from_list<n, T>(try items)
+  }
+}
