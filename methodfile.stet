@@ -2,10 +2,13 @@
 
 pub module
 
+import grants
+import io
+import system
 import ./src/fields
+import ./src/includes { Unavailable }
 import ./src/problems
 import ./src/source
-import ./src/syntax
 
 // What a method file can hold. A `data` record or a variant is a Field if all of its parts are.
 pub trait Field = fields.Field
@@ -20,22 +23,55 @@ pub type Error =
   | refused(List<Problem>)
   // The method file with this name has no lines, so there's none to cite.
   | empty(Text)
+  // The method file itself can't be read. An included file that can't is one of the problems.
+  | unreadable(io.Error)
 
 pub Error is Shown {
   fn text(self) -> Text {
     match self {
       :refused(found) => found.map(problem => "{problem}").join("\n")
       :empty(file) => "{file}: the file is empty"
+      :unreadable(error) => error.unquoted()
     }
   }
 }
 
-// Reads a method that's already in memory. Problems cite it as `name`.
+// Reads the method file `name` in `folder`, and the files that it includes from there. `max_bytes`
+// limits their total size, in which a file counts each time that it's included.
+pub fn load<T: Field>(
+  folder: grants.Readable,
+  name: Str,
+  max_bytes: Size = system.default_decode_limit,
+) -> T fails Error uses files.read {
+  contents = folder.read(name, max_bytes) catch error { fail :unreadable(error) }
+  var room = max_bytes - contents.size
+  fill<T>(name, contents, included => {
+    more = folder.read(included, room) catch error {
+      fail Unavailable {
+        why: if error.reason is :too_large {
+          "it's over max_bytes, or the folder's size limit"
+        } else {
+          error.unquoted()
+        },
+      }
+    }
+
+    room -= more.size
+    more
+  })
+}
+
+// Reads a method that's already in memory, and so can't include files. Problems cite it as `name`.
 pub fn from_text<T: Field>(name: Str, contents: [u8]) -> T fails Error {
+  fill<T>(name, contents, _ => fail Unavailable { why: "this method wasn't loaded from a folder" })
+}
+
+fn fill<T: Field>(name: Str, contents: [u8], read: fn(Str) -> List<u8> fails Unavailable) -> T
+    fails Error {
   lines = source.lines_of(name, contents)
   first = lines.first() else fail :empty(name)
   var found = List<Problem>()
-  entries = syntax.parse(lines, edit found)
+  entries = includes.parse(lines, edit found, read)
   record = fields.read<T>(:block(entries), problems.Place { line: first }, edit found)
   if not found.is_empty() { fail :refused(problems.in_order(name, found)) }
   record else panic("a value was refused with no problem")

@@ -2,7 +2,8 @@
 import ./source { Line }
 
 pub type Kind =
-  | syntax  // The line isn't well formed.
+  | syntax   // The line isn't well formed.
+  | include  // The file that this line names can't be included.
   | unknown_field
   | missing_field
   | duplicate   // A field, a key or an item of a set is given twice.
@@ -36,9 +37,11 @@ pub fn Place.of_item(self, index: Size, line: Line) -> Place {
   Place { line, field: "{@field}[{index + 1}]" }
 }
 
-// Puts the problems in the order that a reader meets them, with the method file's first.
+// Puts the problems in the order that a reader meets them, with the method file's first. One in a
+// file that's included twice is listed once, unless it's about two different fields.
 pub fn in_order(method_file: Str, problems: [Problem]) -> List<Problem> {
-  problems.sorted_by(problem => {
+  var seen = Set<Text>()
+  problems.filter(problem => seen.add("{problem}")).sorted_by(problem => {
     (problem.line.file() != method_file, problem.line.file(), problem.line.number)
   })
 }

@@ -4,10 +4,15 @@ import ./problems { Place, Problem }
 import ./source { Line }
 import ./tokens { Token }
 
+// How deep blocks and includes may nest, so that no file can overflow the stack.
+pub const max_nesting = 100
+
 pub type Value =
   | word(Text)
   | quoted(Text)
   | block(List<Entry>)
+  // `include NAME`, which is replaced before any value is read.
+  | include(Text)
   // Its problem has been reported, so whatever reads it reports nothing more.
   | broken
 
@@ -17,7 +22,7 @@ pub data Entry { line: Line, key: Value?, value: Value }
 pub fn Value.text(self) -> Str? {
   match self {
     :word(text) | :quoted(text) => text
-    :block(_) | :broken => none
+    :block(_) | :include(_) | :broken => none
   }
 }
 
@@ -145,6 +150,11 @@ fn Parser.abandon_block(edit self) {
 fn Parser.end_entry(edit self) {
   line = @current.start.take() else return
   var pieces = replace(edit @current.pieces, [])
+  if included_name(pieces) is some(name) {
+    @current.entries.push(Entry { line, key: none, value: :include(name) })
+    return
+  }
+
   has_key = match pieces {
     [:value(_), :equals, ..] | [:value(:word(_) | :quoted(_)), :value(:block(_))] => true
     else => false
@@ -158,6 +168,17 @@ fn Parser.end_entry(edit self) {
 
   value = @only_value(line, pieces)
   @current.entries.push(Entry { line, key, value })
+}
+
+fn included_name(pieces: [Piece]) -> Str? {
+  match pieces {
+    [:value(:word("include")), :value(:quoted(name))] => name
+    [:value(:word(text))] => {
+      rest = try text.strip_prefix("include")
+      if rest.trim_start() == rest and not rest.is_empty() { none } else { rest.trim_start() }
+    }
+    else => none
+  }
 }
 
 fn Parser.only_value(edit self, line: Line, take pieces: List<Piece>) -> Value {

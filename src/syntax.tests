@@ -5,6 +5,7 @@ fn outline(value: Value) -> Text {
     :word(text) => text
     :quoted(text) => "'{text}'"
     :block(entries) => "({entries.map(outline_entry).join(" ")})"
+    :include(name) => "<{name}>"
     :broken => "?"
   }
 }
@@ -54,4 +55,9 @@ test "a row that isn't opened doesn't close the list around it" {
 
 test "indentation means nothing when the braces pair up" {
   expect parsed("  a = \{ 1\n2\n    }\n b = 3") == ("1:a=(1:1 2:2) 4:b=3", [])
+}
+
+test "include is only a keyword at the start of an entry that has no name" {
+  expect parsed(`include a b, include "c", included, include = d, e = include f`)
+    == ("1:<a b> 1:<c> 1:included 1:include=d 1:e=include f", [])
 }

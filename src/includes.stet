@@ -1,0 +1,115 @@
+// Replaces each `include` with the entries of the file that it names.
+import ./problems { Place, Problem }
+import ./source { Line }
+import ./syntax { Entry, Value }
+import ./tokens
+
+// Why an included file's contents can't be had.
+pub data Unavailable { why: Text }
+
+// Returns the name, in the granted folder, of what the file `including` calls `name`. Returns none
+// if that's outside the folder. The grant would refuse it too, but less clearly.
+fn resolve(including: Str, name: Str) -> Text? {
+  if name.starts_with("/") { return none }
+  var path = including.split('/').list()
+  _ = path.pop()
+  for step in name.split('/') {
+    match step {
+      "" | "." => {}
+      ".." => _ = try path.pop()
+      else => path.push(step)
+    }
+  }
+
+  path.join("/")
+}
+
+// `open_files` are those that are being read, from the method file inward.
+type Expander { open_files: List<Text> = [], problems: List<Problem> = [] }
+
+// Parses a method file, and all that it includes. `read` returns a file's contents.
+pub fn parse(
+  lines: [Line],
+  edit problems: List<Problem>,
+  read: fn(Str) -> List<u8> fails Unavailable,
+) -> List<Entry> {
+  var expander = Expander {}
+  entries = expander.file(lines, 0, read)
+  problems.append(expander.problems)
+  entries
+}
+
+fn Expander.file(
+  edit self,
+  lines: [Line],
+  depth: Int,
+  read: fn(Str) -> List<u8> fails Unavailable,
+) -> List<Entry> {
+  first = lines.first() else return []
+  @open_files.push(copy first.file())
+  entries = @entries(syntax.parse(lines, edit @problems), depth, read)
+  _ = @open_files.pop()
+  entries
+}
+
+fn Expander.entries(
+  edit self,
+  take entries: List<Entry>,
+  depth: Int,
+  read: fn(Str) -> List<u8> fails Unavailable,
+) -> List<Entry> {
+  var expanded = List<Entry>()
+  for entry in take entries {
+    Entry { line, key, value } = take entry
+    if value is :include(name) {
+      expanded.append(@included(line, name, depth, read) catch problem {
+        @problems.push(
+          Place { line }.problem(:include, "can't include {tokens.quote(name)}: {problem.why}")
+        )
+        [Entry { line, key: none, value: :broken }]
+      })
+
+      continue
+    }
+
+    expanded.push(Entry {
+      line,
+      key: if take key is some(written) { @value(written, line, depth, read) } else { none },
+      value: @value(value, line, depth, read),
+    })
+  }
+
+  expanded
+}
+
+const too_deep = "blocks and includes can only be nested {syntax.max_nesting} deep"
+
+fn Expander.value(
+  edit self,
+  take value: Value,
+  line: Line,
+  depth: Int,
+  read: fn(Str) -> List<u8> fails Unavailable,
+) -> Value {
+  match take value {
+    :block(_) if depth >= syntax.max_nesting => {
+      @problems.push(Place { line }.problem(:syntax, too_deep))
+      :broken
+    }
+    :block(entries) => :block(@entries(entries, depth + 1, read))
+    other => other
+  }
+}
+
+fn Expander.included(
+  edit self,
+  line: Line,
+  name: Str,
+  depth: Int,
+  read: fn(Str) -> List<u8> fails Unavailable,
+) -> List<Entry> fails Unavailable {
+  file = resolve(line.file(), name) else fail Unavailable { why: "it's outside the method folder" }
+  if @open_files.has(file) { fail Unavailable { why: "it would include itself" } }
+  if depth >= syntax.max_nesting { fail Unavailable { why: too_deep } }
+  @file(source.lines_of(file, read(file)), depth + 1, read)
+}

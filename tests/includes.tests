@@ -1,0 +1,105 @@
+import grants
+import methodfile
+import system { FakeDisk }
+import ./helpers
+
+with Fs, Disk, FileInfo, FileControl = FakeDisk.new()
+
+data Adduct { name: Text, charge: Int = 1 }
+data Method { adducts: List<Adduct>, fallback: List<Adduct> = [] }
+
+fn put(name: Str, text: Str) { Fs.write_file("lab/{name}", text) }
+
+fn names(file: Str) -> List<Text> {
+  methodfile.load<Method>(grants.readable("lab"), file).adducts.map(adduct => adduct.name)
+}
+
+fn report(file: Str, max_bytes: Size = system.no_limit) -> List<Text> {
+  _ = methodfile.load<Method>(grants.readable("lab"), file, max_bytes) catch error {
+    return "{error}".lines().map(line => copy line)
+  }
+
+  []
+}
+
+test "an included list goes where its line is, and its name is relative to the including file" {
+  put("methods/m", "adducts = \{\n\{ name = a }\ninclude ../lists/one\n\{ name = d }\n}")
+  put("lists/one", "\{ name = b }\ninclude \"./two\"\ninclude empty")
+  put("lists/two", `{ name = c }`)
+  put("lists/empty", "")
+  expect names("methods/m") == ["a", "b", "c", "d"]
+}
+
+test "a problem in an included file cites that file, after the method's own" {
+  put("m", "adducts = \{ include a }\nfallback = \{ include a }\nfallback = \{}")
+  put("a", "# Common adducts\n\{ name = a, charge = x }\n}")
+  expect report("m") == [
+    "m:3: fallback: is already given at m:2",
+    `a:2: adducts[1].charge: expected a whole number, but found "x"`,
+    `a:2: fallback[1].charge: expected a whole number, but found "x"`,
+    `a:3: this } has no { to close`,
+  ]
+}
+
+test "a file that can't be included is refused at its line, and the rest is still checked" {
+  put("m", "adducts = \{\ninclude gone\n\{}\n}")
+  expect report("m") == [
+    `m:2: can't include "gone": gone: no such file or folder`,
+    "m:3: adducts[2].name: is missing",
+  ]
+}
+
+test "fields that a lost include may hold aren't called missing" {
+  put("m", "include gone")
+  expect report("m").size == 1
+}
+
+test "a cycle is refused at the line that closes it" {
+  put("m", `adducts = { include a }`)
+  put("a", "include b")
+  put("b", "\ninclude x/../a")
+  expect report("m") == [`b:2: can't include "x/../a": it would include itself`]
+}
+
+test "nothing outside the granted folder is read" {
+  Fs.write_file("secret", `{ name = secret }`)
+  name = each("../secret", "/here/secret", "a/../../secret")
+  put("m", "adducts = \{ include {name} }")
+  expect report("m") == ["m:1: can't include \"{name}\": it's outside the method folder"]
+  expect names("../secret") fails :unreadable(_)
+}
+
+test "a method file that can't be read has no line to cite" {
+  put("other", "")
+  expect report("m") == ["m: no such file or folder"]
+}
+
+test "max_bytes counts a file each time that it's included" {
+  put("m", "adducts = \{\ninclude a\ninclude a\n}")  // 33 bytes
+  put("a", `{ name = a }`)                           // 12 bytes
+  expect report("m", max_bytes: 57).is_empty()
+  expect report("m", max_bytes: 56)
+    == [`m:3: can't include "a": it's over max_bytes, or the folder's size limit`]
+}
+
+test "nesting that's too deep is refused, and doesn't overflow the stack" {
+  put("m", "adducts = " + `{`.repeat(5000) + `}`.repeat(5000))
+  expect report("m").has("m:1: blocks and includes can only be nested 100 deep")
+  for n in 0..=100 { put("{n}", "include {n + 1}") }
+  expect report("0")
+    == [`100:1: can't include "101": blocks and includes can only be nested 100 deep`]
+}
+
+test "text from memory can't include anything" {
+  expect helpers.summary<Method>(`adducts = { include a }`) == ["1  include"]
+}
+
+test "a failing disk never gives part of a list" {
+  put("m", `adducts = { include a, include b }`)
+  put("a", `{ name = a }`)
+  put("b", `{ name = b }`)
+  simulate(() => {
+    found = names("m") catch _ { return }
+    expect found == ["a", "b"]
+  })
+}
