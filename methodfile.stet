@@ -7,6 +7,7 @@ import io
 import system
 import ./src/fields
 import ./src/includes { Unavailable }
+import ./src/printer
 import ./src/problems
 import ./src/source
 
@@ -16,6 +17,7 @@ pub trait Field = fields.Field
 pub type Problem = problems.Problem
 pub type Kind = problems.Kind
 pub type Line = source.Line
+pub type WriteError = printer.WriteError
 
 // Why no record was loaded.
 pub type Error =
@@ -66,8 +68,15 @@ pub fn from_text<T: Field>(name: Str, contents: [u8]) -> T fails Error {
   fill<T>(name, contents, _ => fail Unavailable { why: "this method wasn't loaded from a folder" })
 }
 
+// Writes a method file that loads as an equal record. It has every field, and includes nothing.
+pub fn to_text<T: Field>(record: T) -> Text fails WriteError {
+  _ = fields.is_whole_file<T>
+  printer.print(fields.write(record, 0))
+}
+
 fn fill<T: Field>(name: Str, contents: [u8], read: fn(Str) -> List<u8> fails Unavailable) -> T
     fails Error {
+  _ = fields.is_whole_file<T>
   lines = source.lines_of(name, contents)
   first = lines.first() else fail :empty(name)
   var found = List<Problem>()

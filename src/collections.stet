@@ -15,6 +15,12 @@ Optional<T: Field> is Field {
   }
 
   fn is_optional() -> Bool { true }
+
+  fn write(self, depth: Int) -> Written fails WriteError {
+    some(value) = self else return :word("none")
+    if not T.is_optional() { return write(value, depth) }
+    :block([Row { value: write(value, printer.inside(depth)) }])
+  }
 }
 
 // Passes each item that can be read to `add`, and returns whether they all could.
@@ -45,6 +51,11 @@ fn read_items<T: Field>(
   is_whole
 }
 
+fn write_items<T: Field>(items: [T], depth: Int) -> Written fails WriteError {
+  inner = printer.inside(depth)
+  :block(items.map(item => Row { value: write(item, inner) }))
+}
+
 List<T: Field> is Field {
   fn read(value: Value, place: Place, edit problems: List<Problem>) -> List<T>? {
     entries = try entries_of(value, place, edit problems)
@@ -56,6 +67,10 @@ List<T: Field> is Field {
 
     if is_whole { items } else { none }
   }
+
+  fn write(self, depth: Int) -> Written fails WriteError { write_items(self, depth) }
+
+  fn is_block() -> Bool { true }
 }
 
 Set<T: Field + Key + Copy> is Field {
@@ -70,6 +85,10 @@ Set<T: Field + Key + Copy> is Field {
 
     if is_whole { items } else { none }
   }
+
+  fn write(self, depth: Int) -> Written fails WriteError { write_items(@keys(), depth) }
+
+  fn is_block() -> Bool { true }
 }
 
 Map<K: Field + Key + Copy, V: Field> is Field {
@@ -104,6 +123,13 @@ Map<K: Field + Key + Copy, V: Field> is Field {
     for key, slot in take slots { map[key] = try slot }
     map
   }
+
+  fn write(self, depth: Int) -> Written fails WriteError {
+    inner = printer.inside(depth)
+    :block(@map((key, value) => Row { key: write(key, inner), value: write(value, inner) }))
+  }
+
+  fn is_block() -> Bool { true }
 }
 
 Array<T: Field, n> is Field {
@@ -116,4 +142,8 @@ Array<T: Field, n> is Field {
 
     arrays.from_list<n, T>(try items)
   }
+
+  fn write(self, depth: Int) -> Written fails WriteError { write_items(self, depth) }
+
+  fn is_block() -> Bool { true }
 }

@@ -1,8 +1,10 @@
-// Reads a value of any type from a file's tree, by going through the type's parts.
+// Reads a value of any type from a file's tree, and writes it back, by going through the type's
+// parts.
 part collections
 
 import arrays
-import type_parts { Array, Each, Optional, Unmet }
+import type_parts { Array, Each, Optional, Refused, Unmet }
+import ./printer { Row, WriteError, Written }
 import ./problems { Place, Problem }
 import ./records { Part }
 import ./rules
@@ -15,6 +17,12 @@ pub trait Field: Owned reads, builds {
   // which lets the rules of the record around it be checked too.
   internal read(value: Value, place: Place, edit problems: List<Problem>) -> Self? uses nothing
 
+  // `depth` counts the blocks around the value.
+  internal write(self, depth: Int) -> Written fails WriteError uses nothing
+
+  // Says whether every value is written as a block, as a whole file has to be.
+  internal is_block() -> Bool uses nothing { false }
+
   // Says whether `none` is one of its values.
   internal is_optional() -> Bool uses nothing { false }
 
@@ -24,6 +32,22 @@ pub trait Field: Owned reads, builds {
 pub fn read<T: Field>(value: Value, place: Place, edit problems: List<Problem>) -> T? {
   if value is :broken { return none }
   T.read(value, place, edit problems)
+}
+
+// Stops the build if no file could stand for a T.
+pub const is_whole_file<T: Field>: Bool = check_whole_file<T>()
+
+fn check_whole_file<T: Field>() -> Bool {
+  if T.is_block() { return true }
+  fail Refused { message: "A method file holds a record or a collection, so put this in a record." }
+}
+
+pub fn write<T: Field>(value: T, depth: Int) -> Written fails WriteError {
+  Field.write(value, depth)
+}
+
+fn write_part<T: Field>(name: Str, value: T, depth: Int) -> Row fails WriteError {
+  Row { key: if name.is_empty() { none } else { :word(name) }, value: write(value, depth) }
 }
 
 fn wrong_type(expected: Str, value: Value, place: Place) -> Problem {
@@ -55,6 +79,11 @@ every Scalar is Field {
   fn read(value: Value, place: Place, edit problems: List<Problem>) -> Self? {
     read_word(value, Self.expected, place, edit problems, text => Self.parse(text))
   }
+
+  fn write(self, _depth: Int) -> Written fails WriteError {
+    if not @reads_back() { fail :not_a_number }
+    printer.word("{self}")
+  }
 }
 
 every Decimal is Field {
@@ -62,6 +91,8 @@ every Decimal is Field {
     expected = "a number with at most {Self.places.with_noun("decimal place", "decimal places")}"
     read_word(value, expected, place, edit problems, text => Self.read(text))
   }
+
+  fn write(self, _depth: Int) -> Written fails WriteError { :word(@text()) }
 }
 
 every FromText is Field {
@@ -74,6 +105,8 @@ every FromText is Field {
       text => FromText.read<Self>(text),
     )
   }
+
+  fn write(self, _depth: Int) -> Written fails WriteError { printer.word("{self}") }
 }
 
 every wrapper of Field is Field {
@@ -87,6 +120,19 @@ every wrapper of Field is Field {
   fn is_optional() -> Bool {
     for _<F> in Self {
       if F.is_optional() { return true }
+    }
+
+    false
+  }
+
+  fn write(self, depth: Int) -> Written fails WriteError {
+    for part in Self { return write(self[part], depth) }
+    panic("a wrapper has one part")
+  }
+
+  fn is_block() -> Bool {
+    for _<F> in Self {
+      if F.is_block() { return true }
     }
 
     false
@@ -110,6 +156,15 @@ every record of Field is Field {
       none
     }
   }
+
+  fn write(self, depth: Int) -> Written fails WriteError {
+    inner = printer.inside(depth)
+    var rows = List<Row>()
+    for part in Self { rows.push(write_part(part.name, self[part], inner)) }
+    :block(rows)
+  }
+
+  fn is_block() -> Bool { true }
 }
 
 fn read_part<T: Field>(
@@ -182,5 +237,21 @@ every variant of Field is Field {
     if value is :block(entries) and records.has_gap(entries) { return none }
     problems.push(wrong_type(choices.join(" or "), value, place))
     none
+  }
+
+  fn write(self, depth: Int) -> Written fails WriteError {
+    match self {
+      for case(values) => {
+        if case.size == 0 { return printer.word(case.name) }
+        inner = printer.inside(depth)
+        var rows = List<Row>()
+        for part in case {
+          if case.size == 1 { return :block([write_part(case.name, values[part], inner)]) }
+          rows.push(write_part(part.name, values[part], printer.inside(inner)))
+        }
+
+        :block([Row { key: :word(case.name), value: :block(rows) }])
+      }
+    }
   }
 }

@@ -5,6 +5,9 @@ pub trait Scalar: Owned + Shown {
   // Completes "expected …".
   const expected: Str
   parse(text: Str) -> Self? uses nothing
+
+  // Says whether `parse` gives this value back from its text.
+  reads_back(self) -> Bool uses nothing { true }
 }
 
 Text is Scalar {
@@ -39,11 +42,13 @@ fn infinity(text: Str) -> F64? {
 F64 is Scalar {
   expected = "a number"
   fn parse(text: Str) -> F64? { text.to_float() else infinity(text) }
+  fn reads_back(self) -> Bool { not @is_nan() }
 }
 
 F32 is Scalar {
   expected = "a number"
   fn parse(text: Str) -> F32? { text.to_f32() else F32(try infinity(text)) }
+  fn reads_back(self) -> Bool { not @is_nan() }
 }
 
 // Reads a whole number however it's spelled, so 2, +2, 2.0 and 0.2e1 are the same.

@@ -1,0 +1,134 @@
+import methodfile { Field }
+import ./helpers { One, loaded }
+
+fn reads_back<T: Field + Equal>(record: T) -> Bool {
+  loaded<T>(methodfile.to_text(record)) == record
+}
+
+type Polarity = positive | negative
+data Adduct { name: Text, charge: Int = 1 }
+
+data Method {
+  title: Text,
+  polarity: Polarity,
+  charges: (Int, Int),
+  column: Text?,
+  adducts: List<Adduct>,
+}
+
+test "a method is written as a chemist would write it" {
+  method = Method {
+    title: "Lipids, plasma",
+    polarity: :positive,
+    charges: (1, 2),
+    column: none,
+    adducts: [Adduct { name: "[M+H]+" }, Adduct { name: "[M+2H]2+", charge: 2 }],
+  }
+
+  expect methodfile.to_text(method) == """
+    title = "Lipids, plasma"
+    polarity = positive
+    charges = \{ 1, 2 }
+    column = none
+    adducts = \{
+      \{ name = [M+H]+, charge = 1 }
+      \{ name = [M+2H]2+, charge = 2 }
+    }
+
+    """
+}
+
+test "any method reads back" (method: Method) { expect reads_back(method) }
+
+test "text that looks like syntax reads back wherever it is" {
+  text: Text = each(
+    "",
+    " a",
+    "a\t",
+    "none",
+    "include",
+    "include a",
+    "# a",
+    "a # b",
+    "a,b",
+    "a = b",
+    `{`,
+    `}`,
+    `"`,
+    `\`,
+    "a\nb",
+    "a\r",
+    "\u{feff}a",
+    "\u{fffd}",
+    "\u{0}",
+    "\u{a0}",
+    "µs",
+  )
+  expect reads_back([text].list())
+  expect reads_back(One<Text?> { x: text })
+  expect reads_back(Map.of_pairs([(text, text)]))
+}
+
+type Real = F64 where not it.is_nan()
+type Single = F32 where not it.is_nan()
+type Shift = Decimal(6)
+
+data Numbers {
+  a: Int,
+  b: i8,
+  c: i16,
+  d: i32,
+  e: u8,
+  f: u16,
+  g: u32,
+  h: u64,
+  i: i128,
+  j: Real,
+  k: Single,
+  l: Shift,
+}
+
+test "any number reads back" (numbers: Numbers) { expect reads_back(numbers) }
+
+test "the ends of a float's range read back" {
+  expect reads_back(One {
+    x: each(F64.infinity(), -F64.infinity(), F64.max_value(), 5e-324, 0.1 + 0.2),
+  })
+}
+
+type Gate = everything | include | after(Int?) | between(start: Int, end: Int) | either(Gate, Gate)
+type Serial = distinct Text
+
+data Shapes {
+  gate: Gate?,
+  twice: Bool?? = some(none),
+  boxed: Box<Char?>?,
+  grid: List<List<Text?>>,
+  serials: Set<Serial>,
+  pair: [Gate; 2],
+  by_pair: Map<(Int, Text), List<Gate>>,
+}
+
+test "any shape reads back" (shapes: Shapes) { expect reads_back(shapes) }
+
+data Blank {}
+
+test "a record with no fields reads back" { expect reads_back(Blank {}) }
+
+test "a NaN isn't written" {
+  expect methodfile.to_text(One { x: 0.0 / 0.0 }) fails :not_a_number
+  expect methodfile.to_text(One { x: F32(0.0 / 0.0) }) fails :not_a_number
+}
+
+data Chain { next: Chain? }
+
+fn chain(depth: Int) -> Chain {
+  var outer = Chain { next: none }
+  for _ in 0..depth { outer = Chain { next: outer } }
+  outer
+}
+
+test "nothing is written that's too deep to load" {
+  expect reads_back(chain(100))
+  expect methodfile.to_text(chain(101)) fails :too_deep
+}
