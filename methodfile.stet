@@ -10,10 +10,27 @@ import ./src/includes { Unavailable }
 import ./src/printer
 import ./src/problems
 import ./src/source
+import ./src/units
 
 // What a method file can hold. A `data` record or a variant is a Field if all of its parts are.
 pub trait Field = fields.Field
 
+// A field gets its unit from its type, so your own code can't mix them up either. Any number type
+// of yours can have one too, as in `Shift is methodfile.Field { unit = :daltons }`.
+pub type Ppm = distinct F64
+pub type Millidaltons = distinct F64
+pub type Daltons = distinct F64
+pub type Seconds = distinct F64
+pub type Minutes = distinct F64
+
+Ppm is Field { unit = :ppm }
+Millidaltons is Field { unit = :millidaltons }
+Daltons is Field { unit = :daltons }
+Seconds is Field { unit = :seconds }
+Minutes is Field { unit = :minutes }
+
+pub type Unit = units.Unit
+pub type Dimension = units.Dimension
 pub type Problem = problems.Problem
 pub type Kind = problems.Kind
 pub type Line = source.Line

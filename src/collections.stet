@@ -5,7 +5,7 @@ part of fields
 Optional<T: Field> is Field {
   fn read(value: Value, place: Place, edit problems: List<Problem>) -> T?? {
     if value is :word("none") { return some(none) }
-    if not T.is_optional() { return some(some(try read<T>(value, place, edit problems))) }
+    if T.form() is not :optional { return some(some(try read<T>(value, place, edit problems))) }
     if value is :block([entry]) and entry.key is none {
       return some(some(try read<T>(entry.value, place, edit problems)))
     }
@@ -14,11 +14,11 @@ Optional<T: Field> is Field {
     none
   }
 
-  fn is_optional() -> Bool { true }
+  fn form() -> Form { :optional }
 
   fn write(self, depth: Int) -> Written fails WriteError {
     some(value) = self else return :word("none")
-    if not T.is_optional() { return write(value, depth) }
+    if T.form() is not :optional { return write(value, depth) }
     :block([Row { value: write(value, printer.inside(depth)) }])
   }
 }
@@ -70,7 +70,7 @@ List<T: Field> is Field {
 
   fn write(self, depth: Int) -> Written fails WriteError { write_items(self, depth) }
 
-  fn is_block() -> Bool { true }
+  fn form() -> Form { :block }
 }
 
 Set<T: Field + Key + Copy> is Field {
@@ -88,7 +88,7 @@ Set<T: Field + Key + Copy> is Field {
 
   fn write(self, depth: Int) -> Written fails WriteError { write_items(@keys(), depth) }
 
-  fn is_block() -> Bool { true }
+  fn form() -> Form { :block }
 }
 
 Map<K: Field + Key + Copy, V: Field> is Field {
@@ -129,7 +129,7 @@ Map<K: Field + Key + Copy, V: Field> is Field {
     :block(@map((key, value) => Row { key: write(key, inner), value: write(value, inner) }))
   }
 
-  fn is_block() -> Bool { true }
+  fn form() -> Form { :block }
 }
 
 Array<T: Field, n> is Field {
@@ -145,5 +145,5 @@ Array<T: Field, n> is Field {
 
   fn write(self, depth: Int) -> Written fails WriteError { write_items(self, depth) }
 
-  fn is_block() -> Bool { true }
+  fn form() -> Form { :block }
 }

@@ -3,6 +3,7 @@
 part collections
 
 import arrays
+import decimal
 import type_parts { Array, Each, Optional, Refused, Unmet }
 import ./printer { Row, WriteError, Written }
 import ./problems { Place, Problem }
@@ -11,8 +12,17 @@ import ./rules
 import ./scalars { Scalar }
 import ./syntax { Entry, Value }
 import ./tokens
+import ./units { Unit }
 
+// How a type's values are written, where that matters to what holds them. A `number` has no unit
+// yet.
+type Form = number | optional | block | other
+
+// Call the functions `read` and `write` below, and not these members, which know nothing of units.
 pub trait Field: Owned reads, builds {
+  // A number type's line gives this to say what it counts.
+  const unit: Unit? = none
+
   // Returns none only if a problem has been reported. It may report one and still return a value,
   // which lets the rules of the record around it be checked too.
   internal read(value: Value, place: Place, edit problems: List<Problem>) -> Self? uses nothing
@@ -20,39 +30,62 @@ pub trait Field: Owned reads, builds {
   // `depth` counts the blocks around the value.
   internal write(self, depth: Int) -> Written fails WriteError uses nothing
 
-  // Says whether every value is written as a block, as a whole file has to be.
-  internal is_block() -> Bool uses nothing { false }
-
-  // Says whether `none` is one of its values.
-  internal is_optional() -> Bool uses nothing { false }
+  internal form() -> Form uses nothing { :other }
 
   else "A method file can hold numbers, text, records, variants, optionals and collections."
 }
 
+// Stops the build if T has a unit that would mean nothing, or that would hide another.
+const unit_of<T: Field>: Unit? = checked_unit<T>()
+
+fn checked_unit<T: Field>() -> Unit? {
+  if T.unit is none or T.form() is :number { return T.unit }
+  fail Refused { message: "Only a number that has no unit yet can be given one." }
+}
+
 pub fn read<T: Field>(value: Value, place: Place, edit problems: List<Problem>) -> T? {
   if value is :broken { return none }
-  T.read(value, place, edit problems)
+  unit = unit_of<T> else return T.read(value, place, edit problems)
+  amount = amount_of(value, unit) catch mismatch {
+    problems.push(place.problem(:wrong_unit, mismatch.explain(describe(value), unit)))
+    return none
+  }
+
+  T.read(amount, place, edit problems)
+}
+
+fn amount_of(value: Value, unit: Unit) -> Value fails units.Mismatch {
+  written = value.text() else fail :unexpected
+  :amount(units.amount_in(written, unit), unit, written)
 }
 
 // Stops the build if no file could stand for a T.
 pub const is_whole_file<T: Field>: Bool = check_whole_file<T>()
 
 fn check_whole_file<T: Field>() -> Bool {
-  if T.is_block() { return true }
+  if T.form() is :block { return true }
   fail Refused { message: "A method file holds a record or a collection, so put this in a record." }
 }
 
 pub fn write<T: Field>(value: T, depth: Int) -> Written fails WriteError {
-  Field.write(value, depth)
+  written = Field.write(value, depth)
+  unit = unit_of<T> else return written
+  :word(number) = written else panic("a number is one word")
+  :word("{number} {unit.symbol}")
 }
 
 fn write_part<T: Field>(name: Str, value: T, depth: Int) -> Row fails WriteError {
   Row { key: if name.is_empty() { none } else { :word(name) }, value: write(value, depth) }
 }
 
+fn describe(value: Value) -> Text {
+  if value is :amount(_, _, written) { return tokens.quote(written) }
+  if value.text() is some(text) { tokens.quote(text) } else { `a { } block` }
+}
+
 fn wrong_type(expected: Str, value: Value, place: Place) -> Problem {
-  found = if value.text() is some(text) { tokens.quote(text) } else { `a { } block` }
-  place.problem(:wrong_type, "expected {expected}, but found {found}")
+  in_unit = if value is :amount(_, unit, _) { " (in {unit.symbol})" } else { "" }
+  place.problem(:wrong_type, "expected {expected}{in_unit}, but found {describe(value)}")
 }
 
 fn read_word<T>(
@@ -84,6 +117,10 @@ every Scalar is Field {
     if not @reads_back() { fail :not_a_number }
     printer.word("{self}")
   }
+
+  fn form() -> Form {
+    if Self.is_number { :number } else { :other }
+  }
 }
 
 every Decimal is Field {
@@ -93,6 +130,28 @@ every Decimal is Field {
   }
 
   fn write(self, _depth: Int) -> Written fails WriteError { :word(@text()) }
+
+  fn form() -> Form { :number }
+}
+
+Duration is Field {
+  unit = :seconds
+
+  fn read(value: Value, place: Place, edit problems: List<Problem>) -> Duration? {
+    read_word(
+      value,
+      "a Duration, which has at most 6 decimal places",
+      place,
+      edit problems,
+      seconds => Duration.checked_from_micros(try decimal.read(seconds, 6)),
+    )
+  }
+
+  fn write(self, _depth: Int) -> Written fails WriteError {
+    :word(decimal.text(@micros(), 6).without_trailing_zeros())
+  }
+
+  fn form() -> Form { :number }
 }
 
 every FromText is Field {
@@ -117,25 +176,17 @@ every wrapper of Field is Field {
     }
   }
 
-  fn is_optional() -> Bool {
+  fn form() -> Form {
     for _<F> in Self {
-      if F.is_optional() { return true }
+      return if F.unit is none { F.form() } else { :other }
     }
 
-    false
+    panic("a wrapper has one part")
   }
 
   fn write(self, depth: Int) -> Written fails WriteError {
     for part in Self { return write(self[part], depth) }
     panic("a wrapper has one part")
-  }
-
-  fn is_block() -> Bool {
-    for _<F> in Self {
-      if F.is_block() { return true }
-    }
-
-    false
   }
 }
 
@@ -164,7 +215,7 @@ every record of Field is Field {
     :block(rows)
   }
 
-  fn is_block() -> Bool { true }
+  fn form() -> Form { :block }
 }
 
 fn read_part<T: Field>(
@@ -179,7 +230,7 @@ fn read_part<T: Field>(
     if records.has_gap(entries) { return none }
     if default is not none { return default }
     place = part.place_in(record, record.line)
-    if T.is_optional() { return read<T>(:word("none"), place, edit problems) }
+    if T.form() is :optional { return read<T>(:word("none"), place, edit problems) }
     problems.push(place.problem(:missing_field, "is missing"))
     return none
   }

@@ -8,6 +8,7 @@ pub type Kind =
   | missing_field
   | duplicate   // A field, a key or an item of a set is given twice.
   | wrong_type  // The field's type has no such value.
+  | wrong_unit  // The unit is missing or unknown, or can't be converted to the field's.
   | unmet_rule  // A condition that the type declares is false.
 
 // One broken rule. `field` leads from the record to the value, as in `adducts[2].charge`, where

@@ -4,6 +4,7 @@ import decimal
 pub trait Scalar: Owned + Shown {
   // Completes "expected …".
   const expected: Str
+  const is_number: Bool = true
   parse(text: Str) -> Self? uses nothing
 
   // Says whether `parse` gives this value back from its text.
@@ -12,11 +13,13 @@ pub trait Scalar: Owned + Shown {
 
 Text is Scalar {
   expected = "text"
+  is_number = false
   fn parse(text: Str) -> Text? { copy text }
 }
 
 Char is Scalar {
   expected = "one character"
+  is_number = false
   fn parse(text: Str) -> Char? {
     if text.char_list() is [char] { char } else { none }
   }
@@ -24,6 +27,7 @@ Char is Scalar {
 
 Bool is Scalar {
   expected = "true or false"
+  is_number = false
   fn parse(text: Str) -> Bool? {
     match text {
       "true" => true

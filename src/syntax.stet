@@ -3,6 +3,7 @@
 import ./problems { Place, Problem }
 import ./source { Line }
 import ./tokens { Token }
+import ./units { Unit }
 
 // How deep blocks and includes may nest, so that no file can overflow the stack.
 pub const max_nesting = 100
@@ -11,6 +12,8 @@ pub type Value =
   | word(Text)
   | quoted(Text)
   | block(List<Entry>)
+  // A word whose unit has been checked, and its number in the field's own unit.
+  | amount(number: Text, unit: Unit, written: Text)
   // `include NAME`, which is replaced before any value is read.
   | include(Text)
   // Its problem has been reported, so whatever reads it reports nothing more.
@@ -21,7 +24,7 @@ pub data Entry { line: Line, key: Value?, value: Value }
 
 pub fn Value.text(self) -> Str? {
   match self {
-    :word(text) | :quoted(text) => text
+    :word(text) | :quoted(text) | :amount(text, _, _) => text
     :block(_) | :include(_) | :broken => none
   }
 }

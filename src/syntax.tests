@@ -2,7 +2,7 @@ import ./source
 
 fn outline(value: Value) -> Text {
   match value {
-    :word(text) => text
+    :word(text) | :amount(text, _, _) => text
     :quoted(text) => "'{text}'"
     :block(entries) => "({entries.map(outline_entry).join(" ")})"
     :include(name) => "<{name}>"
