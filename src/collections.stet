@@ -56,6 +56,11 @@ fn write_items<T: Field>(items: [T], depth: Int) -> Written fails WriteError {
   :block(items.map(item => Row { value: write(item, inner) }))
 }
 
+fn measure_items(value: Value, path: [Str]) -> Measure? {
+  :block(entries) = value else return none
+  if path is ["size"] and not records.has_gap(entries) { rules.count(entries.size) } else { none }
+}
+
 List<T: Field> is Field {
   fn read(value: Value, place: Place, edit problems: List<Problem>) -> List<T>? {
     entries = try entries_of(value, place, edit problems)
@@ -71,6 +76,8 @@ List<T: Field> is Field {
   fn write(self, depth: Int) -> Written fails WriteError { write_items(self, depth) }
 
   fn form() -> Form { :block }
+
+  fn measure(value: Value, path: [Str]) -> Measure? { measure_items(value, path) }
 }
 
 Set<T: Field + Key + Copy> is Field {
@@ -89,6 +96,8 @@ Set<T: Field + Key + Copy> is Field {
   fn write(self, depth: Int) -> Written fails WriteError { write_items(@keys(), depth) }
 
   fn form() -> Form { :block }
+
+  fn measure(value: Value, path: [Str]) -> Measure? { measure_items(value, path) }
 }
 
 Map<K: Field + Key + Copy, V: Field> is Field {
@@ -130,6 +139,8 @@ Map<K: Field + Key + Copy, V: Field> is Field {
   }
 
   fn form() -> Form { :block }
+
+  fn measure(value: Value, path: [Str]) -> Measure? { measure_items(value, path) }
 }
 
 Array<T: Field, n> is Field {
@@ -146,4 +157,6 @@ Array<T: Field, n> is Field {
   fn write(self, depth: Int) -> Written fails WriteError { write_items(self, depth) }
 
   fn form() -> Form { :block }
+
+  fn measure(value: Value, path: [Str]) -> Measure? { measure_items(value, path) }
 }

@@ -8,8 +8,9 @@ import type_parts { Array, Each, Optional, Refused, Unmet }
 import ./printer { Row, WriteError, Written }
 import ./problems { Place, Problem }
 import ./records { Part }
-import ./rules
+import ./rules { Measure }
 import ./scalars { Scalar }
+import ./source
 import ./syntax { Entry, Value }
 import ./tokens
 import ./units { Unit }
@@ -18,7 +19,8 @@ import ./units { Unit }
 // yet.
 type Form = number | optional | block | other
 
-// Call the functions `read` and `write` below, and not these members, which know nothing of units.
+// Call the functions `read`, `write` and `measure` below, and not these members, which know nothing
+// of units.
 pub trait Field: Owned reads, builds {
   // A number type's line gives this to say what it counts.
   const unit: Unit? = none
@@ -29,6 +31,9 @@ pub trait Field: Owned reads, builds {
 
   // `depth` counts the blocks around the value.
   internal write(self, depth: Int) -> Written fails WriteError uses nothing
+
+  // Returns the number at `path` in the value, such as `size`, even if the value is refused.
+  internal measure(_value: Value, _path: [Str]) -> Measure? uses nothing { none }
 
   internal form() -> Form uses nothing { :other }
 
@@ -78,6 +83,30 @@ fn write_part<T: Field>(name: Str, value: T, depth: Int) -> Row fails WriteError
   Row { key: if name.is_empty() { none } else { :word(name) }, value: write(value, depth) }
 }
 
+fn measure<T: Field>(value: Value, path: [Str]) -> Measure? {
+  unit = unit_of<T> else return T.measure(value, path)
+  amount = amount_of(value, unit) catch _ { return none }  // `read` reports this.
+  T.measure(amount, path)
+}
+
+// Measures a field's default as if the file had spelled it out.
+fn measure_default<T: Field>(default: T, path: [Str]) -> Measure? {
+  written = write(default, 0) catch _ { return none }
+  var problems = List<Problem>()
+  entries = syntax.parse(
+    source.lines_of("", printer.print(:block([Row { value: written }]))),
+    edit problems,
+  )
+  measure<T>(entries[0].value, path)
+}
+
+// `number` is the value's text, or that of the float which it was rounded to.
+fn measure_number(value: Value, number: Str, path: [Str]) -> Measure? {
+  if not path.is_empty() { return none }
+  found = try rules.number(number)
+  if value is :amount(_, unit, written) { Measure { ..found, written, unit } } else { found }
+}
+
 fn describe(value: Value) -> Text {
   if value is :amount(_, _, written) { return tokens.quote(written) }
   if value.text() is some(text) { tokens.quote(text) } else { `a { } block` }
@@ -121,6 +150,19 @@ every Scalar is Field {
   fn form() -> Form {
     if Self.is_number { :number } else { :other }
   }
+
+  fn measure(value: Value, path: [Str]) -> Measure? {
+    text = try value.text()
+    if Self.is_number {
+      return measure_number(value, if Self.parse(text) is some(n) { "{n}" } else { text }, path)
+    }
+
+    match path {
+      ["size"] => rules.count(text.size)
+      ["char_count()"] => rules.count(text.char_count())
+      else => none
+    }
+  }
 }
 
 every Decimal is Field {
@@ -132,6 +174,10 @@ every Decimal is Field {
   fn write(self, _depth: Int) -> Written fails WriteError { :word(@text()) }
 
   fn form() -> Form { :number }
+
+  fn measure(value: Value, path: [Str]) -> Measure? {
+    measure_number(value, try value.text(), path)
+  }
 }
 
 Duration is Field {
@@ -152,6 +198,10 @@ Duration is Field {
   }
 
   fn form() -> Form { :number }
+
+  fn measure(value: Value, path: [Str]) -> Measure? {
+    measure_number(value, try value.text(), path)
+  }
 }
 
 every FromText is Field {
@@ -169,11 +219,25 @@ every FromText is Field {
 }
 
 every wrapper of Field is Field {
+  fn build(value: Value, place: Place, edit problems: List<Problem>) -> Self? fails Unmet {
+    Self { for _<F> => try read<F>(value, place, edit problems) }
+  }
+
   fn read(value: Value, place: Place, edit problems: List<Problem>) -> Self? {
-    (Self { for _<F> => try read<F>(value, place, edit problems) }) catch Unmet(unmet) {
-      problems.push(rules.unmet(Self.facts.rules[unmet.rule], place))
+    var unmet: Int? = none
+    built = build(value, place, edit problems) catch Unmet(failure) {
+      unmet = failure.rule
       none
     }
+
+    if built is not none { return built }
+
+    found = rules.broken(Self.facts.rules, unmet, path => {
+      if path is ["it", ..] { Self.measure(value, path[1..]) } else { none }
+    })
+
+    for broken in found { problems.push(place.problem(:unmet_rule, broken.message)) }
+    none
   }
 
   fn form() -> Form {
@@ -188,11 +252,15 @@ every wrapper of Field is Field {
     for part in Self { return write(self[part], depth) }
     panic("a wrapper has one part")
   }
+
+  fn measure(value: Value, path: [Str]) -> Measure? {
+    for _<F> in Self { return measure<F>(value, path) }
+    panic("a wrapper has one part")
+  }
 }
 
 every record of Field is Field {
-  fn read(value: Value, place: Place, edit problems: List<Problem>) -> Self? {
-    entries = try entries_of(value, place, edit problems)
+  fn build(entries: [Entry], place: Place, edit problems: List<Problem>) -> Self? fails Unmet {
     var parts = List<Part>()
     for part in Self { parts.push(Part { name: part.name, index: part.index }) }
     records.refuse_strays(parts, entries, place, edit problems)
@@ -202,10 +270,25 @@ every record of Field is Field {
       for part<F> => read_part<F>(parts[part.index], part.default(), entries, place, edit problems)
     }
 
-    (Self { for part => try slots[part].take() }) catch Unmet(unmet) {
-      problems.push(rules.unmet(Self.facts.rules[unmet.rule], place))
+    Self { for part => try slots[part].take() }
+  }
+
+  fn read(value: Value, place: Place, edit problems: List<Problem>) -> Self? {
+    entries = try entries_of(value, place, edit problems)
+    var unmet: Int? = none
+    built = build(entries, place, edit problems) catch Unmet(failure) {
+      unmet = failure.rule
       none
     }
+
+    if built is not none { return built }
+    for broken in rules.broken(Self.facts.rules, unmet, path => Self.measure(value, path)) {
+      problems.push(
+        records.place_of_rule(broken.source, entries, place).problem(:unmet_rule, broken.message)
+      )
+    }
+
+    none
   }
 
   fn write(self, depth: Int) -> Written fails WriteError {
@@ -216,6 +299,19 @@ every record of Field is Field {
   }
 
   fn form() -> Form { :block }
+
+  fn measure(value: Value, path: [Str]) -> Measure? {
+    :block(entries) = value else return none
+    [name, ..] = path else return none
+    for part<F> in Self {
+      if part.name != name { continue }
+      given = Part { name, index: part.index }.entries_in(entries)
+      if given is [first, ..] { return measure<F>(first.value, path[1..]) }
+      if not records.has_gap(entries) { return measure_default(try part.default(), path[1..]) }
+    }
+
+    none
+  }
 }
 
 fn read_part<T: Field>(

@@ -1,7 +1,115 @@
-// Says which of a type's `where` conditions a value breaks.
-import type_parts { Rule }
-import ./problems { Place, Problem }
+// Finds all of the `where` conditions that a refused value breaks.
+//
+// Stet decides whether a value is built, but it stops at the first false condition, and can't try
+// any while a field is missing or wrong. So once a value is refused, its other conditions are
+// judged here from what the file says. Nothing here can let a value through, or refuse a good one.
+import decimal { Unbounded }
+import type_parts { End, Range, Rule }
+import ./units { Unit }
 
-pub fn unmet(rule: Rule, place: Place) -> Problem {
-  place.problem(:unmet_rule, rule.message else "must meet `{rule.source}`")
+// A number that a condition is about, such as a field's value or a list's size.
+pub data Measure { amount: Unbounded, written: Text, unit: Unit? = none }
+
+pub fn count(size: Int) -> Measure {
+  Measure { amount: Unbounded.of_int(size), written: "{size}" }
+}
+
+pub fn number(text: Str) -> Measure? {
+  amount = match text.bytes.to_inf_or_nan() {
+    // This is beyond any bound that a type can have.
+    some(infinity) if not infinity.is_nan() =>
+      Unbounded.read(if infinity > 0 { "1e999" } else { "-1e999" })
+    else => Unbounded.read(text)
+  }
+
+  Measure { amount: try amount, written: text }
+}
+
+// `source` is the condition, and `message` is for the chemist.
+pub data Broken { source: Str, message: Text }
+
+// `unmet` is the rule that Stet found false, if it could try them. `measure` is given an operand
+// such as `it` or `adducts.size`, split at its dots, and returns none if that isn't known.
+pub fn broken(rules: [Rule], unmet: Int?, measure: fn([Str]) -> Measure?) -> List<Broken> {
+  from rules
+
+  var found = List<Broken>()
+  for index, rule in rules {
+    if unmet is some(first) and index < first { continue }
+    if explain(rule, measure) is some(why) {
+      message = if rule.message is some(own) { "{why} ({own})" } else { why }
+      found.push(Broken { source: rule.source, message })
+    } else if unmet == index {
+      found.push(Broken { source: rule.source, message: rule.message else must_meet(rule) })
+    }
+  }
+
+  found
+}
+
+fn must_meet(rule: Rule) -> Text { "must meet `{rule.source.words().list().join(" ")}`" }
+
+// Says how a rule is broken. Returns none if it holds, or can't be judged.
+fn explain(rule: Rule, measure: fn([Str]) -> Measure?) -> Text? {
+  range = try rule.range
+  subject = if range.part.is_empty() { "it" } else { range.part }
+  found = try match range.unit {
+    :number => measure([subject])
+    :bytes | :items => measure([subject, "size"])
+    :characters => measure([subject, "char_count()"])
+  }
+
+  if not (is_past(found, range.low, -1) or is_past(found, range.high, 1)) { return none }
+  if range.unit is :number {
+    symbol = if found.unit is some(unit) { " {unit.symbol}" } else { "" }
+    "must be {bounds(range, symbol)}, but is {found.written}"
+  } else {
+    "its number of {range.unit.name} must be {bounds(range, "")}, but is {found.written}"
+  }
+}
+
+// `side` is -1 for the low end, and 1 for the high end.
+fn is_past(found: Measure, end: End?, side: Int) -> Bool {
+  some(bound) = end else return false
+  limit = literal(bound.words) else return false
+  order = found.amount.compare(limit)
+  order == side or (order == 0 and bound.is_open)
+}
+
+fn bounds(range: Range, symbol: Str) -> Text {
+  var limits = List<Text>()
+  if range.low is some(low) {
+    limits.push("{if low.is_open { "above" } else { "at least" }} {bound_text(low, symbol)}")
+  }
+
+  if range.high is some(high) {
+    limits.push("{if high.is_open { "below" } else { "at most" }} {bound_text(high, symbol)}")
+  }
+
+  limits.join(" and ")
+}
+
+fn bound_text(end: End, symbol: Str) -> Text {
+  if literal(end.words) is some(limit) { "{limit}{symbol}" } else { end.words }
+}
+
+// The suffixes of Stet's durations, each with its length in microseconds.
+const duration_suffixes = [
+  ("us", 1),
+  ("ms", 1000),
+  ("s", 1_000_000),
+  ("m", 60_000_000),
+  ("h", 3_600_000_000),
+]
+
+// Reads a number as Stet's code spells it. A duration is given in seconds, as its field is.
+fn literal(code: Str) -> Unbounded? {
+  text = code.replace("_", "")
+  for (suffix, micros) in duration_suffixes {
+    amount = text.strip_suffix(suffix) else continue
+    millionths = try decimal.read(amount, 6)
+    return Unbounded.read("{i128(millionths) * micros}e-12")
+  }
+
+  Unbounded.read(text)
 }

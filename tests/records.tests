@@ -77,5 +77,5 @@ Sealed is methodfile.Field { may read, build }
 test "a type's own conditions can't be got round" {
   expect refusal<Odd>("2") == "must be odd"
   expect loaded<Sealed>("low = 1, high = 2").high == 2
-  expect messages<Sealed>("low = 2, high = 3") == ["m:1: must meet `low * 2 <= high`"]
+  expect messages<Sealed>("low = 2, high = 3") == ["m:1: low: must meet `low * 2 <= high`"]
 }
