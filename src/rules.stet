@@ -36,7 +36,7 @@ pub fn broken(rules: [Rule], unmet: Int?, measure: fn([Str]) -> Measure?) -> Lis
   var found = List<Broken>()
   for index, rule in rules {
     if unmet is some(first) and index < first { continue }
-    if explain(rule, measure) is some(why) {
+    if (missed_range(rule, measure) else false_comparison(rule, measure)) is some(why) {
       message = if rule.message is some(own) { "{why} ({own})" } else { why }
       found.push(Broken { source: rule.source, message })
     } else if unmet == index {
@@ -49,8 +49,8 @@ pub fn broken(rules: [Rule], unmet: Int?, measure: fn([Str]) -> Measure?) -> Lis
 
 fn must_meet(rule: Rule) -> Text { "must meet `{rule.source.words().list().join(" ")}`" }
 
-// Says how a rule is broken. Returns none if it holds, or can't be judged.
-fn explain(rule: Rule, measure: fn([Str]) -> Measure?) -> Text? {
+// Says how a rule's range is missed. Returns none if it's met, or can't be judged.
+fn missed_range(rule: Rule, measure: fn([Str]) -> Measure?) -> Text? {
   range = try rule.range
   subject = if range.part.is_empty() { "it" } else { range.part }
   found = try match range.unit {
@@ -91,6 +91,58 @@ fn bounds(range: Range, symbol: Str) -> Text {
 
 fn bound_text(end: End, symbol: Str) -> Text {
   if literal(end.words) is some(limit) { "{limit}{symbol}" } else { end.words }
+}
+
+// Whether each comparison holds when its left side is less than, equal to or greater than its
+// right.
+table holds_when(operator: Str) -> [Bool; 3]? {
+  "<"  => [true, false, false]
+  "<=" => [true, true, false]
+  "==" => [false, true, false]
+  "!=" => [true, false, true]
+  ">=" => [false, true, true]
+  ">"  => [false, false, true]
+  else => none
+}
+
+const operand_bytes =
+  ascii_set_where(c => c is 'a'..='z' | 'A'..='Z' | '0'..='9' | '_' | '.' | '-' | '@')
+
+// Says whether the words are only operands with a comparison or `and` between each two. Only then
+// does one false comparison make the whole condition false.
+fn is_comparisons(words: [Str]) -> Bool {
+  words.size % 2 == 1 and every index, word in words {
+    if index % 2 == 0 {
+      word.trim_suffix("()").bytes.all(byte => operand_bytes.has(byte))
+    } else {
+      word == "and" or holds_when(word) is not none
+    }
+  }
+}
+
+// Says how a rule such as `0 <= start < end` is broken. Returns none if it holds, or can't be
+// judged.
+fn false_comparison(rule: Rule, measure: fn([Str]) -> Measure?) -> Text? {
+  words = rule.source.words().list()
+  if not is_comparisons(words) { return none }
+  var culprits = List<Text>(), is_false = false
+  for at in 1..words.size by 2 {
+    outcomes = holds_when(words[at]) else continue
+    left = operand(words[at - 1], measure) else continue
+    right = operand(words[at + 1], measure) else continue
+    if outcomes[left.amount.compare(right.amount) + 1] { continue }
+    is_false = true
+    for (word, found) in [(words[at - 1], left), (words[at + 1], right)] {
+      if literal(word) is none { _ = culprits.push_unique("{word} is {found.written}") }
+    }
+  }
+
+  if is_false { "{must_meet(rule)}, but {culprits.join(" and ")}" } else { none }
+}
+
+fn operand(word: Str, measure: fn([Str]) -> Measure?) -> Measure? {
+  if literal(word) is some(amount) { return Measure { amount, written: word } }
+  measure(word.trim_prefix("@").split('.').list())
 }
 
 // The suffixes of Stet's durations, each with its length in microseconds.

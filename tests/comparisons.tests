@@ -1,0 +1,58 @@
+import methodfile { Minutes, Ppm }
+import ./helpers { messages, refusal, summary }
+
+data Window { start: Minutes = 2, end: Minutes } where 0 <= start < end
+
+data Method {
+  tolerance: Ppm where it <= 50,
+  window: Window,
+  run_time: Minutes,
+  min_charge: Int,
+  max_charge: Int,
+} where window.end <= run_time, min_charge <= max_charge
+
+test "comparisons between fields are reported along with everything else" {
+  text = """
+    tolerance = 80 ppm
+    window = \{ start = 20 min, end = 600 s }
+    run_time = 5 min
+    min_charge = 3
+    max_charge = 1
+    """
+  expect messages<Method>(text) == [
+    "m:1: tolerance: must be at most 50 ppm, but is 80 ppm",
+    "m:2: window.start: must meet `0 <= start < end`, but start is 20 min and end is 600 s",
+    "m:2: window: must meet `window.end <= run_time`, but window.end is 600 s and run_time is 5 min",
+    "m:4: min_charge: must meet `min_charge <= max_charge`, but min_charge is 3 and max_charge is 1",
+  ]
+}
+
+test "a field that's left out is compared by its default" {
+  expect messages<Window>("\nend = 1 min")
+    == ["m:2: end: must meet `0 <= start < end`, but start is 2 min and end is 1 min"]
+}
+
+type Early = Window where it.end <= 10
+
+test "a refined record's comparisons are reported" {
+  expect refusal<Early>(`{ end = 11 min }`) == "must meet `it.end <= 10`, but it.end is 11 min"
+}
+
+// `other` is always left out, so Stet never gets to try these rules itself.
+data Compared { a: Int, b: Int, other: Int }
+  where a <= b, a != 1 and b > -1, b >= a + 1, a < b or a == 2
+
+test "a comparison is reported exactly when it's false, and no other rule is guessed at" {
+  (a, b) = (each(-2..=2), each(-2..=2))
+  var expected: List<Text> = ["1 other missing_field"]
+  if not (a <= b) { expected.push("1 a unmet_rule") }
+  if not (a != 1 and b > -1) { expected.push("1 a unmet_rule") }
+  expect summary<Compared>("a = {a}, b = {b}") == expected
+}
+
+data Capped { charges: List<Int>, limit: Int } where charges.all(charge => charge <= limit)
+
+test "any other rule is reported once the fields are right" {
+  expect messages<Capped>("limit = 1\ncharges = \{ 2 }")
+    == ["m:2: charges: must meet `charges.all(charge => charge <= limit)`"]
+}
