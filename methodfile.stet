@@ -2,6 +2,9 @@
 
 pub module
 
+// No file may make an index, a sum or a conversion fail.
+must only panic explicitly
+
 import grants
 import io
 import system
@@ -62,6 +65,8 @@ pub fn load<T: Field>(
   name: Str,
   max_bytes: Size = system.default_decode_limit,
 ) -> T fails Error uses files.read {
+  claim never uses files except [grants.Readable.read]
+
   contents = folder.read(name, max_bytes) catch error { fail :unreadable(error) }
   var room = max_bytes - contents.size
   fill<T>(name, contents, included => {

@@ -97,7 +97,8 @@ fn measure_default<T: Field>(default: T, path: [Str]) -> Measure? {
     source.lines_of("", printer.print(:block([Row { value: written }]))),
     edit problems,
   )
-  measure<T>(entries[0].value, path)
+  [entry] = entries else panic("one value was written")
+  measure<T>(entry.value, path)
 }
 
 // `number` is the value's text, or that of the float which it was rounded to.

@@ -24,6 +24,9 @@ fn resolve(including: Str, name: Str) -> Text? {
   path.join("/")
 }
 
+// How many blocks and includes are around an entry.
+type Depth = Int where 0 <= it <= syntax.max_nesting
+
 // `open_files` are those that are being read, from the method file inward.
 type Expander { open_files: List<Text> = [], problems: List<Problem> = [] }
 
@@ -42,11 +45,15 @@ pub fn parse(
 fn Expander.file(
   edit self,
   lines: [Line],
-  depth: Int,
+  depth: Depth,
   read: fn(Str) -> List<u8> fails Unavailable,
 ) -> List<Entry> {
+  decreases (syntax.max_nesting - depth, 3)
+
   first = lines.first() else return []
   @open_files.push(copy first.file())
+
+  // allow(deep-input): `depth` never passes max_nesting.
   entries = @entries(syntax.parse(lines, edit @problems), depth, read)
   _ = @open_files.pop()
   entries
@@ -55,9 +62,11 @@ fn Expander.file(
 fn Expander.entries(
   edit self,
   take entries: List<Entry>,
-  depth: Int,
+  depth: Depth,
   read: fn(Str) -> List<u8> fails Unavailable,
 ) -> List<Entry> {
+  decreases (syntax.max_nesting - depth, 2)
+
   var expanded = List<Entry>()
   for entry in take entries {
     Entry { line, key, value } = take entry
@@ -88,9 +97,11 @@ fn Expander.value(
   edit self,
   take value: Value,
   line: Line,
-  depth: Int,
+  depth: Depth,
   read: fn(Str) -> List<u8> fails Unavailable,
 ) -> Value {
+  decreases (syntax.max_nesting - depth, 1)
+
   match take value {
     :block(_) if depth >= syntax.max_nesting => {
       @problems.push(Place { line }.problem(:syntax, too_deep))
@@ -105,9 +116,11 @@ fn Expander.included(
   edit self,
   line: Line,
   name: Str,
-  depth: Int,
+  depth: Depth,
   read: fn(Str) -> List<u8> fails Unavailable,
 ) -> List<Entry> fails Unavailable {
+  decreases (syntax.max_nesting - depth, 1)
+
   file = resolve(line.file(), name) else fail Unavailable { why: "it's outside the method folder" }
   if @open_files.has(file) { fail Unavailable { why: "it would include itself" } }
   if depth >= syntax.max_nesting { fail Unavailable { why: too_deep } }

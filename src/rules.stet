@@ -126,13 +126,14 @@ fn false_comparison(rule: Rule, measure: fn([Str]) -> Measure?) -> Text? {
   words = rule.source.words().list()
   if not is_comparisons(words) { return none }
   var culprits = List<Text>(), is_false = false
-  for at in 1..words.size by 2 {
-    outcomes = holds_when(words[at]) else continue
-    left = operand(words[at - 1], measure) else continue
-    right = operand(words[at + 1], measure) else continue
+  for at in 2..words.size by 2 {
+    (left_word, operator, right_word) = (words[at - 2], words[at - 1], words[at])
+    outcomes = holds_when(operator) else continue
+    left = operand(left_word, measure) else continue
+    right = operand(right_word, measure) else continue
     if outcomes[left.amount.compare(right.amount) + 1] { continue }
     is_false = true
-    for (word, found) in [(words[at - 1], left), (words[at + 1], right)] {
+    for (word, found) in [(left_word, left), (right_word, right)] {
       if literal(word) is none { _ = culprits.push_unique("{word} is {found.written}") }
     }
   }

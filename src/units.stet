@@ -3,9 +3,11 @@ import decimal
 
 pub type Dimension = relative_mass | mass | time
 
+type Factor = Int where 1 <= it <= 1000
+
 // `size` is in the smallest unit of the same dimension. A symbol comes before any that it ends
 // with, since the first that matches is taken.
-pub table Unit | symbol: Str | dimension: Dimension | size: u16 {
+pub table Unit | symbol: Str | dimension: Dimension | size: Factor {
   ppm          | "ppm"       | :relative_mass       | 1
   millidaltons | "mDa"       | :mass                | 1
   daltons      | "Da"        | :mass                | 1000
@@ -35,7 +37,7 @@ pub fn amount_in(text: Str, wanted: Unit) -> Text fails Mismatch {
   // A tolerance in ppm never becomes any other kind, and no other kind becomes one in ppm.
   claim if succeeds { text.ends_with("ppm") == (wanted is :ppm) }
 
-  // A mass is only ever read from a mass, and a time from a time.
+  // A mass is only ever read from a mass, and never as anything else.
   claim if succeeds { text.ends_with("Da") == (wanted is :millidaltons | :daltons) }
 
   // A number in the field's own unit is accepted as it's written.
@@ -61,14 +63,14 @@ const quotient_digits = 40
 
 // Returns `number * times / over`. It works on the digits, since floats would round twice: 4.1 min
 // would be 245.99999999999997 s, and miss a range that starts at 246.
-fn scaled(number: Str, times: u16, over: u16) -> Text {
+fn scaled(number: Str, times: Factor, over: Factor) -> Text {
   written = decimal.split(number) else return copy number  // An infinity is the same in any unit.
   (digits, exponent) = written.significant()
   quotient = divided(multiplied(digits, times) + "0".repeat(quotient_digits), over)
   "{if written.is_negative { "-" } else { "" }}{quotient}e{exponent - quotient_digits}"
 }
 
-fn multiplied(digits: Str, factor: u16) -> Text {
+fn multiplied(digits: Str, factor: Factor) -> Text {
   var product = List<u8>(), carry = 0
   for digit in reverse digits.bytes {
     sum = (Int(digit) - '0') * factor + carry
@@ -79,7 +81,7 @@ fn multiplied(digits: Str, factor: u16) -> Text {
   "{carry}{product.reversed().utf8_lossy()}"
 }
 
-fn divided(digits: Str, divisor: u16) -> Text {
+fn divided(digits: Str, divisor: Factor) -> Text {
   var quotient = "", remainder = 0
   for digit in digits.bytes {
     part = remainder * 10 + (Int(digit) - '0')
