@@ -14,3 +14,19 @@
 5. What the package writes from a valid record loads back as an equal record.
 6. Nothing that I wrote in a file is silently ignored.
 7. A method file can't make the package read anything that the caller didn't grant.
+
+## Other rules
+- A number for a field with a unit has to have one, and a number for any other field mustn't. A unit's case matters, since MDa isn't mDa.
+- A whole number, a Decimal or a Duration is never rounded, even by a conversion. A float is rounded to the nearest.
+- A float may be `inf` or `-inf` if its range allows, but never `nan`.
+- An unknown field is refused, and so is a field, a Map's key or a Set's item that's given twice. A List may repeat an item.
+- Outside quotes, a comma with no space after it is refused, since `1,5` could be one number or two. A `#` in the middle of a word doesn't start a comment.
+- In quotes, a backslash starts one of `\\`, `\"`, `\n`, `\t` or `\uXXXX`. An optional's text `"none"` needs quotes, and so does a list's item that starts with the word `include`.
+- The `=` before a `{` may be left out. An optional of an optional has its value in braces.
+- Files are UTF-8, with LF or CR LF, and may have a byte order mark. A comment may hold any bytes.
+- An empty method file is refused even if every field has a default. An empty included file adds nothing.
+- `include` works in any block, and at the top of a file. A file can't include itself, even through others, or name an absolute path.
+- Blocks and includes together may nest 100 deep.
+- A missing field is cited at the line that opens its record, or at line 1. A record's own rule is cited at the first field that it mentions and the file gives.
+- No field is called missing in a block where an include failed, or where an unreadable entry may have been meant for it.
+- Problems are sorted by line, with the method file's first, and then the other files' by name.

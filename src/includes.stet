@@ -42,6 +42,7 @@ pub fn parse(
   entries
 }
 
+// allow(deep-input): `depth` never passes max_nesting.
 fn Expander.file(
   edit self,
   lines: [Line],
@@ -53,7 +54,6 @@ fn Expander.file(
   first = lines.first() else return []
   @open_files.push(copy first.file())
 
-  // allow(deep-input): `depth` never passes max_nesting.
   entries = @entries(syntax.parse(lines, edit @problems), depth, read)
   _ = @open_files.pop()
   entries

@@ -1,0 +1,45 @@
+#!/bin/sh
+# Runs the demo on real files: its samples, a link out of the folder, and a very long list.
+set -e
+work=$(mktemp -d)
+trap 'rm -rf "$work"' EXIT
+stet build demo/main.stet -o "$work/demo"
+cp -r demo/methods "$work/methods"
+cd "$work"
+
+# Expects the method file $1 to be refused, and leaves the problems in refusal.txt.
+refuse() {
+  status=0
+  ./demo methods "$1" > refusal.txt || status=$?
+  test "$status" = 1
+}
+
+./demo methods lipids.method > methods/copy.method
+grep -qx 'fragment_tolerance = 10 mDa' methods/copy.method
+./demo methods copy.method | cmp - methods/copy.method
+
+refuse mistakes.method
+cut -d: -f1,2 refusal.txt > cited.txt
+diff - cited.txt <<'END'
+mistakes.method:3
+mistakes.method:4
+mistakes.method:5
+mistakes.method:6
+mistakes.method:11
+lists/mistakes.adducts:1
+lists/mistakes.adducts:2
+END
+
+list=methods/lists/positive.adducts
+mv "$list" outside.adducts
+ln -s ../../outside.adducts "$list"
+refuse lipids.method
+grep -q "^lipids.method:10: can't include" refusal.txt
+rm "$list"
+
+seq 200000 | sed 's/.*/{ name = [M+&]+, shift = & mDa }/' > "$list"
+test "$(./demo methods lipids.method | grep -c shift)" = 200001
+
+seq 200000 | sed 's/.*/{ name = [M+&]+, shift = & ppm, charge = 7 }/' > "$list"
+refuse lipids.method
+test "$(wc -l < refusal.txt)" -eq 400000
