@@ -10,11 +10,16 @@ pub type Token =
   | quoted(Text)
   | bad(Text)  // What can't be a token, with the reason.
 
-pub const blanks = ascii_set(" \t")
+pub const blanks = ascii_set(" \t\r\u{b}\u{c}")
 const word_ends = ascii_set(`{},="#`)
 const quote_or_escape = ascii_set(`"\`)
 
 pub fn split(line: [u8]) -> List<Token> {
+  // A file whose lines end with CR alone is one line here, which a comment could swallow whole.
+  if line.trim_end().has('\r') {
+    return [:bad("lines have to end with LF or CR LF, and not CR alone")]
+  }
+
   text = line.utf8_lossy()
   is_damaged = line.utf8() is none
   var input = scan.new(text), tokens = List<Token>()

@@ -35,3 +35,8 @@ test quote {
 test "any text reads back from its quotes" (text: Text) {
   expect split(quote(text)) == [:quoted(text)]
 }
+
+test "a CR can't hide lines in a comment, and stray blanks aren't an empty word" {
+  expect split("# Adducts\r[M+H]+\r") is [:bad(_)]
+  expect split(each("\r", "\u{c}", " \u{b}\r")).is_empty()
+}
