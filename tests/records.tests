@@ -79,3 +79,22 @@ test "a type's own conditions can't be got round" {
   expect loaded<Sealed>("low = 1, high = 2").high == 2
   expect messages<Sealed>("low = 2, high = 3") == ["m:1: low: must meet `low * 2 <= high`"]
 }
+
+table Mode | sign: Int {
+  positive | 1
+  negative | -1
+}
+
+type Cached { hits: Int = 7, mode: Mode, name: Frozen<Text> }
+
+Cached is methodfile.Field {
+  may read, build
+  skip hits
+}
+
+test "a field that its type's line skips is neither read nor written" {
+  cached = loaded<Cached>("name = a, mode = negative")
+  expect cached.hits == 7 and cached.mode.sign == -1
+  expect methodfile.to_text(cached) == "mode = negative\nname = a\n"
+  expect summary<Cached>("name = a, mode = negative, hits = 1") == ["1  unknown_field"]
+}
