@@ -23,7 +23,7 @@
 - Outside quotes, a comma with no space after it is refused, since `1,5` could be one number or two. A `#` in the middle of a word doesn't start a comment.
 - In quotes, a backslash starts one of `\\`, `\"`, `\n`, `\t` or `\uXXXX`. An optional's text `"none"` needs quotes, and so does a list's item that starts with the word `include`.
 - The `=` before a `{` may be left out. An optional of an optional has its value in braces.
-- Files are UTF-8, with LF or CR LF, and may have a byte order mark. A comment may hold any bytes.
+- Files are UTF-8, with LF or CR LF but not CR alone, and may have a byte order mark. A comment may hold any bytes.
 - An empty method file is refused even if every field has a default. An empty included file adds nothing.
 - `include` works in any block, and at the top of a file. A file can't include itself, even through others, or name an absolute path.
 - Blocks and includes together may nest 100 deep.

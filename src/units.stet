@@ -24,6 +24,11 @@ pub type Mismatch =
 // Splits "5 ppm" or "5ppm" into its number and its unit.
 pub fn split(text: Str) -> (Str, Unit)? {
   claim if result is some((_, unit)) { text.ends_with(unit.symbol) }
+  claim every unit: Unit {
+    if text.ends_with(unit.symbol) { result is not none }
+  }
+
+  claim if text.ends_with("mDa") { result is some((_, :millidaltons)) }
 
   for unit in Unit.all {
     if text.strip_suffix(unit.symbol) is some(number) { return (number.trim_end(), unit) }
