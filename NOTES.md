@@ -19,6 +19,7 @@
 - A number for a field with a unit has to have one, and a number for any other field mustn't. A unit's case matters, since MDa isn't mDa.
 - A whole number, a Decimal or a Duration is never rounded, even by a conversion. A float is rounded to the nearest.
 - A float may be `inf` or `-inf` if its range allows, but never `nan`.
+- A type that has an array of no items, or a unit on anything but a bare number, stops the build.
 - An unknown field is refused, and so is a field, a Map's key or a Set's item that's given twice. A List may repeat an item.
 - Outside quotes, a comma with no space after it is refused, since `1,5` could be one number or two. A `#` in the middle of a word doesn't start a comment.
 - In quotes, a backslash starts one of `\\`, `\"`, `\n`, `\t` or `\uXXXX`. An optional's text `"none"` needs quotes, and so does a list's item that starts with the word `include`.

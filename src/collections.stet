@@ -143,15 +143,28 @@ Map<K: Field + Key + Copy, V: Field> is Field {
   fn measure(value: Value, path: [Str]) -> Measure? { measure_items(value, path) }
 }
 
-Array<T: Field, n> is Field {
+// An array is built from copies of its first item, so this stops the build if it has none.
+const has_items<n>: Bool = check_has_items(n)
+
+fn check_has_items(size: Int) -> Bool {
+  if size > 0 { return true }
+  fail Refused { message: "A method file can't hold an array of no items." }
+}
+
+Array<T: Field + Copy, n> is Field {
   fn read(value: Value, place: Place, edit problems: List<Problem>) -> [T; n]? {
-    items = read<List<T>>(value, place, edit problems)
+    _ = has_items<n>
+    found = read<List<T>>(value, place, edit problems)
     if value is :block(entries) and entries.size != n and not records.has_gap(entries) {
       message = "expected {n.with_noun("item", "items")}, but found {entries.size}"
       problems.push(place.problem(:wrong_type, message))
     }
 
-    arrays.from_list<n, T>(try items)
+    items = try found
+    if items.size != n { return none }
+    var array = [try items.first(); n]
+    for index, item in items { array[index] = item }
+    array
   }
 
   fn write(self, depth: Int) -> Written fails WriteError { write_items(self, depth) }

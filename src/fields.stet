@@ -2,7 +2,6 @@
 // parts.
 part collections
 
-import arrays
 import decimal
 import type_parts { Array, Each, Optional, Refused, Unmet }
 import ./printer { Row, WriteError, Written }

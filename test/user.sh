@@ -38,3 +38,4 @@ Label is methodfile.Field { unit = :ppm }
 data Method { x: Label }'
 
 refused 'holds a record or a collection' 'type Method = Int'
+refused 'an array of no items' 'data Method { x: [Int; 0] }'
