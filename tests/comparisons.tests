@@ -56,3 +56,17 @@ test "any other rule is reported once the fields are right" {
   expect messages<Capped>("limit = 1\ncharges = \{ 2 }")
     == ["m:2: charges: must meet `charges.all(charge => charge <= limit)`"]
 }
+
+type Shift = Decimal(2)
+
+data Sized { set: Set<Int>, map: Map<Int, Int>, pair: [Int; 2], shift: Shift, other: Int }
+  where set.size == map.size, set.size >= pair.size, shift > 0.5
+
+test "every collection's size can be compared, and so can a Decimal" {
+  expect messages<Sized>(`set = { 1 }, map = {}, pair = { 1, 2 }, shift = 0.50`) == [
+    "m:1: other: is missing",
+    "m:1: set: must meet `set.size == map.size`, but set.size is 1 and map.size is 0",
+    "m:1: set: must meet `set.size >= pair.size`, but set.size is 1 and pair.size is 2",
+    "m:1: shift: must be above 0.5, but is 0.50",
+  ]
+}
