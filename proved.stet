@@ -1,7 +1,7 @@
 // Generic code is only proved for the types that it's given, so this gives it one of each shape.
 // The package's users can't import this file.
 import grants
-import ./methodfile { Millidaltons, Minutes, Ppm }
+import ./methodfile { Daltons, Millidaltons, Minutes, Ppm, Seconds }
 
 type Shift = Decimal(6)
 Shift is methodfile.Field { unit = :daltons }
@@ -23,4 +23,11 @@ pub data EveryShape {
 
 pub fn rewrite(folder: grants.Readable, name: Str) -> Text {
   methodfile.to_text(methodfile.load<EveryShape>(folder, name))
+}
+
+// The claims about units go by a type's `unit`, so they'd still hold if that were the wrong one.
+pub proof fn types_have_their_units() {
+  claim Ppm.unit is some(:ppm)
+  claim Millidaltons.unit is some(:millidaltons) and Daltons.unit is some(:daltons)
+  claim Seconds.unit is some(:seconds) and Minutes.unit is some(:minutes)
 }

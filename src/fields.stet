@@ -27,16 +27,31 @@ pub trait Field: Owned reads, builds {
   // Returns none only if a problem has been reported. It may report one and still return a value,
   // which lets the rules of the record around it be checked too.
   internal read(value: Value, place: Place, edit problems: List<Problem>) -> Self? uses nothing
+    // No code gets round the check of a unit, wherever in a record the number is.
+    proved require is_checked(value, Self.unit)
 
   // `depth` counts the blocks around the value.
   internal write(self, depth: Int) -> Written fails WriteError uses nothing
 
   // Returns the number at `path` in the value, such as `size`, even if the value is refused.
-  internal measure(_value: Value, _path: [Str]) -> Measure? uses nothing { none }
+  internal measure(_value: Value, _path: [Str]) -> Measure? uses nothing {
+    proved require is_checked(_value, Self.unit)
+
+    none
+  }
 
   internal form() -> Form uses nothing { :other }
 
   else "A method file can hold numbers, text, records, variants, optionals and collections."
+}
+
+// A type that has a unit is only given a number that's been put in that unit, from text that may
+// fill it.
+spec fn is_checked(value: Value, unit: Unit?) -> Bool {
+  wanted = unit else return true
+  value is :amount(_, converted_to, written)
+    and converted_to == wanted
+    and units.may_fill(written, wanted)
 }
 
 // Stops the build if T has a unit that would mean nothing, or that would hide another.
@@ -48,6 +63,11 @@ fn checked_unit<T: Field>() -> Unit? {
 }
 
 pub fn read<T: Field>(value: Value, place: Place, edit problems: List<Problem>) -> T? {
+  // It's the file's own text that has to be in a unit that fits.
+  claim if T.unit is some(unit) and result is not none {
+    value.text() is some(text) and units.may_fill(text, unit)
+  }
+
   if value is :broken { return none }
   unit = unit_of<T> else return T.read(value, place, edit problems)
   amount = amount_of(value, unit) catch mismatch {

@@ -37,6 +37,13 @@ pub fn split(text: Str) -> (Str, Unit)? {
   none
 }
 
+// Only what's written in ppm may fill a field in ppm, and only a mass may fill a field of mass.
+// Neither may fill anything else.
+pub spec fn may_fill(text: Str, wanted: Unit) -> Bool {
+  text.ends_with("ppm") == (wanted is :ppm)
+    and text.ends_with("Da") == (wanted is :millidaltons | :daltons)
+}
+
 // Returns how many of the unit `wanted` the text stands for, as a number's text.
 pub fn amount_in(text: Str, wanted: Unit) -> Text fails Mismatch {
   // A tolerance in ppm never becomes any other kind, and no other kind becomes one in ppm.

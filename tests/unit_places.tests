@@ -1,6 +1,6 @@
 // A unit is checked, converted and written in every place where a type can hold a number.
 import methodfile { Daltons, Field, Millidaltons, Minutes, Ppm, Seconds }
-import ./helpers { One, loaded, problems, value }
+import ./helpers { One, loaded, problems }
 
 // These are whole numbers, since a float can't be a key.
 type WholePpm = distinct Int
