@@ -28,15 +28,17 @@ pub fn Part.place_in(self, record: Place, line: Line) -> Place {
 }
 
 // Says whether part of a block was too broken to read, so that nobody can tell what it lacks.
-pub fn has_gap(entries: [Entry]) -> Bool {
-  entries.any(entry => entry.key is some(:broken) or (entry.key is none and entry.value is :broken))
+pub fn has_gap(entries: [Entry]) -> Bool { entries.any(is_gap) }
+
+fn is_gap(entry: Entry) -> Bool {
+  entry.key is some(:broken) or (entry.key is none and entry.value is :broken)
 }
 
 // Refuses each entry that isn't for one of the parts. A misspelled name mustn't be ignored, since
 // its field would then get its default.
 pub fn refuse_strays(parts: [Part], entries: [Entry], place: Place, edit problems: List<Problem>) {
   for index, entry in entries {
-    if has_gap([entry]) or parts.any(part => part.is_given_by(entry, index)) { continue }
+    if is_gap(entry) or parts.any(part => part.is_given_by(entry, index)) { continue }
     here = Place { ..place, line: entry.line }
     names = parts.map(part => part.name).filter(name => not name.is_empty())
     problems.push(
