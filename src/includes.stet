@@ -30,12 +30,46 @@ type Depth = Int where 0 <= it <= syntax.max_nesting
 // `open_files` are those that are being read, from the method file inward.
 type Expander { open_files: List<Text> = [], problems: List<Problem> = [] }
 
+// Says that no entry is an include, in these or in any block of their keys and values, and that
+// those blocks nest at most `room` deep.
+spec fn are_expanded(entries: [Entry], room: Int) -> Bool {
+  decreases (max(room, 0), 1)
+
+  every entry in entries {
+    entry.value is not :include(_)
+      and is_expanded(entry.value, room)
+      and if entry.key is some(key) { is_expanded(key, room) } else { true }
+  }
+}
+
+spec fn is_expanded(value: Value, room: Int) -> Bool {
+  decreases (max(room, 0), 0)
+
+  if value is :block(entries) { room > 0 and are_expanded(entries, room - 1) } else { true }
+}
+
+proof fn more_room_is_enough(entries: [Entry], room: Int) {
+  require are_expanded(entries, room)
+  decreases max(room, 0)
+  claim are_expanded(entries, room + 1)
+
+  prove every entry in entries {
+    is_expanded(entry.value, room + 1)
+      and if entry.key is some(key) { is_expanded(key, room + 1) } else { true }
+  } by {
+    if entry.value is :block(inner) { more_room_is_enough(inner, room - 1) }
+    if entry.key is some(:block(inner)) { more_room_is_enough(inner, room - 1) }
+  }
+}
+
 // Parses a method file, and all that it includes. `read` returns a file's contents.
 pub fn parse(
   lines: [Line],
   edit problems: List<Problem>,
   read: fn(Str) -> List<u8> fails Unavailable,
 ) -> List<Entry> {
+  claim are_expanded(result, syntax.max_nesting)
+
   var expander = Expander {}
   entries = expander.file(lines, 0, read)
   problems.append(expander.problems)
@@ -50,6 +84,7 @@ fn Expander.file(
   read: fn(Str) -> List<u8> fails Unavailable,
 ) -> List<Entry> {
   decreases (syntax.max_nesting - depth, 3)
+  claim are_expanded(result, syntax.max_nesting - depth)
 
   first = lines.first() else return []
   @open_files.push(copy first.file())
@@ -66,9 +101,12 @@ fn Expander.entries(
   read: fn(Str) -> List<u8> fails Unavailable,
 ) -> List<Entry> {
   decreases (syntax.max_nesting - depth, 2)
+  claim are_expanded(result, syntax.max_nesting - depth)
 
   var expanded = List<Entry>()
   for entry in take entries {
+    invariant are_expanded(expanded, syntax.max_nesting - depth)
+
     Entry { line, key, value } = take entry
     if value is :include(name) {
       expanded.append(@included(line, name, depth, read) catch problem {
@@ -101,6 +139,8 @@ fn Expander.value(
   read: fn(Str) -> List<u8> fails Unavailable,
 ) -> Value {
   decreases (syntax.max_nesting - depth, 1)
+  claim is_expanded(result, syntax.max_nesting - depth)
+  claim if result is :include(_) { (old value) is :include(_) }
 
   match take value {
     :block(_) if depth >= syntax.max_nesting => {
@@ -120,9 +160,12 @@ fn Expander.included(
   read: fn(Str) -> List<u8> fails Unavailable,
 ) -> List<Entry> fails Unavailable {
   decreases (syntax.max_nesting - depth, 1)
+  claim if succeeds { are_expanded(result, syntax.max_nesting - depth) }
 
   file = resolve(line.file(), name) else fail Unavailable { why: "it's outside the method folder" }
   if @open_files.has(file) { fail Unavailable { why: "it would include itself" } }
   if depth >= syntax.max_nesting { fail Unavailable { why: too_deep } }
-  @file(source.lines_of(file, read(file)), depth + 1, read)
+  entries = @file(source.lines_of(file, read(file)), depth + 1, read)
+  proof more_room_is_enough(entries, syntax.max_nesting - depth - 1)
+  entries
 }

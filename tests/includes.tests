@@ -103,3 +103,43 @@ test "a failing disk never gives part of a list" {
     expect found == ["a", "b"]
   })
 }
+
+type Nest = leaf | more(List<Nest>)
+
+fn loaded_file<T: methodfile.Field>() -> T { methodfile.load<T>(grants.readable("lab"), "m") }
+
+fn cited<T: methodfile.Field>() -> List<Text> {
+  _ = loaded_file<T>() catch :refused(found) {
+    return found.map(problem => "{problem.line} {problem.kind.name}")
+  }
+
+  []
+}
+
+test "an include in a Map's key is expanded, and what it holds is checked" {
+  put("m", `{ 1, include a } = { include a }`)
+  put("a", "2")
+  expect loaded_file<Map<(Int, Int), List<Int>>>() == Map.of_pairs([((1, 2), [2].list())])
+  put("a", "\ntwo")
+  expect cited<Map<(Int, Int), List<Int>>>() == ["a:2 wrong_type", "a:2 wrong_type"]
+}
+
+test "an include in a Map's key is refused as any other is" {
+  put("m", "\{\ninclude {each("gone", "m", "../secret")}\n} = 1")
+  expect cited<Map<List<Int>, Int>>() == ["m:2 include"]
+}
+
+test "a Map's key may nest as deep as its value, and no deeper" {
+  // Each level is two blocks, so this is as deep as a file may go.
+  deepest = `{ more = { `.repeat(50) + "leaf" + ` } }`.repeat(50)
+  (before, after) = each(("", " = leaf"), ("leaf = ", ""))
+  put("m", before + deepest + after)
+  expect cited<Map<Nest, Nest>>().is_empty()
+  put("m", before + deepest.replace("leaf", `{ more = {} }`) + after)
+  expect cited<Map<Nest, Nest>>() == ["m:1 syntax"]
+
+  // An include counts as a level too.
+  put("m", "include a")
+  put("a", before + deepest + after)
+  expect cited<Map<Nest, Nest>>() == ["a:1 syntax"]
+}
