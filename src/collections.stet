@@ -1,9 +1,18 @@
 // Optionals, and the types that hold any number of values.
 part of fields
 
+// Each `read` here claims that what it returns has a place for every entry of its block.
+spec fn have_no_keys(entries: [Entry]) -> Bool {
+  every entry in entries { entry.key is none }
+}
+
 // If T has a `none` of its own, its value goes in braces to tell the two apart.
 Optional<T: Field> is Field {
   fn read(value: Value, place: Place, edit problems: List<Problem>) -> T?? {
+    claim if result is not none and T.form() is :optional and value is :block(entries) {
+      have_no_keys(entries) and entries.size == 1
+    }
+
     if value is :word("none") { return some(none) }
     if T.form() is not :optional { return some(some(try read<T>(value, place, edit problems))) }
     if value is :block([entry]) and entry.key is none {
@@ -30,6 +39,8 @@ fn read_items<T: Field>(
   edit problems: List<Problem>,
   add: fn(take T, Place) -> Problem?,
 ) -> Bool {
+  claim if result { have_no_keys(entries) }
+
   var is_whole = true
   for index, entry in entries {
     here = place.of_item(index, entry.line)
@@ -63,6 +74,10 @@ fn measure_items(value: Value, path: [Str]) -> Measure? {
 
 List<T: Field> is Field {
   fn read(value: Value, place: Place, edit problems: List<Problem>) -> List<T>? {
+    claim if result is some(found) {
+      value is :block(entries) and have_no_keys(entries) and found.size == entries.size
+    }
+
     entries = try entries_of(value, place, edit problems)
     var items = List<T>()
     is_whole = read_items<T>(entries, place, edit problems, (take item, _) => {
@@ -82,6 +97,8 @@ List<T: Field> is Field {
 
 Set<T: Field + Key + Copy> is Field {
   fn read(value: Value, place: Place, edit problems: List<Problem>) -> Set<T>? {
+    claim if result is not none { value is :block(entries) and have_no_keys(entries) }
+
     entries = try entries_of(value, place, edit problems)
     var items = Set<T>()
     is_whole = read_items<T>(entries, place, edit problems, (take item, here) => {
@@ -102,11 +119,22 @@ Set<T: Field + Key + Copy> is Field {
 
 Map<K: Field + Key + Copy, V: Field> is Field {
   fn read(value: Value, place: Place, edit problems: List<Problem>) -> Map<K, V>? {
+    claim if result is some(found) and problems.size == (old problems).size {
+      value is :block(entries)
+        and found.size == entries.size
+        and every entry in entries { entry.key is not none }
+    }
+
     entries = try entries_of(value, place, edit problems)
 
     // A key is remembered even if its value is refused, so that a repeat of it is still found.
     var slots = Map<K, V?>(), is_whole = true
     for index, entry in entries {
+      invariant problems.size >= (old problems).size
+      invariant if is_whole and problems.size == (old problems).size {
+        slots.size == index and every earlier in entries[..index] { earlier.key is not none }
+      }
+
       here = place.of_item(index, entry.line)
       written_key = entry.key else {
         if entry.value is not :broken {
@@ -129,7 +157,13 @@ Map<K: Field + Key + Copy, V: Field> is Field {
 
     if not is_whole { return none }
     var map = Map<K, V>()
-    for key, slot in take slots { map[key] = try slot }
+    spec keys = slots.keys()
+    for key, slot in take slots {
+      invariant map.size <= keys.size and map.keys() == keys[..map.size]
+
+      map[key] = try slot
+    }
+
     map
   }
 
@@ -153,6 +187,10 @@ fn check_has_items(size: Int) -> Bool {
 
 Array<T: Field + Copy, n> is Field {
   fn read(value: Value, place: Place, edit problems: List<Problem>) -> [T; n]? {
+    claim if result is not none {
+      value is :block(entries) and have_no_keys(entries) and entries.size == n
+    }
+
     _ = has_items<n>
     found = read<List<T>>(value, place, edit problems)
     if value is :block(entries) and entries.size != n and not records.has_gap(entries) {

@@ -29,6 +29,8 @@ pub trait Field: Owned reads, builds {
   internal read(value: Value, place: Place, edit problems: List<Problem>) -> Self? uses nothing
     // No code gets round the check of a unit, wherever in a record the number is.
     proved require is_checked(value, Self.unit)
+    // No problem is taken back, so if their number is unchanged, then none was found.
+    claim problems.size >= (old problems).size
 
   // `depth` counts the blocks around the value.
   internal write(self, depth: Int) -> Written fails WriteError uses nothing
@@ -63,6 +65,8 @@ fn checked_unit<T: Field>() -> Unit? {
 }
 
 pub fn read<T: Field>(value: Value, place: Place, edit problems: List<Problem>) -> T? {
+  claim problems.size >= (old problems).size
+
   // It's the file's own text that has to be in a unit that fits.
   claim if T.unit is some(unit) and result is not none {
     value.text() is some(text) and units.may_fill(text, unit)
@@ -293,7 +297,23 @@ every record of Field is Field {
     Self { for part => try slots[part].take() }
   }
 
+  // Says that the entry at `index` is for one of the fields, and is the only one that is.
+  spec fn has_place_for(entries: [Entry], index: Int) -> Bool {
+    for part in Self {
+      field = Part { name: part.name, index: part.index }
+      if field.is_given_only_by(entries, index) { return true }
+    }
+
+    false
+  }
+
   fn read(value: Value, place: Place, edit problems: List<Problem>) -> Self? {
+    // No entry is passed over, unless it's one whose problem has been reported already.
+    claim if result is not none and problems.size == (old problems).size {
+      value is :block(entries)
+        and every index, entry in entries { records.is_gap(entry) or has_place_for(entries, index) }
+    }
+
     entries = try entries_of(value, place, edit problems)
     var unmet: Int? = none
     built = build(entries, place, edit problems) catch Unmet(failure) {
@@ -341,6 +361,9 @@ fn read_part<T: Field>(
   record: Place,
   edit problems: List<Problem>,
 ) -> T? {
+  claim problems.size >= (old problems).size
+  claim if part.is_given_twice(entries) { problems.size > (old problems).size }
+
   given = part.entries_in(entries)
   [first, ..] = given else {
     if records.has_gap(entries) { return none }
@@ -364,7 +387,37 @@ fn read_part<T: Field>(
 // A case that holds nothing is its name. Any other is `{ name = value }`, where several values go
 // in a block, as a record's do.
 every variant of Field is Field {
+  // Says that the entry names a case, which has a place for all that the entry holds.
+  spec fn has_place_for(chosen: Entry) -> Bool {
+    for case in Self {
+      if chosen.key?.text() != case.name { continue }
+      if case.size <= 1 { return case.size == 1 }
+      :block(entries) = chosen.value else return false
+      return every index, entry in entries {
+        records.is_gap(entry) or case_has_place_for(case.index, entries, index)
+      }
+    }
+
+    false
+  }
+
+  spec fn case_has_place_for(chosen: Int, entries: [Entry], index: Int) -> Bool {
+    for case in Self {
+      for part in case {
+        field = Part { name: part.name, index: part.index }
+        if case.index == chosen and field.is_given_only_by(entries, index) { return true }
+      }
+    }
+
+    false
+  }
+
   fn read(value: Value, place: Place, edit problems: List<Problem>) -> Self? {
+    // No entry is passed over, unless it's one whose problem has been reported already.
+    claim if result is not none and problems.size == (old problems).size {
+      if value is :block(entries) { entries is [chosen] and has_place_for(chosen) }
+    }
+
     var choices = List<Text>()
     for case in Self {
       if case.size == 0 {

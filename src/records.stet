@@ -11,12 +11,36 @@ fn Part.is_given_by(self, entry: Entry, index: Int) -> Bool {
   if @name.is_empty() { entry.key is none and index == @index } else { entry.key?.text() == @name }
 }
 
+// Says that the entry at `index` gives this part, and that no other does.
+pub spec fn Part.is_given_only_by(self, entries: [Entry], index: Int) -> Bool {
+  every at, entry in entries { @is_given_by(entry, at) == (at == index) }
+}
+
+pub spec fn Part.is_given_twice(self, entries: [Entry]) -> Bool {
+  any at, entry in entries {
+    @is_given_by(entry, at) and not @is_given_only_by(entries, at)
+  }
+}
+
 // Returns the entries that give this part. There's more than one only by mistake.
 pub fn Part.entries_in(self, entries: [Entry]) -> List<read Entry> {
   from entries
+  claim if @is_given_twice(entries) { result.size > 1 }
 
   var found = List<read Entry>()
   for index, entry in entries {
+    invariant every at in 0..index {
+      if @is_given_by(entries[at], at) { found.size > 0 }
+    }
+
+    invariant every at in 0..index {
+      every earlier in 0..at {
+        if @is_given_by(entries[at], at) and @is_given_by(entries[earlier], earlier) {
+          found.size > 1
+        }
+      }
+    }
+
     if @is_given_by(entry, index) { found.push(entry) }
   }
 
@@ -30,13 +54,20 @@ pub fn Part.place_in(self, record: Place, line: Line) -> Place {
 // Says whether part of a block was too broken to read, so that nobody can tell what it lacks.
 pub fn has_gap(entries: [Entry]) -> Bool { entries.any(is_gap) }
 
-fn is_gap(entry: Entry) -> Bool {
+pub fn is_gap(entry: Entry) -> Bool {
   entry.key is some(:broken) or (entry.key is none and entry.value is :broken)
 }
 
 // Refuses each entry that isn't for one of the parts. A misspelled name mustn't be ignored, since
 // its field would then get its default.
 pub fn refuse_strays(parts: [Part], entries: [Entry], place: Place, edit problems: List<Problem>) {
+  claim problems.size >= (old problems).size
+  claim if problems.size == (old problems).size {
+    every index, entry in entries {
+      is_gap(entry) or any part in parts { part.is_given_by(entry, index) }
+    }
+  }
+
   for index, entry in entries {
     if is_gap(entry) or parts.any(part => part.is_given_by(entry, index)) { continue }
     here = Place { ..place, line: entry.line }
