@@ -61,3 +61,28 @@ test "include is only a keyword at the start of an entry that has no name" {
   expect parsed(`include a b, include "c", included, include = d, e = include f`)
     == ("1:<a b> 1:<c> 1:included 1:include=d 1:e=include f", [])
 }
+
+const fragments = ["\n", "\n  ", `{`, `}`, ", ", ",", " = ", `"`, `"q"`, " # ", "a", "b"]
+
+type Fragment = Int where 0 <= it < fragments.size
+type Fragments = List<Fragment> where it.size <= 12
+
+// Lists the words in the order that they're written, with a ? for anything that's broken.
+fn words_of(value: Value) -> List<Text> {
+  :block(entries) = value else return [value.text() else "?"]
+  entries.flat_map(entry => {
+    (if entry.key is some(key) { words_of(key) } else { [] }) + words_of(entry.value)
+  })
+}
+
+test "unless a problem is reported, the tree has every word and nothing broken" (drawn: Fragments) {
+  lines = source.lines_of("a.method", drawn.map(index => fragments[index]).join(""))
+  var problems = List<Problem>()
+  entries = parse(lines, edit problems)
+  written = lines.flat_map(line => tokens.split(line.bytes())).filter_map(token => match token {
+    :word(text) | :quoted(text) | :bad(text) => copy text
+    else => none
+  })
+
+  expect not problems.is_empty() or words_of(:block(entries)) == written
+}
