@@ -16,7 +16,8 @@ Optional<T: Field> is Field {
     if value is :word("none") { return some(none) }
     if T.form() is not :optional { return some(some(try read<T>(value, place, edit problems))) }
     if value is :block([entry]) and entry.key is none {
-      return some(some(try read<T>(entry.value, place, edit problems)))
+      here = Place { ..place, line: entry.line }
+      return some(some(try read<T>(entry.value, here, edit problems)))
     }
 
     problems.push(wrong_type(`none or { a value }`, value, place))

@@ -143,3 +143,11 @@ test "a Map's key may nest as deep as its value, and no deeper" {
   put("a", before + deepest + after)
   expect cited<Map<Nest, Nest>>() == ["a:1 syntax"]
 }
+
+test "a value in an optional's braces is cited where it's written" {
+  put("m", "x = \{\n\ntwo\n}")
+  expect cited<helpers.One<Int??>>() == ["m:3 wrong_type"]
+  put("m", `x = { include a }`)
+  put("a", "\ntwo")
+  expect cited<helpers.One<Int??>>() == ["a:2 wrong_type"]
+}
