@@ -31,3 +31,4 @@
 - A missing field is cited at the line that opens its record, or at line 1. A record's own rule is cited at the first field that it mentions and the file gives.
 - No field is called missing in a block where an include failed, or where an unreadable entry may have been meant for it.
 - Problems are sorted by line, with the method file's first, and then the other files' by name.
+- A mistake that's made twice on a line is listed twice. One in a file that's included twice is listed once, unless it's then about two different fields.

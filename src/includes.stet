@@ -28,7 +28,7 @@ fn resolve(including: Str, name: Str) -> Text? {
 type Depth = Int where 0 <= it <= syntax.max_nesting
 
 // `open_files` are those that are being read, from the method file inward.
-type Expander { open_files: List<Text> = [], problems: List<Problem> = [] }
+type Expander { open_files: List<Text> = [], readings: Int = 0, problems: List<Problem> = [] }
 
 // Says that no entry is an include, in these or in any block of their keys and values, and that
 // those blocks nest at most `room` deep.
@@ -165,7 +165,8 @@ fn Expander.included(
   file = resolve(line.file(), name) else fail Unavailable { why: "it's outside the method folder" }
   if @open_files.has(file) { fail Unavailable { why: "it would include itself" } }
   if depth >= syntax.max_nesting { fail Unavailable { why: too_deep } }
-  entries = @file(source.lines_of(file, read(file)), depth + 1, read)
+  @readings += 1
+  entries = @file(source.lines_of(file, read(file), @readings), depth + 1, read)
   proof more_room_is_enough(entries, syntax.max_nesting - depth - 1)
   entries
 }

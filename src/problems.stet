@@ -41,8 +41,17 @@ pub fn Place.of_item(self, index: Size, line: Line) -> Place {
 // Puts the problems in the order that a reader meets them, with the method file's first. One in a
 // file that's included twice is listed once, unless it's about two different fields.
 pub fn in_order(method_file: Str, problems: [Problem]) -> List<Problem> {
-  var seen = Set<Text>()
-  problems.filter(problem => seen.add("{problem}")).sorted_by(problem => {
+  without_repeats(problems).sorted_by(problem => {
     (problem.line.file() != method_file, problem.line.file(), problem.line.number)
+  })
+}
+
+// Two problems that read the same are both kept if they're from one reading of their file, since
+// the line then has that mistake twice.
+fn without_repeats(problems: [Problem]) -> List<Problem> {
+  var first_readings = Map<Text, Int>()
+  problems.filter(problem => {
+    reading = source.reading_of(problem.line)
+    first_readings.get_or_insert("{problem}", reading) == reading
   })
 }

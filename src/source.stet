@@ -2,7 +2,7 @@
 // whatever cites one can't point past the end.
 
 // Lines are kept as bytes, so that a comment in another encoding does no harm.
-type Source { name: Text, lines: List<List<u8>> }
+type Source { name: Text, reading: Int, lines: List<List<u8>> }
 
 // One line of a method file, or of a file that it includes. Lines are numbered from 1.
 pub type Line { source: Frozen<Source>, pub readonly number: Int }
@@ -10,6 +10,9 @@ pub type Line { source: Frozen<Source>, pub readonly number: Int }
 
 // Returns the name of the file that this line is in.
 pub fn Line.file(self) -> Str { @source.name }
+
+// Tells apart the copies of a line whose file is included more than once.
+pub fn reading_of(line: Line) -> Int { line.source.reading }
 
 // Returns the line as it's written, without its line ending.
 pub fn Line.bytes(self) -> [u8] {
@@ -22,13 +25,13 @@ pub Line is Shown {
   fn text(self) -> Text { "{@file()}:{@number}" }
 }
 
-// Splits a file at each LF or CR LF.
-pub fn lines_of(name: Str, contents: [u8]) -> List<Line> {
+// Splits a file at each LF or CR LF. `reading` counts the files that were included up to this one.
+pub fn lines_of(name: Str, contents: [u8], reading: Int = 0) -> List<Line> {
   claim result.size == contents.lines().size
   claim every index, line in result {
     line.number == index + 1 and line.file() == name and line.bytes() == contents.lines()[index]
   }
 
-  source = Frozen.of(Source { name, lines: contents.lines().map(line => copy line) })
+  source = Frozen.of(Source { name, reading, lines: contents.lines().map(line => copy line) })
   List.filled_by(source.lines.size, index => Line { source, number: index + 1 })
 }

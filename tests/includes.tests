@@ -151,3 +151,9 @@ test "a value in an optional's braces is cited where it's written" {
   put("a", "\ntwo")
   expect cited<helpers.One<Int??>>() == ["a:2 wrong_type"]
 }
+
+test "a mistake that's made twice on a line is listed twice, however often its file is included" {
+  put("m", "adducts = \{ include a }\nfallback = \{ include a }")
+  put("a", `{ name =, charge = }`)
+  expect report("m") == List.filled(2, "a:1: there's no value after the =")
+}
