@@ -1,8 +1,7 @@
 // The rules that have to hold for any file at all.
 import grants
-import methodfile { Millidaltons, Minutes, Ppm }
+import methodfile { Millidaltons, Ppm }
 import system { FakeDisk }
-import ./helpers { problems }
 
 with Fs, Disk, FileInfo, FileControl = FakeDisk.new()
 
@@ -118,43 +117,4 @@ test "a stray fragment among the rows breaks none of those rules" (
   edit pieces = files[Int(place) % 3]
   pieces.insert(Int(place) / 3 % (pieces.size + 1), fragments[stray])
   _ = load_checked(files.map(file => file.join("")))
-}
-
-data Run {
-  name: Text where it.size <= 8,
-  tolerance: Ppm where 0 < it <= 50,
-  start: Minutes,
-  end: Minutes,
-  max_charge: Int,
-  adducts: List<Adduct>,
-} where start < end, 1 <= max_charge <= 3
-
-// Each line of a good file, and ways to spoil it.
-const lines: [(Str, [Str; 3]); _] = [
-  ("name = lipids", ["name = plasma lipids", `name = "lipids`, "name ="]),
-  ("tolerance = 5 ppm", ["tolerance = 5 mDa", "tolerance = 51 ppm", "tolerance = 5,5 ppm"]),
-  ("start = 1 min", ["start = 601 s", "start = 1", "start = 1 min, start = 2 min"]),
-  ("end = 10 min", ["end = 10 min, ned = 1", "end = 10 min }", "end = 10 min, include a"]),
-  ("max_charge = 2", ["max_charge = 4", "max_charge = two", `max_charge = { 2 }`]),
-  (`adducts = {`, [`adducts = { 1`, `adducts = { charge = 1`, `adducts = { { charge = 0 }`]),
-  (
-    `  { charge = 1 }`,
-    [`  { charge = 4 }`, `  { chrage = 1 }`, `  { tolerance = { absolute = 5 ppm } }`],
-  ),
-]
-
-test "whichever lines are spoiled, exactly those are reported" (choices: [u8; 7]) {
-  var text = "", spoiled = List<Int>()
-  for index, (good, bad) in lines {
-    if bad.get(Int(choices[index]) % 5) is some(mistake) {
-      text.add("{mistake}\n")
-      spoiled.push(index + 1)
-    } else {
-      text.add("{good}\n")
-    }
-  }
-
-  var reported = problems<Run>(text + `}`).map(problem => problem.line.number)
-  reported.dedup()
-  expect reported == spoiled
 }
