@@ -98,6 +98,8 @@ pub fn to_text<T: Field>(record: T) -> Text fails WriteError {
 
 fn fill<T: Field>(name: Str, contents: [u8], read: fn(Str) -> List<u8> fails Unavailable) -> T
     fails Error {
+  claim if fails :refused(report) { not report.is_empty() }
+
   _ = fields.is_whole_file<T>
   lines = source.lines_of(name, contents)
   first = lines.first() else fail :empty(name)

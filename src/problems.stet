@@ -41,6 +41,9 @@ pub fn Place.of_item(self, index: Size, line: Line) -> Place {
 // Puts the problems in the order that a reader meets them, with the method file's first. One in a
 // file that's included twice is listed once, unless it's about two different fields.
 pub fn in_order(method_file: Str, problems: [Problem]) -> List<Problem> {
+  // Whatever was found is still said.
+  claim every problem in problems { is_said(problem, result) }
+
   without_repeats(problems).sorted_by(problem => {
     (problem.line.file() != method_file, problem.line.file(), problem.line.number)
   })
@@ -49,9 +52,33 @@ pub fn in_order(method_file: Str, problems: [Problem]) -> List<Problem> {
 // Two problems that read the same are both kept if they're from one reading of their file, since
 // the line then has that mistake twice.
 fn without_repeats(problems: [Problem]) -> List<Problem> {
-  var first_readings = Map<Text, Int>()
-  problems.filter(problem => {
+  claim every problem in problems { is_said(problem, result) }
+
+  var first_readings = Map<Wording, Int>(), kept = List<Problem>()
+  for index, problem in problems {
+    invariant every done in problems[..index] { is_said(done, kept) }
+    invariant every known, _ in first_readings {
+      any said in kept { wording(said) == known }
+    }
+
     reading = source.reading_of(problem.line)
-    first_readings.get_or_insert("{problem}", reading) == reading
-  })
+    if first_readings.get_or_insert(wording(problem), reading) == reading { kept.push(problem) }
+  }
+
+  kept
+}
+
+type Wording = (Str, Int, Str, Str)
+
+fn wording(problem: Problem) -> Wording {
+  (problem.line.file(), problem.line.number, problem.field, problem.message)
+}
+
+spec fn is_said(problem: Problem, report: [Problem]) -> Bool {
+  any said in report {
+    said.line.file() == problem.line.file()
+      and said.line.number == problem.line.number
+      and said.field == problem.field
+      and said.message == problem.message
+  }
 }
