@@ -62,9 +62,9 @@ fn whole(text: Str) -> i128? {
   if digits.is_empty() { return 0 }
 
   // No type here has more digits than this, and a huge exponent mustn't be written out.
-  if zeros < 0 or zeros > 20 { return none }
-  size = i128(try (digits + "0".repeat(zeros)).to_u64())
-  if written.is_negative { -size } else { size }
+  if zeros < 0 or zeros > 39 { return none }
+  sign = if written.is_negative { "-" } else { "" }
+  i128.parse("{sign}{digits}{"0".repeat(zeros)}") catch _ { none }
 }
 
 Int is Scalar {
@@ -85,6 +85,11 @@ i16 is Scalar {
 i32 is Scalar {
   expected = "a whole number from -2147483648 to 2147483647"
   fn parse(text: Str) -> i32? { i32.of(try whole(text)) }
+}
+
+i128 is Scalar {
+  expected = "a whole number that fits in 128 bits"
+  fn parse(text: Str) -> i128? { whole(text) }
 }
 
 u8 is Scalar {

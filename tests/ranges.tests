@@ -71,6 +71,18 @@ test "a record loads exactly when it's in range" (low: i8, high: i8, end: i8) {
   }
 }
 
+const max_charge = 6
+
+data Wide { count: i128, charge: Int, other: Int } where count <= 5, charge <= max_charge
+
+test "an i128's range doesn't wait for the other fields, and nor does a constant's" {
+  expect messages<Wide>("count = 6, charge = 7") == [
+    "m:1: other: is missing",
+    "m:1: count: must be at most 5, but is 6",
+    "m:1: charge: must be at most 6, but is 7",
+  ]
+}
+
 type Claimed { n: Int } where n >= 0
   claim @n != 7
 

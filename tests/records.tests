@@ -53,6 +53,15 @@ test "a whole number has to fit its type" {
   expect refusal<u8>("256") == `expected a whole number from 0 to 255, but found "256"`
 }
 
+test "an i128 is a whole number like any other" {
+  expect value<i128>(each("1e3", "+1000.0")) == 1000
+  expect value<i128>("-170141183460469231731687303715884105728") == i128.min_value()
+  expect value<i128>("1e38") == 100_000_000_000_000_000_000_000_000_000_000_000_000
+  written = each("170141183460469231731687303715884105728", "1e39", "0.5")
+  expect refusal<i128>(written)
+    == "expected a whole number that fits in 128 bits, but found \"{written}\""
+}
+
 test "a float may be infinite, but not a NaN or too large" {
   expect value<F64>("-inf") == -F64.infinity() and value<F32>("0.1") == 0.1
   expect refusal<F64>(each("nan", "1e999")) != "" and refusal<F32>("1e39") != ""
