@@ -83,7 +83,7 @@ fn Expander.file(
   depth: Depth,
   read: fn(Str) -> List<u8> fails Unavailable,
 ) -> List<Entry> {
-  decreases (syntax.max_nesting - depth, 3)
+  decreases 3 * (syntax.max_nesting - depth) + 3
   claim are_expanded(result, syntax.max_nesting - depth)
 
   first = lines.first() else return []
@@ -100,7 +100,7 @@ fn Expander.entries(
   depth: Depth,
   read: fn(Str) -> List<u8> fails Unavailable,
 ) -> List<Entry> {
-  decreases (syntax.max_nesting - depth, 2)
+  decreases 3 * (syntax.max_nesting - depth) + 2
   claim are_expanded(result, syntax.max_nesting - depth)
 
   var expanded = List<Entry>()
@@ -138,7 +138,7 @@ fn Expander.value(
   depth: Depth,
   read: fn(Str) -> List<u8> fails Unavailable,
 ) -> Value {
-  decreases (syntax.max_nesting - depth, 1)
+  decreases 3 * (syntax.max_nesting - depth) + 1
   claim is_expanded(result, syntax.max_nesting - depth)
   claim if result is :include(_) { (old value) is :include(_) }
 
@@ -159,7 +159,7 @@ fn Expander.included(
   depth: Depth,
   read: fn(Str) -> List<u8> fails Unavailable,
 ) -> List<Entry> fails Unavailable {
-  decreases (syntax.max_nesting - depth, 1)
+  decreases 3 * (syntax.max_nesting - depth) + 1
   claim if succeeds { are_expanded(result, syntax.max_nesting - depth) }
 
   file = resolve(line.file(), name) else fail Unavailable { why: "it's outside the method folder" }

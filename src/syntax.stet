@@ -52,6 +52,8 @@ type Parser {
 }
 
 pub fn parse(lines: [Line], edit problems: List<Problem>) -> List<Entry> {
+  claim terminates
+
   first = lines.first() else return []
   rows = lines.map(line => tokens.split(without_mark(line)))
   var parser = Parser { current: Level { opened: first }, unpaired: count_unpaired(rows) }
@@ -138,6 +140,8 @@ fn Parser.add_piece(edit self, line: Line, take piece: Piece) {
 }
 
 fn Parser.close_block(edit self) {
+  claim @outer.size < (old @outer).size
+
   @end_entry()
   parent = @outer.pop() else panic("no block is open")
   Level { opened, entries, .. } = replace(edit @current, parent)
@@ -145,6 +149,8 @@ fn Parser.close_block(edit self) {
 }
 
 fn Parser.abandon_block(edit self) {
+  claim @outer.size < (old @outer).size
+
   @refuse(copy @current.opened, `this { is never closed`)
   @close_block()
   @end_entry()

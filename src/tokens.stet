@@ -51,6 +51,9 @@ fn next_token(edit input: scan.Scanner) -> Token? {
 }
 
 fn word(edit input: scan.Scanner) -> Token {
+  require input.rest.size > 0 and not word_ends.has(input.rest[0])
+  claim input.remaining() < (old input).remaining()
+
   var text = ""
   loop {
     text.add(input.eat_until_one_of(word_ends))
@@ -79,6 +82,8 @@ fn starts_with_joining_comma(rest: Str) -> Bool {
 }
 
 fn rest_of_quoted(edit input: scan.Scanner) -> Token {
+  claim input.remaining() <= (old input).remaining()
+
   var text = "", has_bad_escape = false
   loop {
     text.add(input.eat_until_one_of(quote_or_escape))
@@ -96,6 +101,8 @@ fn rest_of_quoted(edit input: scan.Scanner) -> Token {
 
 // Reads what follows a backslash.
 fn escaped(edit input: scan.Scanner) -> Char? {
+  claim input.remaining() <= (old input).remaining()
+
   match try input.next() {
     '\\' => '\\'
     '"' => '"'

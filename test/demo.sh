@@ -1,5 +1,6 @@
 #!/bin/sh
-# Runs the demo on real files: its samples, a link out of the folder, and a very long list.
+# Runs the demo on real files: its samples, a link out of the folder, a very long list, and very
+# deep nesting.
 set -e
 work=$(mktemp -d)
 trap 'rm -rf "$work"' EXIT
@@ -43,3 +44,13 @@ test "$(./demo methods lipids.method | grep -c shift)" = 200001
 seq 200000 | sed 's/.*/{ name = [M+&]+, shift = & ppm, charge = 7 }/' > "$list"
 refuse lipids.method
 test "$(wc -l < refusal.txt)" -eq 400000
+
+# Prints the character $1 a million times.
+million() { head -c 1000000 /dev/zero | tr '\0' "$1"; }
+
+# The nesting is in a value, and then in a key.
+for after in '' ' = 1'; do
+  { million '{'; million '}'; echo "$after"; } > "$list"
+  refuse lipids.method
+  grep -qx 'lists/positive.adducts:1: blocks and includes can only be nested 100 deep' refusal.txt
+done

@@ -6,7 +6,12 @@ work=$(mktemp -d)
 trap 'rm -rf "$work"' EXIT
 cd "$work"
 head -n 1 "$package/package.stet" > package.stet
-stet add "$package" lab/methodfile
+stet add "$package" lab/methodfile > added.txt 2>&1
+
+# README.md quotes all that `stet add` says could panic or hang.
+risks=$(sed -n 's/^`lab.methodfile` has \(.*could panic[^.]*\)\..*/\1/p' added.txt)
+test -n "$risks" && grep -qF "\"$risks\"" "$package/README.md" || { cat added.txt; exit 1; }
+
 echo '  may use files.read' >> package.stet
 mkdir src
 
