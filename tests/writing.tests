@@ -132,3 +132,42 @@ test "nothing is written that's too deep to load" {
   expect reads_back(chain(100))
   expect methodfile.to_text(chain(101)) fails :too_deep
 }
+
+type Nest =
+  | leaf
+  | alone(Nest)
+  | several(Nest, Int)
+  | in_list(List<Nest>)
+  | in_array([Nest; 1])
+  | in_tuple((Nest, Int))
+  | in_optional(Nest??)
+  | in_value(Map<Int, Nest>)
+  | in_key(Map<List<Int>, Int>)
+
+// Returns how deep the blocks of the text nest.
+fn nesting(text: Str) -> Int {
+  var depth = 0, deepest = 0
+  for char in text.chars {
+    if char == '{' { depth += 1 } else if char == '}' { depth -= 1 }
+    deepest = max(deepest, depth)
+  }
+
+  deepest
+}
+
+test "every kind of block counts as deep when it's written as when it's loaded" {
+  var nest: Nest = each(
+    :alone(:leaf),
+    :several(:leaf, 1),
+    :in_list([:alone(:leaf)]),
+    :in_array([:alone(:leaf)]),
+    :in_tuple((:alone(:leaf), 1)),
+    :in_optional(some(some(:alone(:leaf)))),
+    :in_value(Map.of_pairs([(1, Nest.alone(:leaf))])),
+    :in_key(Map.of_pairs([([1].list(), 1)])),
+  )
+  for _ in nesting(methodfile.to_text(One { x: nest }))..100 { nest = :alone(nest) }
+  expect nesting(methodfile.to_text(One { x: nest })) == 100
+  expect reads_back(One { x: nest })
+  expect methodfile.to_text(One { x: Nest.alone(nest) }) fails :too_deep
+}
