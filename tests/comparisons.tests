@@ -70,3 +70,43 @@ test "every collection's size can be compared, and so can a Decimal" {
     "m:1: shift: must be above 0.5, but is 0.50",
   ]
 }
+
+data Operators { a: Int, b: Int, other: Int } where a < b, a <= b, a == b, a != b, a >= b, a > b
+
+test "each operator is judged as Stet judges it" {
+  (a, b) = (each(0..=2), 1)
+  outcomes = [
+    ("<", a < b),
+    ("<=", a <= b),
+    ("==", a == b),
+    ("!=", a != b),
+    (">=", a >= b),
+    (">", a > b),
+  ]
+  expect messages<Operators>("a = {a}, b = {b}")[1..]
+    == outcomes.filter_map(((operator, holds)) => {
+      if holds {
+        none
+      } else {
+        "m:1: a: must meet `a {operator} b`, but a is {a} and b is {b}"
+      }
+    })
+}
+
+data Floats { low: F64, high: F64, other: Int } where low >= 0, low < high
+
+test "a float is judged by the value that it would have" {
+  expect summary<Floats>("low = -inf, high = inf") == ["1 other missing_field", "1 low unmet_rule"]
+  expect summary<Floats>("low = 1, high = 1.00000000000000000001")
+    == ["1 other missing_field", "1 low unmet_rule"]
+}
+
+data Times { a: Duration, b: Duration, c: Duration, d: Duration, e: Duration, other: Int }
+  where a <= 2us, b <= 2ms, c <= 2s, d <= 2m, e <= 2h
+
+test "a Duration's bound is exact, however it's spelled" {
+  expect summary<Times>("a = 0.000002 s, b = 0.002 s, c = 2 s, d = 120 s, e = 7200 s").size == 1
+  expect summary<Times>(
+    "a = 0.000003 s, b = 0.002001 s, c = 2.000001 s, d = 121 s, e = 7201 s"
+  )[1..] == "abcde".char_list().map(field => "1 {field} unmet_rule")
+}

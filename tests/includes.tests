@@ -157,3 +157,35 @@ test "a mistake that's made twice on a line is listed twice, however often its f
   put("a", `{ name =, charge = }`)
   expect report("m") == List.filled(2, "a:1: there's no value after the =")
 }
+
+test "max_bytes limits the method file too" {
+  put("m", `adducts = {}`)
+  expect report("m", max_bytes: 12).is_empty()
+  expect methodfile.load<Method>(grants.readable("lab"), "m", max_bytes: 11) fails :unreadable(_)
+}
+
+type Gate = everything | between(start: Int, end: Int)
+data Span { start: Int = 5, end: Int } where start < end
+type Several = List<Int> where it.size >= 2
+
+test "nothing is said about what a lost include or an unreadable entry may have held" {
+  (lost, kind) = each(("include gone", "include"), (`"\q"`, "syntax"))
+  put("m", "x = \{ {lost} }")
+  expect cited<helpers.One<Gate>>() == ["m:1 {kind}"]
+  expect cited<helpers.One<Several>>() == ["m:1 {kind}"]
+  expect cited<helpers.One<[Int; 2]>>() == ["m:1 {kind}"]
+  expect cited<helpers.One<Map<Int, Int>>>() == ["m:1 {kind}"]
+  put("m", "{lost}, end = 1")
+  expect cited<Span>() == ["m:1 {kind}"]
+  put("m", `x = { between = "\q" }`)
+  expect cited<helpers.One<Gate>>() == ["m:1 syntax"]
+}
+
+test "a file that's included twice keeps each of a line's problems, once" {
+  put("m", "adducts = \{ include a }\nfallback = \{ include a }")
+  put("a", "include gone, include ../secret")
+  expect report("m") == [
+    `a:1: can't include "gone": gone: no such file or folder`,
+    `a:1: can't include "../secret": it's outside the method folder`,
+  ]
+}

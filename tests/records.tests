@@ -107,3 +107,8 @@ test "a field that its type's line skips is neither read nor written" {
   expect methodfile.to_text(cached) == "mode = negative\nname = a\n"
   expect summary<Cached>("name = a, mode = negative, hits = 1") == ["1  unknown_field"]
 }
+
+test "a Char takes one character, and doesn't drop the rest" {
+  expect value<Char>("µ") == 'µ'
+  expect refusal<Char>(each("ab", `""`)).starts_with("expected one character")
+}

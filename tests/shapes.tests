@@ -23,6 +23,13 @@ test "each bad value of a case is reported" {
     == ["1 x.between.start wrong_type", "1 x.between.end wrong_type"]
 }
 
+type Triple = of(Int, Int, Int)
+
+test "so is each bad value after the second" {
+  expect summary<One<Triple>>(`x = { of = { a, b, c } }`)
+    == ["1 x.of[1] wrong_type", "1 x.of[2] wrong_type", "1 x.of[3] wrong_type"]
+}
+
 test "a tuple's values go by position" {
   expect value<(Text, Int)>(`{ [M+H]+, 1 }`) == ("[M+H]+", 1)
   expect summary<One<(Int, Int)>>(`x = { 1 }`) == ["1 x[2] missing_field"]

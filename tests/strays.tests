@@ -99,3 +99,8 @@ type Stray = Int where 0 <= it < strays.size
 test "so is one that's added to any record's file" (stray: Stray, record: Blocks) {
   expect_to_count(strays[stray], record)
 }
+
+test "what follows an include's name is refused" {
+  text = each(`include "a" "b"`, `include "a" b`, `include a "b"`, `include "a" {}`)
+  expect block_summary<List<Int>>([text]).has("2  syntax")
+}

@@ -95,6 +95,13 @@ test "no place for ppm takes a mass, or a number alone" {
   expect kinds<Everywhere<WholePpm>>(text) == [:wrong_unit]
 }
 
+test "a wrong unit is cited at its own line, wherever it is" {
+  place = each(1..=places)
+  text = with_units(at => if at == place { "mDa" } else { "ppm" })
+  found = problems<Everywhere<WholePpm>>(text.replace(`{ `, "\{\n").replace(", ", "\n"))
+  expect found is [problem] and problem.line.bytes().contains("mDa")
+}
+
 test "a wrong unit in one place hides none in another" {
   expect kinds<Everywhere<WholePpm>>(with_units(_ => "mDa")) == List.filled(places, :wrong_unit)
 }
