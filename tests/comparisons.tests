@@ -96,7 +96,8 @@ test "each operator is judged as Stet judges it" {
 data Floats { low: F64, high: F64, other: Int } where low >= 0, low < high
 
 test "a float is judged by the value that it would have" {
-  expect summary<Floats>("low = -inf, high = inf") == ["1 other missing_field", "1 low unmet_rule"]
+  expect messages<Floats>("low = -inf, high = inf")
+    == ["m:1: other: is missing", "m:1: low: must be at least 0, but is -Infinity"]
   expect summary<Floats>("low = 1, high = 1.00000000000000000001")
     == ["1 other missing_field", "1 low unmet_rule"]
 }
