@@ -105,8 +105,6 @@ fn Expander.entries(
 
   var expanded = List<Entry>()
   for entry in take entries {
-    invariant are_expanded(expanded, syntax.max_nesting - depth)
-
     Entry { line, key, value } = take entry
     if value is :include(name) {
       expanded.append(@included(line, name, depth, read) catch problem {

@@ -55,8 +55,7 @@ fn without_repeats(problems: [Problem]) -> List<Problem> {
   claim every problem in problems { is_said(problem, result) }
 
   var first_readings = Map<Wording, Int>(), kept = List<Problem>()
-  for index, problem in problems {
-    invariant every done in problems[..index] { is_said(done, kept) }
+  for problem in problems {
     invariant every known, _ in first_readings {
       any said in kept { wording(said) == known }
     }

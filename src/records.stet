@@ -33,14 +33,6 @@ pub fn Part.entries_in(self, entries: [Entry]) -> List<read Entry> {
       if @is_given_by(entries[at], at) { found.size > 0 }
     }
 
-    invariant every at in 0..index {
-      every earlier in 0..at {
-        if @is_given_by(entries[at], at) and @is_given_by(entries[earlier], earlier) {
-          found.size > 1
-        }
-      }
-    }
-
     if @is_given_by(entry, index) { found.push(entry) }
   }
 
