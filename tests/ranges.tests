@@ -89,3 +89,10 @@ type Claimed { n: Int } where n >= 0
 Claimed is methodfile.Field { may read, build }
 
 test "a type's claims are tested too" { expect summary<Claimed>("n = 7") == ["1 n unmet_rule"] }
+
+data Proton { mass: F32, other: Int } where mass >= 1.007276467
+
+test "a float that's written as its own bound is in range, whatever else is wrong" {
+  expect summary<Proton>("mass = 1.007276467, other = 1").is_empty()
+  expect messages<Proton>("mass = 1.007276467") == ["m:1: other: is missing"]
+}
