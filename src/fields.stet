@@ -4,6 +4,7 @@ part collections
 
 import decimal
 import type_parts { Array, Each, Optional, Refused, Unmet }
+import ./amounts { Amount }
 import ./printer { Row, WriteError, Written }
 import ./problems { Place, Problem }
 import ./records { Part }
@@ -124,11 +125,16 @@ fn measure_default<T: Field>(default: T, path: [Str]) -> Measure? {
   measure<T>(entry.value, path)
 }
 
-// `number` is the value's text, or that of the float which it was rounded to.
-fn measure_number(value: Value, number: Str, path: [Str]) -> Measure? {
+// `number` is how a message shows the amount, unless it was written with a unit.
+fn measure_number(value: Value, take amount: Amount, number: Str, path: [Str]) -> Measure? {
   if not path.is_empty() { return none }
-  found = try rules.number(number)
-  if value is :amount(_, unit, written) { Measure { ..found, written, unit } } else { found }
+  if value is :amount(_, unit, written) { return Measure { amount, written, unit } }
+  Measure { amount, written: number }
+}
+
+fn measure_exact(value: Value, path: [Str]) -> Measure? {
+  text = try value.text()
+  measure_number(value, try amounts.exact(text), text, path)
 }
 
 fn describe(value: Value) -> Text {
@@ -178,7 +184,8 @@ every Scalar is Field {
   fn measure(value: Value, path: [Str]) -> Measure? {
     text = try value.text()
     if Self.is_number {
-      return measure_number(value, if Self.parse(text) is some(n) { "{n}" } else { text }, path)
+      number = if Self.parse(text) is some(parsed) { "{parsed}" } else { text }
+      return measure_number(value, try Self.amount(text), number, path)
     }
 
     match path {
@@ -199,9 +206,7 @@ every Decimal is Field {
 
   fn form() -> Form { :number }
 
-  fn measure(value: Value, path: [Str]) -> Measure? {
-    measure_number(value, try value.text(), path)
-  }
+  fn measure(value: Value, path: [Str]) -> Measure? { measure_exact(value, path) }
 }
 
 Duration is Field {
@@ -223,9 +228,7 @@ Duration is Field {
 
   fn form() -> Form { :number }
 
-  fn measure(value: Value, path: [Str]) -> Measure? {
-    measure_number(value, try value.text(), path)
-  }
+  fn measure(value: Value, path: [Str]) -> Measure? { measure_exact(value, path) }
 }
 
 every FromText is Field {

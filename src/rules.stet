@@ -5,24 +5,14 @@
 // judged here from what the file says. Nothing here can let a value through, or refuse a good one.
 import decimal { Unbounded }
 import type_parts { End, Range, Rule }
+import ./amounts { Amount }
 import ./units { Unit }
 
 // A number that a condition is about, such as a field's value or a list's size.
-pub data Measure { amount: Unbounded, written: Text, unit: Unit? = none }
+pub data Measure { amount: Amount, written: Text, unit: Unit? = none }
 
 pub fn count(size: Int) -> Measure {
-  Measure { amount: Unbounded.of_int(size), written: "{size}" }
-}
-
-pub fn number(text: Str) -> Measure? {
-  amount = match text.bytes.to_inf_or_nan() {
-    // This is beyond any bound that a type can have.
-    some(infinity) if not infinity.is_nan() =>
-      Unbounded.read(if infinity > 0 { "1e999" } else { "-1e999" })
-    else => Unbounded.read(text)
-  }
-
-  Measure { amount: try amount, written: text }
+  Measure { amount: :exact(Unbounded.of_int(size)), written: "{size}" }
 }
 
 // `source` is the condition, and `message` is for the chemist.
@@ -72,7 +62,7 @@ fn missed_range(rule: Rule, measure: fn([Str]) -> Measure?) -> Text? {
 fn is_past(found: Measure, end: End?, side: Int) -> Bool {
   some(bound) = end else return false
   limit = literal(bound.words) else return false
-  order = found.amount.compare(limit)
+  order = found.amount.compare(:exact(limit))
   order == side or (order == 0 and bound.is_open)
 }
 
@@ -142,7 +132,7 @@ fn false_comparison(rule: Rule, measure: fn([Str]) -> Measure?) -> Text? {
 }
 
 fn operand(word: Str, measure: fn([Str]) -> Measure?) -> Measure? {
-  if literal(word) is some(amount) { return Measure { amount, written: word } }
+  if literal(word) is some(amount) { return Measure { amount: :exact(amount), written: word } }
   measure(word.trim_prefix("@").split('.').list())
 }
 

@@ -1,5 +1,6 @@
 // The types whose values are one word of a file.
 import decimal
+import ./amounts { Amount }
 
 pub trait Scalar: Owned + Shown {
   // Completes "expected …".
@@ -9,6 +10,9 @@ pub trait Scalar: Owned + Shown {
 
   // Says whether `parse` gives this value back from its text.
   reads_back(self) -> Bool uses nothing { true }
+
+  // Returns the number that a condition would compare, if the type is a number.
+  amount(text: Str) -> Amount? uses nothing { amounts.exact(text) }
 }
 
 Text is Scalar {
@@ -46,12 +50,14 @@ fn infinity(text: Str) -> F64? {
 F64 is Scalar {
   expected = "a number"
   fn parse(text: Str) -> F64? { text.to_float() else infinity(text) }
+  fn amount(text: Str) -> Amount? { :double(try Scalar.parse<F64>(text)) }
   fn reads_back(self) -> Bool { not @is_nan() }
 }
 
 F32 is Scalar {
   expected = "a number"
   fn parse(text: Str) -> F32? { text.to_f32() else F32(try infinity(text)) }
+  fn amount(text: Str) -> Amount? { :single(try Scalar.parse<F32>(text)) }
   fn reads_back(self) -> Bool { not @is_nan() }
 }
 
