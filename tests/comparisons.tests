@@ -111,3 +111,17 @@ test "a Duration's bound is exact, however it's spelled" {
     "a = 0.000003 s, b = 0.002001 s, c = 2.000001 s, d = 121 s, e = 7201 s"
   )[1..] == "abcde".char_list().map(field => "1 {field} unmet_rule")
 }
+
+data Gradient { start: Minutes, end: Minutes } where 0 <= start < end <= 60
+
+test "a rule is cited at the field that breaks it, and not at a good one that it mentions" {
+  expect messages<Gradient>("start = 1 min\nend = 70 min")
+    == ["m:2: end: must meet `0 <= start < end <= 60`, but end is 70 min"]
+}
+
+data Washed { window: Window = Window { end: 10 }, end: Minutes, limit: Minutes }
+  where window.end <= limit, window.end * 2 <= limit
+
+test "nor is it cited at a field that only shares its name with one that it mentions" {
+  expect summary<Washed>("end = 1 min\nlimit = {each(9, 19)} min") == ["2 limit unmet_rule"]
+}
