@@ -1,5 +1,5 @@
 import methodfile { Minutes, Ppm }
-import ./helpers { messages, refusal, summary }
+import ./helpers { messages, problems, refusal, summary }
 
 data Window { start: Minutes = 2, end: Minutes } where 0 <= start < end
 
@@ -124,4 +124,23 @@ data Washed { window: Window = Window { end: 10 }, end: Minutes, limit: Minutes 
 
 test "nor is it cited at a field that only shares its name with one that it mentions" {
   expect summary<Washed>("end = 1 min\nlimit = {each(9, 19)} min") == ["2 limit unmet_rule"]
+}
+
+type Small = Int where -1 <= it <= 4
+
+data Chained { a: Int, b: Int, c: Int, d: Int } where 0 <= a < b <= 3 and c != 1 and 1 <= d
+
+test "whichever comparisons are false, the line that's cited has a number from one of them" (
+  numbers: [Small; 4],
+  first: u8,
+) {
+  [a, b, c, d] = numbers
+  fields = [("a", a, a < 0 or a >= b), ("b", b, a >= b or b > 3), ("c", c, c == 1), ("d", d, d < 1)]
+  lines = List.filled_by(4, index => fields[(Int(first) + index) % 4])
+  found = problems<Chained>(lines.map(((name, number, _)) => "{name} = {number}").join("\n"))
+  expect found.size == if lines.any(line => line.2) { 1 } else { 0 }
+  for problem in found {
+    (name, _, is_at_fault) = lines[problem.line.number - 1]
+    expect is_at_fault and problem.field == name
+  }
 }
