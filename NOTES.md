@@ -28,7 +28,7 @@
 - An empty method file is refused even if every field has a default. An empty included file adds nothing.
 - `include` works in any block, and at the top of a file. A file can't include itself, even through others, or name an absolute path.
 - Blocks and includes together may nest 100 deep.
-- A missing field is cited at the line that opens its record, or at line 1. A record's own rule is cited at the first field that it mentions and the file gives.
+- A missing field is cited at the line that opens its record, or at line 1. A record's own rule is cited at the first field that the file gives and that's in one of its false comparisons. If it isn't a plain comparison, any field that it mentions will do.
 - No field is called missing in a block where an include failed, or where an unreadable entry may have been meant for it.
 - Problems are sorted by line, with the method file's first, and then the other files' by name.
 - A mistake that's made twice on a line is listed twice. One in a file that's included twice is listed once, unless it's then about two different fields.

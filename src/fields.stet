@@ -327,7 +327,7 @@ every record of Field is Field {
     if built is not none { return built }
     for broken in rules.broken(Self.facts.rules, unmet, path => Self.measure(value, path)) {
       problems.push(
-        records.place_of_rule(broken.source, entries, place).problem(:unmet_rule, broken.message)
+        records.place_of_rule(broken.fields, entries, place).problem(:unmet_rule, broken.message)
       )
     }
 

@@ -82,11 +82,9 @@ pub fn refuse_strays(parts: [Part], entries: [Entry], place: Place, edit problem
   }
 }
 
-const not_in_names = ascii_set_where(c => c is not 'a'..='z' | 'A'..='Z' | '0'..='9' | '_')
-
-// A record's rule is blamed on the first field that it mentions and that the file gives.
-pub fn place_of_rule(source: Str, entries: [Entry], record: Place) -> Place {
-  for name in source.split_in(not_in_names) {
+// A record's rule is cited at the first of the fields at fault that the file gives.
+pub fn place_of_rule(fields: [Text], entries: [Entry], record: Place) -> Place {
+  for name in fields {
     if entries.first_where(entry => entry.key?.text() == name) is some(entry) {
       return record.of_field(name, entry.line)
     }

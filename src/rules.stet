@@ -15,32 +15,43 @@ pub fn count(size: Int) -> Measure {
   Measure { amount: :exact(Unbounded.of_int(size)), written: "{size}" }
 }
 
-// `source` is the condition, and `message` is for the chemist.
-pub data Broken { source: Str, message: Text }
+// `fields` are those at fault, or all that the condition mentions if that isn't known. `message` is
+// for the chemist.
+pub data Broken { fields: List<Text>, message: Text }
 
 // `unmet` is the rule that Stet found false, if it could try them. `measure` is given an operand
 // such as `it` or `adducts.size`, split at its dots, and returns none if that isn't known.
 pub fn broken(rules: [Rule], unmet: Int?, measure: fn([Str]) -> Measure?) -> List<Broken> {
-  from rules
-
   var found = List<Broken>()
   for index, rule in rules {
     if unmet is some(first) and index < first { continue }
-    if (missed_range(rule, measure) else false_comparison(rule, measure)) is some(why) {
-      message = if rule.message is some(own) { "{why} ({own})" } else { why }
-      found.push(Broken { source: rule.source, message })
+    if (missed_range(rule, measure) else false_comparison(rule, measure)) is some(judged) {
+      own = if rule.message is some(message) { " ({message})" } else { "" }
+      found.push(Broken { ..judged, message: judged.message + own })
     } else if unmet == index {
-      found.push(Broken { source: rule.source, message: rule.message else must_meet(rule) })
+      message = rule.message else must_meet(rule)
+      found.push(Broken { fields: fields_in(rule.source), message })
     }
   }
 
   found
 }
 
+const not_in_paths = ascii_set_where(c => c is not 'a'..='z' | 'A'..='Z' | '0'..='9' | '_' | '.')
+
+// Returns the names in some code that could be the record's own fields. So `window.end` gives just
+// `window`.
+fn fields_in(code: Str) -> List<Text> {
+  code.replace("..", " ").split_in(not_in_paths).filter_map(path => {
+    (name, _) = path.trim_prefix("self.").cut('.')
+    if name.is_empty() { none } else { copy name }
+  })
+}
+
 fn must_meet(rule: Rule) -> Text { "must meet `{rule.source.words().list().join(" ")}`" }
 
 // Says how a rule's range is missed. Returns none if it's met, or can't be judged.
-fn missed_range(rule: Rule, measure: fn([Str]) -> Measure?) -> Text? {
+fn missed_range(rule: Rule, measure: fn([Str]) -> Measure?) -> Broken? {
   range = try rule.range
   subject = if range.part.is_empty() { "it" } else { range.part }
   found = try match range.unit {
@@ -50,12 +61,14 @@ fn missed_range(rule: Rule, measure: fn([Str]) -> Measure?) -> Text? {
   }
 
   if not (is_past(found, range.low, -1) or is_past(found, range.high, 1)) { return none }
-  if range.unit is :number {
+  message = if range.unit is :number {
     symbol = if found.unit is some(unit) { " {unit.symbol}" } else { "" }
     "must be {bounds(range, symbol)}, but is {found.written}"
   } else {
     "its number of {range.unit.name} must be {bounds(range, "")}, but is {found.written}"
   }
+
+  Broken { fields: [subject], message }
 }
 
 // `side` is -1 for the low end, and 1 for the high end.
@@ -112,10 +125,10 @@ fn is_comparisons(words: [Str]) -> Bool {
 
 // Says how a rule such as `0 <= start < end` is broken. Returns none if it holds, or can't be
 // judged.
-fn false_comparison(rule: Rule, measure: fn([Str]) -> Measure?) -> Text? {
+fn false_comparison(rule: Rule, measure: fn([Str]) -> Measure?) -> Broken? {
   words = rule.source.words().list()
   if not is_comparisons(words) { return none }
-  var culprits = List<Text>(), is_false = false
+  var culprits = List<Text>(), fields = List<Text>(), is_false = false
   for at in 2..words.size by 2 {
     (left_word, operator, right_word) = (words[at - 2], words[at - 1], words[at])
     outcomes = holds_when(operator) else continue
@@ -124,11 +137,14 @@ fn false_comparison(rule: Rule, measure: fn([Str]) -> Measure?) -> Text? {
     if outcomes[left.amount.compare(right.amount) + 1] { continue }
     is_false = true
     for (word, found) in [(left_word, left), (right_word, right)] {
-      if literal(word) is none { _ = culprits.push_unique("{word} is {found.written}") }
+      if literal(word) is not none { continue }
+      _ = culprits.push_unique("{word} is {found.written}")
+      fields.append(fields_in(word))
     }
   }
 
-  if is_false { "{must_meet(rule)}, but {culprits.join(" and ")}" } else { none }
+  if not is_false { return none }
+  Broken { fields, message: "{must_meet(rule)}, but {culprits.join(" and ")}" }
 }
 
 fn operand(word: Str, measure: fn([Str]) -> Measure?) -> Measure? {

@@ -46,7 +46,10 @@ test "a comparison is reported exactly when it's false, and no other rule is gue
   (a, b) = (each(-2..=2), each(-2..=2))
   var expected: List<Text> = ["1 other missing_field"]
   if not (a <= b) { expected.push("1 a unmet_rule") }
-  if not (a != 1 and b > -1) { expected.push("1 a unmet_rule") }
+  if not (a != 1 and b > -1) {
+    expected.push("1 {if a == 1 { "a" } else { "b" }} unmet_rule")
+  }
+
   expect summary<Compared>("a = {a}, b = {b}") == expected
 }
 
