@@ -96,3 +96,15 @@ test "a float that's written as its own bound is in range, whatever else is wron
   expect summary<Proton>("mass = 1.007276467, other = 1").is_empty()
   expect messages<Proton>("mass = 1.007276467") == ["m:1: other: is missing"]
 }
+
+data Ion { charge: Int, grade: Char, limits: (Int, Int), other: Int }
+  where charge is -3..=-1 | 1..=3, 'A' <= grade <= 'C', limits.0 <= limits.1
+
+test "a range is reported at once however it's spelled, and so are a pair's limits" {
+  expect messages<Ion>("charge = 0\ngrade = D\nlimits = \{ 3, 1 }") == [
+    "m:1: other: is missing",
+    "m:1: charge: must meet `charge is -3..=-1 | 1..=3`, but charge is 0",
+    "m:2: grade: must meet `'A' <= grade <= 'C'`, but grade is \"D\"",
+    "m:3: limits: must meet `limits.0 <= limits.1`, but limits.0 is 3 and limits.1 is 1",
+  ]
+}
