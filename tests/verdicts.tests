@@ -45,3 +45,80 @@ type Single = F32 where not it.is_nan()
 test "so are any two floats" (a: Single, b: Real) {
   expect_same_verdict<Widths>("a = {a}, b = {b}")
 }
+
+data Closed { a: Int, other: Int } where a is -1..=2
+data HalfOpen { a: Int, other: Int } where a is -1..2
+data From { a: Int, other: Int } where a is 1..
+data UpTo { a: Int, other: Int } where a is ..=1
+data Either { a: Int, other: Int } where a is -3..=-2 | 0 | 2..4
+data Neither { a: Int, other: Int } where a is not -2 | 0..=2
+data Joined { a: Int, other: Int } where a is -2..=2 and a != 0 and a is not 2
+data BySelf { a: Int, other: Int } where @a > 0 and @a < 3
+data Waited { a: Duration, other: Int } where a is 1s..=2s
+
+test "a range is judged as Stet judges it, however it's spelled" {
+  text = "a = {each(-4..=4)}"
+  expect_same_verdict<Closed>(text)
+  expect_same_verdict<HalfOpen>(text)
+  expect_same_verdict<From>(text)
+  expect_same_verdict<UpTo>(text)
+  expect_same_verdict<Either>(text)
+  expect_same_verdict<Neither>(text)
+  expect_same_verdict<Joined>(text)
+  expect_same_verdict<BySelf>(text)
+  expect_same_verdict<Waited>("{text} s")
+}
+
+data Letter { a: Char, other: Int } where 'a' <= a < 'µ'
+data Sign { a: Char, other: Int } where a is '+' | '-' | '.' | '|' | '0'..='9'
+
+test "so is a Char's" {
+  text = "a = {each("+", "-", ".", "|", "/", "0", "9", ":", "a", "z", "µ", "é")}"
+  expect_same_verdict<Letter>(text)
+  expect_same_verdict<Sign>(text)
+}
+
+data Pair { a: (Int, Int), other: Int } where 0 <= a.0 < a.1
+data Array { a: [Int; 2], other: Int } where 0 <= a[0] < a[1]
+
+test "so are values that go by their position" {
+  text = "a = \{ {each(-1..=1)}, {each(-1..=1)} }"
+  expect_same_verdict<Pair>(text)
+  expect_same_verdict<Array>(text)
+}
+
+data Counted { a: List<Int>, b: Int, other: Int } where a.size is 1..=2
+data Filled { a: List<Int>, b: Int, other: Int } where not a.is_empty() and b > 0
+data Led { a: List<Int>, b: Int, other: Int } where a.size > 0 and a[0] <= b
+
+test "so are sizes" {
+  text = "a = \{ {"1, ".repeat(each(0..=3))}}, b = {each(0, 1)}"
+  expect_same_verdict<Counted>(text)
+  expect_same_verdict<Filled>(text)
+  expect_same_verdict<Led>(text)
+}
+
+// These can't be judged from the file alone, or not in every case.
+fn expect_no_false_verdict<T: Field>(text: Str) {
+  by_stet = summary<T>("{text}\nother = 1")
+  expect summary<T>(text)[1..].size <= by_stet.size
+}
+
+const highest = 2
+
+data Alternative { a: Int, other: Int } where a is 1..=2 and a > 1 or a is -1
+data ToConstant { a: Int, other: Int } where a is -3 | 0..=verdicts.highest
+data NotConstant { a: Int, other: Int } where a is not -3 | 0..=verdicts.highest
+data Negated { a: Int, other: Int } where not (a is 1..=2 and a > 1)
+data Conditional { a: Int, other: Int } where if a > 0 { a > 1 and a < 3 and a != 0 } else { true }
+data Spaced { a: Char, other: Int } where a is ' ' | '\'' | '0'..='3'
+
+test "no other rule is said to be broken when it isn't" {
+  number = each(-4..=4)
+  expect_no_false_verdict<Alternative>("a = {number}")
+  expect_no_false_verdict<ToConstant>("a = {number}")
+  expect_no_false_verdict<NotConstant>("a = {number}")
+  expect_no_false_verdict<Negated>("a = {number}")
+  expect_no_false_verdict<Conditional>("a = {number}")
+  expect_no_false_verdict<Spaced>("a = {each(`" "`, "'", "0", "4")}")
+}
