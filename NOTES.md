@@ -4,7 +4,7 @@
 - **What does a method file look like?** The spec gives no syntax, so this package has its own, which README.md describes.
 - **Should units that need no mass be converted?** They are: daltons and millidaltons, and seconds and minutes. The spec only rules out ppm and millidaltons, and its reason doesn't apply to these.
 - **Which line does a refusal name if the method file is empty or can't be read?** None exists, so these are failures of their own, which name just the file.
-- **Does "every broken rule" include any condition that a type can state?** Units, ranges and plain comparisons of numbers or sizes are all reported at once. Any other condition, such as one that calls a function, compares Chars or is spelled `n is 1..=3`, can only be run on a whole value, and Stet stops at the first that fails. So it may only be reported once the rest of that value is right.
+- **Does "every broken rule" include any condition that a type can state?** Units, ranges and plain comparisons are all reported at once. Any other condition can only be run on a whole value, and Stet stops at the first that fails. So it may only be reported once the rest of that value is right. That includes a named constant anywhere but in one field's bounds, as in `start < end <= max_time`, since Stet only gives the package its name. The alternative is to stop the build for a type that has such a condition.
 
 ## Rules that must always hold
 1. A record that loads meets every range that's declared on its type.

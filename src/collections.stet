@@ -73,6 +73,14 @@ fn measure_items(value: Value, path: [Str]) -> Measure? {
   if path is ["size"] and not records.has_gap(entries) { rules.count(entries.size) } else { none }
 }
 
+// Measures what can also be indexed by position.
+fn measure_list<T: Field>(value: Value, path: [Str]) -> Measure? {
+  :block(entries) = value else return none
+  index = rules.index_in(try path.first()) else return measure_items(value, path)
+  if records.has_gap(entries) { return none }
+  measure<T>((try entries.get(index)).value, path[1..])
+}
+
 List<T: Field> is Field {
   fn read(value: Value, place: Place, edit problems: List<Problem>) -> List<T>? {
     claim if result is some(found) {
@@ -93,7 +101,7 @@ List<T: Field> is Field {
 
   fn form() -> Form { :block }
 
-  fn measure(value: Value, path: [Str]) -> Measure? { measure_items(value, path) }
+  fn measure(value: Value, path: [Str]) -> Measure? { measure_list<T>(value, path) }
 }
 
 Set<T: Field + Key + Copy> is Field {
@@ -210,5 +218,5 @@ Array<T: Field + Copy, n> is Field {
 
   fn form() -> Form { :block }
 
-  fn measure(value: Value, path: [Str]) -> Measure? { measure_items(value, path) }
+  fn measure(value: Value, path: [Str]) -> Measure? { measure_list<T>(value, path) }
 }

@@ -189,6 +189,7 @@ every Scalar is Field {
     }
 
     match path {
+      [] => Measure { amount: try Self.amount(text), written: tokens.quote(text) }
       ["size"] => rules.count(text.size)
       ["char_count()"] => rules.count(text.char_count())
       else => none
@@ -345,10 +346,13 @@ every record of Field is Field {
 
   fn measure(value: Value, path: [Str]) -> Measure? {
     :block(entries) = value else return none
-    [name, ..] = path else return none
+    [step, ..] = path else return none
+
+    // There's no telling which position a tuple's value has if some were lost.
+    if Self.facts.is_tuple and records.has_gap(entries) { return none }
     for part<F> in Self {
-      if part.name != name { continue }
-      given = Part { name, index: part.index }.entries_in(entries)
+      if step != if Self.facts.is_tuple { "{part.index}" } else { part.name } { continue }
+      given = Part { name: part.name, index: part.index }.entries_in(entries)
       if given is [first, ..] { return measure<F>(first.value, path[1..]) }
       if not records.has_gap(entries) { return measure_default(try part.default(), path[1..]) }
     }

@@ -60,7 +60,7 @@ fn missed_range(rule: Rule, measure: fn([Str]) -> Measure?) -> Broken? {
     :characters => measure([subject, "char_count()"])
   }
 
-  if not (is_past(found, range.low, -1) or is_past(found, range.high, 1)) { return none }
+  if not is_outside(found, range.low, range.high) { return none }
   message = if range.unit is :number {
     symbol = if found.unit is some(unit) { " {unit.symbol}" } else { "" }
     "must be {bounds(range, symbol)}, but is {found.written}"
@@ -69,6 +69,10 @@ fn missed_range(rule: Rule, measure: fn([Str]) -> Measure?) -> Broken? {
   }
 
   Broken { fields: [subject], message }
+}
+
+fn is_outside(found: Measure, low: End?, high: End?) -> Bool {
+  is_past(found, low, -1) or is_past(found, high, 1)
 }
 
 // `side` is -1 for the low end, and 1 for the high end.
@@ -108,48 +112,116 @@ table holds_when(operator: Str) -> [Bool; 3]? {
   else => none
 }
 
-const operand_bytes =
-  ascii_set_where(c => c is 'a'..='z' | 'A'..='Z' | '0'..='9' | '_' | '.' | '-' | '@')
+// A number from the file that's in a false comparison.
+type Culprit { operand: Text, written: Text }
 
-// Says whether the words are only operands with a comparison or `and` between each two. Only then
-// does one false comparison make the whole condition false.
-fn is_comparisons(words: [Str]) -> Bool {
-  words.size % 2 == 1 and every index, word in words {
-    if index % 2 == 0 {
-      word.trim_suffix("()").bytes.all(byte => operand_bytes.has(byte))
-    } else {
-      word == "and" or holds_when(word) is not none
-    }
+// Says how a rule such as `0 <= start < end and charge is 1..=3` is broken. Returns none if it
+// holds, or can't be judged.
+fn false_comparison(rule: Rule, measure: fn([Str]) -> Measure?) -> Broken? {
+  words = rule.source.words().list()
+  var culprits = List<Culprit>()
+
+  // One false clause only makes the rule false if none of the others hides an `or` or a bracket.
+  for clause in words.split_where(word => word == "and") {
+    for culprit in try culprits_in(clause, measure) { _ = culprits.push_unique(culprit) }
+  }
+
+  if culprits.is_empty() { return none }
+  numbers = culprits.map(culprit => "{culprit.operand} is {culprit.written}")
+  Broken {
+    fields: culprits.flat_map(culprit => fields_in(culprit.operand)),
+    message: "{must_meet(rule)}, but {numbers.join(" and ")}",
   }
 }
 
-// Says how a rule such as `0 <= start < end` is broken. Returns none if it holds, or can't be
-// judged.
-fn false_comparison(rule: Rule, measure: fn([Str]) -> Measure?) -> Broken? {
-  words = rule.source.words().list()
-  if not is_comparisons(words) { return none }
-  var culprits = List<Text>(), fields = List<Text>(), is_false = false
+// Returns none if the clause has a form that isn't known here.
+fn culprits_in(clause: [Str], measure: fn([Str]) -> Measure?) -> List<Culprit>? {
+  match clause {
+    ["not", call] => {
+      size = "{try call.strip_suffix(".is_empty()")}.size"
+      chain_culprits([size, ">", "0"], measure)
+    }
+    [subject, "is", "not", ..] => pattern_culprits(subject, clause[3..], false, measure)
+    [subject, "is", ..] => pattern_culprits(subject, clause[2..], true, measure)
+    else => chain_culprits(clause, measure)
+  }
+}
+
+// The words are to be operands, with a comparison between each two.
+fn chain_culprits(words: [Str], measure: fn([Str]) -> Measure?) -> List<Culprit>? {
+  if words.size % 2 == 0 or not is_operand(words[0]) { return none }
+  var culprits = List<Culprit>()
   for at in 2..words.size by 2 {
-    (left_word, operator, right_word) = (words[at - 2], words[at - 1], words[at])
-    outcomes = holds_when(operator) else continue
+    (left_word, right_word) = (words[at - 2], words[at])
+    outcomes = try holds_when(words[at - 1])
+    if not is_operand(right_word) { return none }
     left = operand(left_word, measure) else continue
     right = operand(right_word, measure) else continue
     if outcomes[left.amount.compare(right.amount) + 1] { continue }
-    is_false = true
     for (word, found) in [(left_word, left), (right_word, right)] {
-      if literal(word) is not none { continue }
-      _ = culprits.push_unique("{word} is {found.written}")
-      fields.append(fields_in(word))
+      if literal(word) is none {
+        culprits.push(Culprit { operand: word, written: found.written })
+      }
     }
   }
 
-  if not is_false { return none }
-  Broken { fields, message: "{must_meet(rule)}, but {culprits.join(" and ")}" }
+  culprits
+}
+
+// The pattern is to be numbers or ranges, with a `|` between each two.
+fn pattern_culprits(
+  subject: Str,
+  pattern: [Str],
+  should_match: Bool,
+  measure: fn([Str]) -> Measure?,
+) -> List<Culprit>? {
+  if not is_operand(subject) { return none }
+  var ranges = List<(End?, End?)>()
+  for choice in pattern.split_where(word => word == "|") {
+    [word] = choice else return none
+    ranges.push(try ends_of(word))
+  }
+
+  found = operand(subject, measure) else return []
+  matches = ranges.any(((low, high)) => not is_outside(found, low, high))
+  if matches == should_match { [] } else { [Culprit { operand: subject, written: found.written }] }
+}
+
+// Reads a pattern such as `2`, `1..=3`, `1..4` or `1..`.
+fn ends_of(pattern: Str) -> (End?, End?)? {
+  (low, rest) = pattern.cut_text("..")
+  high = if rest is some(after) { after.trim_prefix("=") } else { low }
+  if [low, high].any(end => not end.is_empty() and literal(end) is none) { return none }
+  is_open = rest is some(after) and not after.starts_with("=")
+  (end_at(low, false), end_at(high, is_open))
+}
+
+fn end_at(words: Str, is_open: Bool) -> End? {
+  if words.is_empty() { none } else { End { words, whole: none, is_open } }
+}
+
+const name_bytes = ascii_set_where(c => c is 'a'..='z' | 'A'..='Z' | '0'..='9' | '_' | '-')
+
+fn is_operand(word: Str) -> Bool {
+  literal(word) is not none or path_of(word).all(step => {
+    index_in(step) is not none or step.trim_suffix("()").bytes.all(byte => name_bytes.has(byte))
+  })
+}
+
+// Splits `windows[0].end` into `windows`, `[0]` and `end`.
+fn path_of(word: Str) -> List<Text> {
+  word.trim_prefix("@").trim_prefix("self.").replace("[", ".[").split('.').map(step => copy step)
+}
+
+// Reads a step of a path such as `[0]`.
+pub fn index_in(step: Str) -> Int? {
+  (try (try step.strip_prefix("[")).strip_suffix("]")).to_int()
 }
 
 fn operand(word: Str, measure: fn([Str]) -> Measure?) -> Measure? {
   if literal(word) is some(amount) { return Measure { amount: :exact(amount), written: word } }
-  measure(word.trim_prefix("@").split('.').list())
+  path = path_of(word)
+  measure(path.map(step => step[..]))
 }
 
 // The suffixes of Stet's durations, each with its length in microseconds.
@@ -161,8 +233,10 @@ const duration_suffixes = [
   ("h", 3_600_000_000),
 ]
 
-// Reads a number as Stet's code spells it. A duration is given in seconds, as its field is.
+// Reads a number as Stet's code spells it. A duration is given in seconds, as its field is, and a
+// character by its code.
 fn literal(code: Str) -> Unbounded? {
+  if code.char_list() is ['\'', char, '\''] { return Unbounded.of_int(Int(char)) }
   text = code.replace("_", "")
   for (suffix, micros) in duration_suffixes {
     amount = text.strip_suffix(suffix) else continue

@@ -1,5 +1,5 @@
 // The types whose values are one word of a file.
-import decimal
+import decimal { Unbounded }
 import ./amounts { Amount }
 
 pub trait Scalar: Owned + Shown {
@@ -11,8 +11,10 @@ pub trait Scalar: Owned + Shown {
   // Says whether `parse` gives this value back from its text.
   reads_back(self) -> Bool uses nothing { true }
 
-  // Returns the number that a condition would compare, if the type is a number.
-  amount(text: Str) -> Amount? uses nothing { amounts.exact(text) }
+  // Returns the number that a condition would compare, if the type has one.
+  amount(text: Str) -> Amount? uses nothing {
+    if Self.is_number { amounts.exact(text) } else { none }
+  }
 }
 
 Text is Scalar {
@@ -24,9 +26,12 @@ Text is Scalar {
 Char is Scalar {
   expected = "one character"
   is_number = false
+
   fn parse(text: Str) -> Char? {
     if text.char_list() is [char] { char } else { none }
   }
+
+  fn amount(text: Str) -> Amount? { :exact(Unbounded.of_int(Int(try Scalar.parse<Char>(text)))) }
 }
 
 Bool is Scalar {

@@ -122,3 +122,16 @@ test "no other rule is said to be broken when it isn't" {
   expect_no_false_verdict<Conditional>("a = {number}")
   expect_no_false_verdict<Spaced>("a = {each(`" "`, "'", "0", "4")}")
 }
+
+data Keyed { a: Map<Int, Int>, other: Int } where a[0] <= 1
+data Indexed { a: List<Int>, size: Int, other: Int } where a[size] <= 1
+
+test "nor is a key or a field's name taken for a position or a size" {
+  expect_no_false_verdict<Keyed>(`a = { 1 = 5, 0 = 1 }`)
+  expect_no_false_verdict<Indexed>(`a = { 1, 1 }, size = 0`)
+}
+
+test "no position is judged if entries before it may have been lost" {
+  text = `a = { include gone, -1 }, other = 1`
+  expect summary<Pair>(text) == ["1  include"] and summary<Array>(text) == ["1  include"]
+}
