@@ -1,6 +1,6 @@
 #!/bin/sh
-# Runs the demo on real files: its samples, a link out of the folder, a very long list, and very
-# deep nesting.
+# Runs the demo on real files: its samples, a link out of the folder, a very long list, very deep
+# nesting and very long lines.
 set -e
 work=$(mktemp -d)
 trap 'rm -rf "$work"' EXIT
@@ -54,3 +54,11 @@ for after in '' ' = 1'; do
   refuse lipids.method
   grep -qx 'lists/positive.adducts:1: blocks and includes can only be nested 100 deep' refusal.txt
 done
+
+# A brace that's never closed, far along its line. This takes under a second, unless the line is
+# gone through again for each one after it.
+{ million ' '; million ' '; million ' '; million ' '; echo '{'; yes x | head -n 300000; } > "$list"
+status=0
+timeout 15 ./demo methods lipids.method > refusal.txt || status=$?
+test "$status" = 1
+grep -qx 'lists/positive.adducts:1: this { is never closed' refusal.txt
