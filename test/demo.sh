@@ -55,10 +55,22 @@ for after in '' ' = 1'; do
   grep -qx 'lists/positive.adducts:1: blocks and includes can only be nested 100 deep' refusal.txt
 done
 
-# A brace that's never closed, far along its line. This takes under a second, unless the line is
-# gone through again for each one after it.
-{ million ' '; million ' '; million ' '; million ' '; echo '{'; yes x | head -n 300000; } > "$list"
-status=0
-timeout 15 ./demo methods lipids.method > refusal.txt || status=$?
-test "$status" = 1
-grep -qx 'lists/positive.adducts:1: this { is never closed' refusal.txt
+# Expects what's piped in to be refused for the reason $1. That takes about a second, unless a long
+# line is gone through again for each token after it.
+refuse_quickly() {
+  cat > "$list"
+  status=0
+  timeout 15 ./demo methods lipids.method > refusal.txt || status=$?
+  test "$status" = 1 || { echo "exit code $status: $1"; exit 1; }
+  grep -q "^lists/positive.adducts:[12]: $1\$" refusal.txt
+}
+
+long() { for _ in 1 2 3 4; do million "$1"; done; }
+many() { yes "$1" | head -n 300000; }
+
+# The long line opens a block, is a block's last entry, or has the tokens itself.
+for filler in ' ' x 1; do
+  { long "$filler"; echo '{'; many x; } | refuse_quickly 'this { is never closed'
+  { echo '{'; long "$filler"; echo x; many ' ,'; } | refuse_quickly 'this { is never closed'
+  { echo '{'; long "$filler"; many '}' | tr -d '\n'; } | refuse_quickly 'this } has no { to close'
+done
