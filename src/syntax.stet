@@ -1,7 +1,7 @@
 // Turns a file's lines into a tree of entries, knowing nothing of the caller's record. It carries
 // on after a mistake, so that the rest of the file is still checked.
 import ./problems { Place, Problem }
-import ./source { Line }
+import ./source { Line, indent }
 import ./tokens { Token }
 import ./units { Unit }
 
@@ -55,16 +55,13 @@ pub fn parse(lines: [Line], edit problems: List<Problem>) -> List<Entry> {
   claim terminates
 
   first = lines.first() else return []
-  rows = lines.map(line => tokens.split(without_mark(line)))
+  rows = lines.map(line => tokens.split(source.without_mark(line.bytes())))
   var parser = Parser { current: Level { opened: first }, unpaired: count_unpaired(rows) }
   for index, row in take rows { parser.add_line(lines[index], row) }
   while not parser.outer.is_empty() { parser.abandon_block() }
   problems.append(parser.problems)
   parser.current.entries
 }
-
-// Leaves out the byte order mark that some editors start a file with.
-fn without_mark(line: Line) -> [u8] { line.bytes().strip_prefix("\u{feff}") else line.bytes() }
 
 fn count_unpaired(rows: [List<Token>]) -> Unpaired {
   var unpaired = Unpaired {}
@@ -81,8 +78,6 @@ fn count_unpaired(rows: [List<Token>]) -> Unpaired {
 
   unpaired
 }
-
-fn indent(line: Line) -> Int { without_mark(line).skip(0, tokens.blanks) }
 
 // Says whether the indentation shows that this block should have ended before `line`.
 fn Level.has_ended_before(self, line: Line, first: Token) -> Bool {
