@@ -1,3 +1,4 @@
+import big
 import methodfile { Field }
 import ./helpers { One, loaded }
 
@@ -170,4 +171,10 @@ test "every kind of block counts as deep when it's written as when it's loaded" 
   expect nesting(methodfile.to_text(One { x: nest })) == 100
   expect reads_back(One { x: nest })
   expect methodfile.to_text(One { x: Nest.alone(nest) }) fails :too_deep
+}
+
+// A Nat reads at most 5,000 digits.
+test "a number that's too long for its own type to read isn't written" {
+  expect reads_back(One { x: big.Nat.from_u64(10).pow(4999) })
+  expect methodfile.to_text(One { x: big.Nat.from_u64(10).pow(5000) }) fails _
 }
