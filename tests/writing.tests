@@ -178,3 +178,28 @@ test "a number that's too long for its own type to read isn't written" {
   expect reads_back(One { x: big.Nat.from_u64(10).pow(4999) })
   expect methodfile.to_text(One { x: big.Nat.from_u64(10).pow(5000) }) fails _
 }
+
+// It refuses some of the text that it prints, and reads some as another value.
+data Formula { text: Text }
+
+Formula is Shown {
+  fn text(self) -> Text { @text }
+}
+
+Formula is FromText {
+  fn read(text: Str) -> Formula? {
+    if text.size > 3 { none } else { Formula { text: text.upper_ascii() } }
+  }
+}
+
+fn is_written<T: Field>(record: T) -> Bool {
+  _ = methodfile.to_text(record) catch _ { return false }
+  true
+}
+
+test "whatever a type makes of its own text, what's written reads back" (formula: Formula) {
+  is_sound = FromText.read<Formula>("{formula}") == formula
+  record = One { x: [formula].list() }
+  expect is_written(record) == is_sound
+  if is_sound { expect reads_back(record) }
+}
