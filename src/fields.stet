@@ -243,7 +243,12 @@ every FromText is Field {
     )
   }
 
-  fn write(self, _depth: Int) -> Written fails WriteError { printer.word("{self}") }
+  // The type needn't have `==`, so what it reads back is compared by its text.
+  fn write(self, _depth: Int) -> Written fails WriteError {
+    text = "{self}"
+    if FromText.read<Self>(text) is some(again) and "{again}" == text { return printer.word(text) }
+    fail :not_read_back(copy Self.facts.name)
+  }
 }
 
 every wrapper of Field is Field {

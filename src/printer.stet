@@ -11,12 +11,16 @@ pub type WriteError =
   | not_a_number
   // Its values nest deeper than a file's may.
   | too_deep
+  // It holds a value of the FromText type with this name, which doesn't read that value's own text.
+  | not_read_back(Text)
 
 pub WriteError is Shown {
   fn text(self) -> Text {
     match self {
       :not_a_number => "a method file can't hold a NaN"
       :too_deep => "a method file's values can only be nested {syntax.max_nesting} deep"
+      :not_read_back(name) =>
+        "a method file can't hold a {name} that doesn't read back from its text"
     }
   }
 }

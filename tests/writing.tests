@@ -176,7 +176,7 @@ test "every kind of block counts as deep when it's written as when it's loaded" 
 // A Nat reads at most 5,000 digits.
 test "a number that's too long for its own type to read isn't written" {
   expect reads_back(One { x: big.Nat.from_u64(10).pow(4999) })
-  expect methodfile.to_text(One { x: big.Nat.from_u64(10).pow(5000) }) fails _
+  expect methodfile.to_text(One { x: big.Nat.from_u64(10).pow(5000) }) fails :not_read_back("Nat")
 }
 
 // It refuses some of the text that it prints, and reads some as another value.
