@@ -30,5 +30,6 @@
 - Blocks and includes together may nest 100 deep.
 - A missing field is cited at the line that opens its record, or at line 1. A record's own rule is cited at the first field that the file gives and that's in one of its false comparisons. If it isn't a plain comparison, any field that it mentions will do.
 - No field is called missing in a block where an include failed, or where an unreadable entry may have been meant for it.
+- A problem is printed on one line. A file's name or a number that has a control character in it is shown in quotes, with escapes.
 - Problems are sorted by line, with the method file's first, and then the other files' by name.
 - A mistake that's made twice on a line is listed twice. One in a file that's included twice is listed once, unless it's then about two different fields.

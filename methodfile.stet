@@ -13,6 +13,7 @@ import ./src/includes { Unavailable }
 import ./src/printer
 import ./src/problems
 import ./src/source
+import ./src/tokens
 import ./src/units
 
 // What a method file can hold. A `data` record or a variant is a Field if all of its parts are.
@@ -52,7 +53,7 @@ pub Error is Shown {
   fn text(self) -> Text {
     match self {
       :refused(found) => found.map(problem => "{problem}").join("\n")
-      :empty(file) => "{file}: the file is empty"
+      :empty(file) => "{tokens.shown(file)}: the file is empty"
       :unreadable(error) => error.unquoted()
     }
   }

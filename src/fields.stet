@@ -128,8 +128,8 @@ fn measure_default<T: Field>(default: T, path: [Str]) -> Measure? {
 // `number` is how a message shows the amount, unless it was written with a unit.
 fn measure_number(value: Value, take amount: Amount, number: Str, path: [Str]) -> Measure? {
   if not path.is_empty() { return none }
-  if value is :amount(_, unit, written) { return Measure { amount, written, unit } }
-  Measure { amount, written: number }
+  :amount(_, unit, written) = value else return Measure { amount, written: number }
+  Measure { amount, written: tokens.shown(written), unit }
 }
 
 fn measure_exact(value: Value, path: [Str]) -> Measure? {

@@ -36,7 +36,7 @@ pub fn Line.bytes(self) -> [u8] {
 }
 
 pub Line is Shown {
-  fn text(self) -> Text { "{@file()}:{@number}" }
+  fn text(self) -> Text { "{tokens.shown(@file())}:{@number}" }
 }
 
 // Splits a file at each LF or CR LF. `reading` counts the files that were included up to this one.

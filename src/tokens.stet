@@ -118,6 +118,11 @@ fn escaped(edit input: scan.Scanner) -> Char? {
   }
 }
 
+// Returns text for a message, in quotes only if it could break the line or upset a terminal.
+pub fn shown(text: Str) -> Text {
+  if text.chars.any(char => char.is_unsafe_to_print()) { quote(text) } else { text }
+}
+
 // Returns `text` in quotes, as a file has it. That's also safe to show on a terminal.
 pub fn quote(text: Str) -> Text {
   var quoted = `"`
