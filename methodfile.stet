@@ -107,6 +107,16 @@ fn fill<T: Field>(name: Str, contents: [u8], read: fn(Str) -> List<u8> fails Una
   var found = List<Problem>()
   entries = includes.parse(lines, edit found, read)
   record = fields.read<T>(:block(entries), problems.Place { line: first }, edit found)
+  verdict(name, record, found)
+}
+
+// A reader may report a problem and still return a value, as it does for a misspelled field.
+fn verdict<T: Field>(name: Str, take record: T?, found: [Problem]) -> T fails Error {
+  claim succeeds == found.is_empty()
+  claim if fails {
+    fails :refused(report) and every problem in found { problems.is_said(problem, report) }
+  }
+
   if not found.is_empty() { fail :refused(problems.in_order(name, found)) }
   record else panic("a value was refused with no problem")
 }

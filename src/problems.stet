@@ -73,7 +73,7 @@ fn wording(problem: Problem) -> Wording {
   (problem.line.file(), problem.line.number, problem.field, problem.message)
 }
 
-spec fn is_said(problem: Problem, report: [Problem]) -> Bool {
+pub spec fn is_said(problem: Problem, report: [Problem]) -> Bool {
   any said in report {
     said.line.file() == problem.line.file()
       and said.line.number == problem.line.number
