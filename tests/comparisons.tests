@@ -147,3 +147,11 @@ test "whichever comparisons are false, the line that's cited has a number from o
     expect is_at_fault and problem.field == name
   }
 }
+
+data Doubled { n: Int } where @n * 2 <= 3
+data Stepped { n: Int } where every step in 0..n { step < 1 }
+
+test "any other rule is cited at a field that it mentions, however it does" {
+  expect summary<Doubled>("\nn = 2") == ["2 n unmet_rule"]
+  expect summary<Stepped>("\nn = 2") == ["2 n unmet_rule"]
+}

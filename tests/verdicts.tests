@@ -53,7 +53,7 @@ data UpTo { a: Int, other: Int } where a is ..=1
 data Either { a: Int, other: Int } where a is -3..=-2 | 0 | 2..4
 data Neither { a: Int, other: Int } where a is not -2 | 0..=2
 data Joined { a: Int, other: Int } where a is -2..=2 and a != 0 and a is not 2
-data BySelf { a: Int, other: Int } where @a > 0 and @a < 3
+data WithAt { a: Int, other: Int } where @a > 0 and @a < 3
 data Waited { a: Duration, other: Int } where a is 1s..=2s
 
 test "a range is judged as Stet judges it, however it's spelled" {
@@ -65,7 +65,7 @@ test "a range is judged as Stet judges it, however it's spelled" {
   expect_same_verdict<Either>(text)
   expect_same_verdict<Neither>(text)
   expect_same_verdict<Joined>(text)
-  expect_same_verdict<BySelf>(text)
+  expect_same_verdict<WithAt>(text)
   expect_same_verdict<Waited>("{text} s")
 }
 
@@ -131,7 +131,22 @@ test "nor is a key or a field's name taken for a position or a size" {
   expect_no_false_verdict<Indexed>(`a = { 1, 1 }, size = 0`)
 }
 
+data SecondOfPair { a: (Int, Int), other: Int } where a.1 > 0
+data SecondOfArray { a: [Int; 2], other: Int } where a[1] > 0
+
 test "no position is judged if entries before it may have been lost" {
   text = `a = { include gone, -1 }, other = 1`
   expect summary<Pair>(text) == ["1  include"] and summary<Array>(text) == ["1  include"]
+  expect summary<SecondOfPair>(text) == ["1  include"]
+  expect summary<SecondOfArray>(text) == ["1  include"]
+}
+
+data Opened { a: Int, b: Bool, other: Int } where (b and a < 3 and b) == b
+data Closing { a: Int, b: Bool, other: Int } where b == (a > 1 and a < 3 and a != 0)
+data Sorted { a: Text, b: Text, other: Int } where a < b
+
+test "a comparison in brackets isn't taken for the rule, nor text for a number" {
+  expect_no_false_verdict<Opened>("a = 4, b = false")
+  expect_no_false_verdict<Closing>("a = 4, b = false")
+  expect_no_false_verdict<Sorted>("a = 10, b = 9")
 }
