@@ -6,7 +6,6 @@
 - **Which line does a refusal name if the method file is empty or can't be read?** None exists, so these are failures of their own, which name just the file.
 - **Does "every broken rule" include any condition that a type can state?** Units, ranges and plain comparisons are all reported at once. Any other condition can only be run on a whole value, and Stet stops at the first that fails. So it may only be reported once the rest of that value is right. That includes a named constant anywhere but in one field's bounds, as in `start < end <= max_time`, since Stet only gives the package its name. The alternative is to stop the build for a type that has such a condition.
 - **Should the values in an entry that can't be parsed be checked too?** They aren't. Two rows with no comma between them are one problem, and any range that they miss is reported on the next pass. The alternative is to guess what was meant, and sometimes report problems that aren't there.
-- **Should an empty entry be refused?** It's skipped, so `{ 1, , 3 }` is `{ 1, 3 }`. In a tuple whose last values are optional, that puts the 3 in second place without a word. The alternative is to refuse a comma that has nothing before it.
 - **Should includes have a limit by default?** There's none unless the caller passes `max_bytes`. Twenty tiny files that each include the next one twice take several seconds, and each further one doubles that. The alternative is a default limit, which could refuse a lab's real lists.
 - **Does the round trip cover a record whose line skips a field?** It doesn't. The field loads as its default, so the record may differ, or be refused if a rule mentions that field. The alternative is to stop the build for such a type.
 
@@ -18,6 +17,7 @@
 5. What the package writes from a valid record loads back as an equal record.
 6. Nothing that I wrote in a file is silently ignored.
 7. A method file can't make the package read anything that the caller didn't grant.
+8. A value never lands in any place but the one where I wrote it.
 
 ## Other rules
 - A number for a field with a unit has to have one, and a number for any other field mustn't. A unit's case matters, since MDa isn't mDa.
@@ -26,6 +26,7 @@
 - A type that has an array of no items, or a unit on anything but a bare number, stops the build.
 - An unknown field is refused, and so is a field, a Map's key or a Set's item that's given twice. A List may repeat an item.
 - Outside quotes, a comma with no space after it is refused, since `1,5` could be one number or two. A `#` in the middle of a word doesn't start a comment.
+- Each comma that has nothing before it is one syntax problem, even in `1,,3`. One that follows a `}` with no partner isn't, since the brace is the mistake. The empty entry counts as one that can't be parsed, so it keeps its place, and the entries around it are checked.
 - In quotes, a backslash starts one of `\\`, `\"`, `\n`, `\t` or `\uXXXX`. An optional's text `"none"` needs quotes, and so does a list's item that starts with the word `include`.
 - The `=` before a `{` may be left out. An optional of an optional has its value in braces.
 - Files are UTF-8, with LF or CR LF but not CR alone, and may have a byte order mark. A comment may hold any bytes.
@@ -33,7 +34,7 @@
 - `include` works in any block, and at the top of a file. A file can't include itself, even through others, or name an absolute path.
 - Blocks and includes together may nest 100 deep.
 - A missing field is cited at the line that opens its record, or at line 1. A record's own rule is cited at the first field that the file gives and that's in one of its false comparisons. If it isn't a plain comparison, any field that it mentions will do.
-- No field is called missing in a block where an include failed, or where an entry's name can't be read.
+- No field is called missing in a block where an include failed, or where an entry is empty or its name can't be read. Nor is that block's size judged.
 - A problem is printed on one line. A file's name or a number that has a control character in it is shown in quotes, with escapes.
 - Problems are sorted by line, with the method file's first, and then the other files' by name.
 - A mistake that's made twice on a line is listed twice. One in a file that's included twice is listed once, unless it's then about two different fields.

@@ -15,13 +15,14 @@ Optional<T: Field> is Field {
 
     if value is :word("none") { return some(none) }
     if T.form() is not :optional { return some(some(try read<T>(value, place, edit problems))) }
-    if value is :block([entry]) and entry.key is none {
-      here = Place { ..place, line: entry.line }
-      return some(some(try read<T>(entry.value, here, edit problems)))
+
+    // A gap may be the value or an extra entry, so only what's around it can be checked.
+    if value is :block(entries) and records.has_gap(entries) {
+      _ = read_in_braces<T>(try records.without_gaps(entries), place, edit problems)
+      return none
     }
 
-    problems.push(wrong_type(`none or { a value }`, value, place))
-    none
+    some(some(try read_in_braces<T>(value, place, edit problems)))
   }
 
   fn form() -> Form { :optional }
@@ -31,6 +32,18 @@ Optional<T: Field> is Field {
     if T.form() is not :optional { return write(value, depth) }
     :block([Row { value: write(value, printer.inside(depth)) }])
   }
+}
+
+fn read_in_braces<T: Field>(value: Value, place: Place, edit problems: List<Problem>) -> T? {
+  claim problems.size >= (old problems).size
+  claim if result is not none { value is :block([entry]) and entry.key is none }
+
+  if value is :block([entry]) and entry.key is none {
+    return read<T>(entry.value, Place { ..place, line: entry.line }, edit problems)
+  }
+
+  problems.push(wrong_type(`none or { a value }`, value, place))
+  none
 }
 
 // Passes each item that can be read to `add`, and returns whether they all could.

@@ -430,6 +430,21 @@ every variant of Field is Field {
       if value is :block(entries) { entries is [chosen] and has_place_for(chosen) }
     }
 
+    // A gap may be the case or an extra entry, so only what's around it can be checked.
+    if value is :block(entries) and records.has_gap(entries) {
+      _ = build(try records.without_gaps(entries), place, edit problems)
+      return none
+    }
+
+    build(value, place, edit problems)
+  }
+
+  fn build(value: Value, place: Place, edit problems: List<Problem>) -> Self? {
+    claim problems.size >= (old problems).size
+    claim if result is not none and problems.size == (old problems).size {
+      if value is :block(entries) { entries is [chosen] and has_place_for(chosen) }
+    }
+
     var choices = List<Text>()
     for case in Self {
       if case.size == 0 {
@@ -466,7 +481,6 @@ every variant of Field is Field {
       }
     }
 
-    if value is :block(entries) and records.has_gap(entries) { return none }
     problems.push(wrong_type(choices.join(" or "), value, place))
     none
   }

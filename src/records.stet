@@ -1,7 +1,7 @@
 // Pairs a block's entries with a record's fields.
 import ./problems { Place, Problem }
 import ./source { Line }
-import ./syntax { Entry }
+import ./syntax { Entry, Value }
 import ./tokens
 
 // A record's field, or one of the values of a tuple or a case. One with no name goes by its index.
@@ -48,6 +48,12 @@ pub fn has_gap(entries: [Entry]) -> Bool { entries.any(is_gap) }
 
 pub fn is_gap(entry: Entry) -> Bool {
   entry.key is some(:broken) or (entry.key is none and entry.value is :broken)
+}
+
+// Returns a block of the entries that aren't gaps, or none if there aren't any.
+pub fn without_gaps(entries: [Entry]) -> Value? {
+  others = entries.filter(entry => not is_gap(entry))
+  if others.is_empty() { none } else { :block(others) }
 }
 
 // Refuses each entry that isn't for one of the parts. A misspelled name mustn't be ignored, since

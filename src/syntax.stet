@@ -98,7 +98,17 @@ fn Parser.add_line(edit self, line: Line, take row: List<Token>) {
     @abandon_block()
   }
 
-  for token in take row { @add_token(line, token) }
+  var is_entry_due = true
+  for token in take row {
+    // Skipping an empty entry would move the values after it.
+    if is_entry_due and token is :comma {
+      @add_token(line, :bad("there's nothing before this comma, so remove it or write `none`"))
+    }
+
+    is_entry_due = token is :comma | :open
+    @add_token(line, token)
+  }
+
   @end_entry()
 }
 

@@ -78,7 +78,10 @@ fn word(edit input: scan.Scanner) -> Token {
 }
 
 fn starts_with_joining_comma(rest: Str) -> Bool {
-  rest.starts_with(",") and rest.get(1) is some(next) and not blanks.has(next) and next != '}'
+  rest.starts_with(",")
+    and rest.get(1) is some(next)
+    and not blanks.has(next)
+    and next is not '}' | ','
 }
 
 fn rest_of_quoted(edit input: scan.Scanner) -> Token {
