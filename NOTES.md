@@ -33,7 +33,7 @@
 - An empty method file is refused even if every field has a default. An empty included file adds nothing.
 - `include` works in any block, and at the top of a file. A file can't include itself, even through others, or name an absolute path.
 - Blocks and includes together may nest 100 deep.
-- A missing field is cited at the line that opens its record, or at line 1. A record's own rule is cited at the first field that the file gives and that's in one of its false comparisons. If it isn't a plain comparison, any field that it mentions will do.
+- A missing field is cited at the line that opens its record, or at line 1. A record's own rule is cited at the first field that the file gives and that's in one of its false comparisons. If none is known to be false, it's cited by its named constants, as README.md says. A skipped field isn't a constant. If the rule isn't a plain comparison, any field that it mentions will do.
 - No field is called missing in a block where an include failed, or where an entry is empty or its name can't be read. Nor is that block's size judged.
 - A problem is printed on one line. A file's name or a number that has a control character in it is shown in quotes, with escapes.
 - Problems are sorted by line, with the method file's first, and then the other files' by name.

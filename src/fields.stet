@@ -108,9 +108,15 @@ fn write_part<T: Field>(name: Str, value: T, depth: Int) -> Row fails WriteError
 }
 
 fn measure<T: Field>(value: Value, path: [Str]) -> Measure? {
-  unit = unit_of<T> else return T.measure(value, path)
+  unit = unit_of<T> else return T.measure(value, path) else measure_text(value, path)
   amount = amount_of(value, unit) catch _ { return none }  // `read` reports this.
   T.measure(amount, path)
+}
+
+// What isn't a number can't be compared here, but a message can still show it.
+fn measure_text(value: Value, path: [Str]) -> Measure? {
+  if not path.is_empty() { return none }
+  Measure { amount: none, written: tokens.quote(try value.text()) }
 }
 
 // Measures a field's default as if the file had spelled it out.
@@ -265,7 +271,7 @@ every wrapper of Field is Field {
 
     if built is not none { return built }
 
-    found = rules.broken(Self.facts.rules, unmet, path => {
+    found = rules.broken(Self.facts.rules, ["it"], unmet, path => {
       if path is ["it", ..] { Self.measure(value, path[1..]) } else { none }
     })
 
@@ -331,7 +337,10 @@ every record of Field is Field {
     }
 
     if built is not none { return built }
-    for broken in rules.broken(Self.facts.rules, unmet, path => Self.measure(value, path)) {
+
+    var names: List<Str> = copy Self.facts.skipped
+    for part in Self { names.push(part.name) }
+    for broken in rules.broken(Self.facts.rules, names, unmet, path => Self.measure(value, path)) {
       problems.push(
         records.place_of_rule(broken.fields, entries, place).problem(:unmet_rule, broken.message)
       )

@@ -8,8 +8,8 @@ import type_parts { End, Range, Rule }
 import ./amounts { Amount }
 import ./units { Unit }
 
-// A number that a condition is about, such as a field's value or a list's size.
-pub data Measure { amount: Amount, written: Text, unit: Unit? = none }
+// What a condition is about, such as a field's value or a list's size. Only a number has an amount.
+pub data Measure { amount: Amount?, written: Text, unit: Unit? = none }
 
 pub fn count(size: Int) -> Measure {
   Measure { amount: :exact(Unbounded.of_int(size)), written: "{size}" }
@@ -19,16 +19,23 @@ pub fn count(size: Int) -> Measure {
 // for the chemist.
 pub data Broken { fields: List<Text>, message: Text }
 
-// `unmet` is the rule that Stet found false, if it could try them. `measure` is given an operand
-// such as `it` or `adducts.size`, split at its dots, and returns none if that isn't known.
-pub fn broken(rules: [Rule], unmet: Int?, measure: fn([Str]) -> Measure?) -> List<Broken> {
+// `fields` are the names that the rules have for the value's parts. `unmet` is the rule that Stet
+// found false, if it could try them. `measure` is given an operand such as `it` or `adducts.size`,
+// split at its dots, and returns none if that isn't known.
+pub fn broken(
+  rules: [Rule],
+  fields: [Str],
+  unmet: Int?,
+  measure: fn([Str]) -> Measure?,
+) -> List<Broken> {
   var found = List<Broken>()
   for index, rule in rules {
     if unmet is some(first) and index < first { continue }
-    if (missed_range(rule, measure) else false_comparison(rule, measure)) is some(judged) {
+    trial = Trial { fields, is_unmet: unmet == index }
+    if (missed_range(rule, measure) else false_comparison(rule, trial, measure)) is some(judged) {
       own = if rule.message is some(message) { " ({message})" } else { "" }
       found.push(Broken { ..judged, message: judged.message + own })
-    } else if unmet == index {
+    } else if trial.is_unmet {
       message = rule.message else must_meet(rule)
       found.push(Broken { fields: fields_in(rule.source), message })
     }
@@ -60,7 +67,7 @@ fn missed_range(rule: Rule, measure: fn([Str]) -> Measure?) -> Broken? {
     :characters => measure([subject, "char_count()"])
   }
 
-  if not is_outside(found, range.low, range.high) { return none }
+  if not is_outside(try found.amount, range.low, range.high) { return none }
   message = if range.unit is :number {
     symbol = if found.unit is some(unit) { " {unit.symbol}" } else { "" }
     "must be {bounds(range, symbol)}, but is {found.written}"
@@ -71,15 +78,15 @@ fn missed_range(rule: Rule, measure: fn([Str]) -> Measure?) -> Broken? {
   Broken { fields: [subject], message }
 }
 
-fn is_outside(found: Measure, low: End?, high: End?) -> Bool {
+fn is_outside(found: Amount, low: End?, high: End?) -> Bool {
   is_past(found, low, -1) or is_past(found, high, 1)
 }
 
 // `side` is -1 for the low end, and 1 for the high end.
-fn is_past(found: Measure, end: End?, side: Int) -> Bool {
+fn is_past(found: Amount, end: End?, side: Int) -> Bool {
   some(bound) = end else return false
   limit = literal(bound.words) else return false
-  order = found.amount.compare(:exact(limit))
+  order = found.compare(:exact(limit))
   order == side or (order == 0 and bound.is_open)
 }
 
@@ -112,52 +119,76 @@ table holds_when(operator: Str) -> [Bool; 3]? {
   else => none
 }
 
-// A number from the file that's in a false comparison.
-type Culprit { operand: Text, written: Text }
+// What's known of a rule apart from its words.
+type Trial { fields: [Str], is_unmet: Bool }
+
+// Says whether a word is a named constant that the rule may have missed. Stet doesn't give its
+// value, so nothing is laid to one until Stet has found the rule false.
+fn Trial.may_have_missed(self, word: Str) -> Bool {
+  @is_unmet
+    and is_operand(word)
+    and literal(word) is none
+    and word is not "true" | "false" | "none"
+    and not word.starts_with("@")
+    and not fields_in(word).any(name => name == "self" or @fields.has(name))
+}
+
+// A value from the file that's in a false comparison. If it isn't sure, it's compared with a named
+// constant, and may be right.
+type Culprit { operand: Text, written: Text, is_sure: Bool = true }
+
+fn unsure_culprit(word: Str, measure: fn([Str]) -> Measure?) -> List<Culprit> {
+  found = measure_word(word, measure) else return []
+  [Culprit { operand: word, written: found.written, is_sure: false }]
+}
 
 // Says how a rule such as `0 <= start < end and charge is 1..=3` is broken. Returns none if it
 // holds, or can't be judged.
-fn false_comparison(rule: Rule, measure: fn([Str]) -> Measure?) -> Broken? {
+fn false_comparison(rule: Rule, trial: Trial, measure: fn([Str]) -> Measure?) -> Broken? {
   words = rule.source.words().list()
   var culprits = List<Culprit>()
 
   // One false clause only makes the rule false if none of the others hides an `or` or a bracket.
   for clause in words.split_where(word => word == "and") {
-    for culprit in try culprits_in(clause, measure) { _ = culprits.push_unique(culprit) }
+    for culprit in try culprits_in(clause, trial, measure) { _ = culprits.push_unique(culprit) }
   }
 
+  if culprits.any(culprit => culprit.is_sure) { culprits.retain(culprit => culprit.is_sure) }
   if culprits.is_empty() { return none }
-  numbers = culprits.map(culprit => "{culprit.operand} is {culprit.written}")
+  values = culprits.map(culprit => "{culprit.operand} is {culprit.written}")
   Broken {
     fields: culprits.flat_map(culprit => fields_in(culprit.operand)),
-    message: "{must_meet(rule)}, but {numbers.join(" and ")}",
+    message: "{must_meet(rule)}, but {values.join(" and ")}",
   }
 }
 
 // Returns none if the clause has a form that isn't known here.
-fn culprits_in(clause: [Str], measure: fn([Str]) -> Measure?) -> List<Culprit>? {
+fn culprits_in(clause: [Str], trial: Trial, measure: fn([Str]) -> Measure?) -> List<Culprit>? {
   match clause {
     ["not", call] => {
       size = "{try call.strip_suffix(".is_empty()")}.size"
-      chain_culprits([size, ">", "0"], measure)
+      chain_culprits([size, ">", "0"], trial, measure)
     }
-    [subject, "is", "not", ..] => pattern_culprits(subject, clause[3..], false, measure)
-    [subject, "is", ..] => pattern_culprits(subject, clause[2..], true, measure)
-    else => chain_culprits(clause, measure)
+    [subject, "is", "not", ..] => pattern_culprits(subject, clause[3..], false, trial, measure)
+    [subject, "is", ..] => pattern_culprits(subject, clause[2..], true, trial, measure)
+    else => chain_culprits(clause, trial, measure)
   }
 }
 
 // The words are to be operands, with a comparison between each two.
-fn chain_culprits(words: [Str], measure: fn([Str]) -> Measure?) -> List<Culprit>? {
+fn chain_culprits(words: [Str], trial: Trial, measure: fn([Str]) -> Measure?) -> List<Culprit>? {
   if words.size % 2 == 0 or not is_operand(words[0]) { return none }
   var culprits = List<Culprit>()
   for at in 2..words.size by 2 {
     (left_word, right_word) = (words[at - 2], words[at])
     outcomes = try holds_when(words[at - 1])
     if not is_operand(right_word) { return none }
+    if trial.may_have_missed(right_word) { culprits.append(unsure_culprit(left_word, measure)) }
+    if trial.may_have_missed(left_word) { culprits.append(unsure_culprit(right_word, measure)) }
     left = operand(left_word, measure) else continue
     right = operand(right_word, measure) else continue
-    if outcomes[left.amount.compare(right.amount) + 1] { continue }
+    (some(left_amount), some(right_amount)) = (left.amount, right.amount) else continue
+    if outcomes[left_amount.compare(right_amount) + 1] { continue }
     for (word, found) in [(left_word, left), (right_word, right)] {
       if literal(word) is none {
         culprits.push(Culprit { operand: word, written: found.written })
@@ -173,25 +204,35 @@ fn pattern_culprits(
   subject: Str,
   pattern: [Str],
   should_match: Bool,
+  trial: Trial,
   measure: fn([Str]) -> Measure?,
 ) -> List<Culprit>? {
   if not is_operand(subject) { return none }
-  var ranges = List<(End?, End?)>()
+  var ranges = List<(End?, End?)>(), has_constant = false
   for choice in pattern.split_where(word => word == "|") {
     [word] = choice else return none
-    ranges.push(try ends_of(word))
+    (low, high) = ends_of(word)
+    for end in [low, high] {
+      some(bound) = end else continue
+      if literal(bound.words) is not none { continue }
+      if not trial.may_have_missed(bound.words) { return none }
+      has_constant = true
+    }
+
+    ranges.push((low, high))
   }
 
+  if has_constant { return unsure_culprit(subject, measure) }
   found = operand(subject, measure) else return []
-  matches = ranges.any(((low, high)) => not is_outside(found, low, high))
+  amount = found.amount else return []
+  matches = ranges.any(((low, high)) => not is_outside(amount, low, high))
   if matches == should_match { [] } else { [Culprit { operand: subject, written: found.written }] }
 }
 
 // Reads a pattern such as `2`, `1..=3`, `1..4` or `1..`.
-fn ends_of(pattern: Str) -> (End?, End?)? {
+fn ends_of(pattern: Str) -> (End?, End?) {
   (low, rest) = pattern.cut_text("..")
   high = if rest is some(after) { after.trim_prefix("=") } else { low }
-  if [low, high].any(end => not end.is_empty() and literal(end) is none) { return none }
   is_open = rest is some(after) and not after.starts_with("=")
   (end_at(low, false), end_at(high, is_open))
 }
@@ -220,6 +261,10 @@ pub fn index_in(step: Str) -> Int? {
 
 fn operand(word: Str, measure: fn([Str]) -> Measure?) -> Measure? {
   if literal(word) is some(amount) { return Measure { amount: :exact(amount), written: word } }
+  measure_word(word, measure)
+}
+
+fn measure_word(word: Str, measure: fn([Str]) -> Measure?) -> Measure? {
   path = path_of(word)
   measure(path.map(step => step[..]))
 }
