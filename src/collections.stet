@@ -81,15 +81,47 @@ fn write_items<T: Field>(items: [T], depth: Int) -> Written fails WriteError {
   :block(items.map(item => Row { value: write(item, inner) }))
 }
 
-fn measure_items(value: Value, path: [Str]) -> Measure? {
+// Returns a block's entries if `path` asks for its size, and none of them may have been lost.
+fn entries_to_count(value: Value, path: [Str]) -> [Entry]? {
+  from value
+
   :block(entries) = value else return none
-  if path is ["size"] and not records.has_gap(entries) { rules.count(entries.size) } else { none }
+  if path is ["size"] and not records.has_gap(entries) { entries } else { none }
+}
+
+// Measures a Set or a Map, where a repeat counts once. `key_of` gives what mustn't be repeated.
+fn measure_distinct<K: Field + Key + Copy>(
+  value: Value,
+  path: [Str],
+  key_of: fn(Entry) -> Value?,
+) -> Measure? {
+  var keys = Set<K>(), refused = Set<Text>(), unknown = 0
+  for entry in try entries_to_count(value, path) {
+    var problems = List<Problem>()  // These are reported when the block itself is read.
+    written = key_of(entry) else Value.broken
+    if read<K>(written, Place { line: entry.line }, edit problems) is some(key) {
+      keys.add(key)
+    } else if spelling_of<K>(written) is some(spelling) {
+      refused.add(spelling)
+    } else {
+      unknown += 1
+    }
+  }
+
+  rules.count(keys.size + refused.size + unknown)
+}
+
+// What's refused has no value to compare, so it goes by what's written, in the type's own unit.
+fn spelling_of<K: Field>(value: Value) -> Text? {
+  found = measure<K>(value, []) else return value.spelling()
+  if found.amount is some(:exact(number)) { "{number}" } else { found.written }
 }
 
 // Measures what can also be indexed by position.
 fn measure_list<T: Field>(value: Value, path: [Str]) -> Measure? {
   :block(entries) = value else return none
-  index = rules.index_in(try path.first()) else return measure_items(value, path)
+  index = rules.index_in(try path.first())
+    else return rules.count((try entries_to_count(value, path)).size)
   if records.has_gap(entries) { return none }
   measure<T>((try entries.get(index)).value, path[1..])
 }
@@ -136,7 +168,9 @@ Set<T: Field + Key + Copy> is Field {
 
   fn form() -> Form { :block }
 
-  fn measure(value: Value, path: [Str]) -> Measure? { measure_items(value, path) }
+  fn measure(value: Value, path: [Str]) -> Measure? {
+    measure_distinct<T>(value, path, entry => if entry.key is none { entry.value } else { none })
+  }
 }
 
 Map<K: Field + Key + Copy, V: Field> is Field {
@@ -196,7 +230,9 @@ Map<K: Field + Key + Copy, V: Field> is Field {
 
   fn form() -> Form { :block }
 
-  fn measure(value: Value, path: [Str]) -> Measure? { measure_items(value, path) }
+  fn measure(value: Value, path: [Str]) -> Measure? {
+    measure_distinct<K>(value, path, entry => entry.key)
+  }
 }
 
 // An array is built from copies of its first item, so this stops the build if it has none.

@@ -1,5 +1,6 @@
 // Turns a file's lines into a tree of entries, knowing nothing of the caller's record. It carries
 // on after a mistake, so that the rest of the file is still checked.
+import decimal { Unbounded }
 import ./problems { Place, Problem }
 import ./source { Line, indent }
 import ./tokens { Token }
@@ -27,6 +28,25 @@ pub fn Value.text(self) -> Str? {
     :word(text) | :quoted(text) | :amount(text, _, _) => text
     :block(_) | :include(_) | :broken => none
   }
+}
+
+// Returns text that's the same for two values if they only differ in their layout, their quotes,
+// the order of their names or how a number is spelled. Returns none if some of it couldn't be
+// parsed.
+// allow(deep-input): once includes are expanded, no value nests over max_nesting deep.
+pub fn Value.spelling(self) -> Text? {
+  :block(entries) = self else {
+    text = try @text()
+    return if Unbounded.read(text) is some(number) { "{number}" } else { tokens.quote(text) }
+  }
+
+  var parts = List<Text>()
+  for index, entry in entries {
+    name = if entry.key is some(key) { try key.spelling() } else { "#{index}" }
+    parts.push("{name} = {try entry.value.spelling()}")
+  }
+
+  "\{{parts.sorted().join(", ")}}"
 }
 
 // What an entry is made of.

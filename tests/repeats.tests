@@ -114,3 +114,9 @@ test "a List's repeats still count, and so do items that can't be told to be rep
   expect sizes_told<OnRecord<Ion>>(`x = { { charge = 1,5 }, { charge = 2,5 }, { charge = 1 } }`)
     == ["3"]
 }
+
+test "a refused item may nest as deep as a file may, and what's deeper can't be parsed" {
+  (depth, size) = each((99, "1"), (100, "3"), (5000, "3"))
+  item = `{`.repeat(depth) + `}`.repeat(depth)
+  expect sizes_told<OnRecord<Int>>("x = \{ {item}, {item}, {item} }") == [size]
+}
