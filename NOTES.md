@@ -22,6 +22,7 @@
 ## Other rules
 - A number for a field with a unit has to have one, and a number for any other field mustn't. A unit's case matters, since MDa isn't mDa.
 - A whole number, a Decimal or a Duration is never rounded, even by a conversion. A float is rounded to the nearest.
+- A number that its type can't hold, on either side of 0, is a wrong type that's told it's too large, unless the message gives the type's limits. That goes for `inf` in an Int, a Decimal or a Duration, and for one that has too many decimal places as well.
 - A float may be `inf` or `-inf` if its range allows, but never `nan`.
 - A type that has an array of no items, or a unit on anything but a bare number, stops the build.
 - An unknown field is refused, and so is a field, a Map's key or a Set's item that's given twice. A List may repeat an item.

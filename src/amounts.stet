@@ -6,6 +6,13 @@ pub type Amount = exact(Unbounded) | single(F32) | double(F64)
 
 pub fn exact(text: Str) -> Amount? { :exact(try Unbounded.read(text)) }
 
+// Says whether the text is a number that's outside `low..=high`, as an infinity always is.
+pub fn is_beyond(text: Str, low: Unbounded, high: Unbounded) -> Bool {
+  if text.bytes.to_inf_or_nan() is some(float) { return not float.is_nan() }
+  number = Unbounded.read(text) else return false
+  number.compare(low) < 0 or number.compare(high) > 0
+}
+
 // Returns -1, 0 or 1 as this is less than, equal to or greater than `other`.
 pub fn Amount.compare(self, other: Amount) -> Int {
   claim -1 <= result <= 1

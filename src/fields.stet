@@ -2,7 +2,7 @@
 // parts.
 part collections
 
-import decimal
+import decimal { Unbounded }
 import type_parts { Array, Each, Optional, Refused, Unmet }
 import ./amounts { Amount }
 import ./printer { Row, WriteError, Written }
@@ -153,16 +153,25 @@ fn wrong_type(expected: Str, value: Value, place: Place) -> Problem {
   place.problem(:wrong_type, "expected {expected}{in_unit}, but found {describe(value)}")
 }
 
+// `is_too_large` is only asked about text that `parse` refuses.
 fn read_word<T>(
   value: Value,
   expected: Str,
   place: Place,
   edit problems: List<Problem>,
   parse: fn(Str) -> T?,
+  is_too_large: fn(Str) -> Bool,
 ) -> T? {
-  parsed = if value.text() is some(text) { parse(text) } else { none }
-  if parsed is none { problems.push(wrong_type(expected, value, place)) }
-  parsed
+  if value.text() is some(text) {
+    if parse(text) is some(parsed) { return parsed }
+    if is_too_large(text) {
+      problems.push(place.problem(:wrong_type, "{describe(value)} is too large for this field"))
+      return none
+    }
+  }
+
+  problems.push(wrong_type(expected, value, place))
+  none
 }
 
 fn entries_of(value: Value, place: Place, edit problems: List<Problem>) -> [Entry]? {
@@ -175,7 +184,14 @@ fn entries_of(value: Value, place: Place, edit problems: List<Problem>) -> [Entr
 
 every Scalar is Field {
   fn read(value: Value, place: Place, edit problems: List<Problem>) -> Self? {
-    read_word(value, Self.expected, place, edit problems, text => Self.parse(text))
+    read_word(
+      value,
+      Self.expected,
+      place,
+      edit problems,
+      text => Self.parse(text),
+      text => Self.is_too_large(text),
+    )
   }
 
   fn write(self, _depth: Int) -> Written fails WriteError {
@@ -203,10 +219,22 @@ every Scalar is Field {
   }
 }
 
+// `low` and `high` count D's smallest units.
+fn is_beyond_units<D: Decimal>(text: Str, low: Int, high: Int) -> Bool {
+  amounts.is_beyond(text, Unbounded.of(D.units(low)), Unbounded.of(D.units(high)))
+}
+
 every Decimal is Field {
   fn read(value: Value, place: Place, edit problems: List<Problem>) -> Self? {
     expected = "a number with at most {Self.places.with_noun("decimal place", "decimal places")}"
-    read_word(value, expected, place, edit problems, text => Self.read(text))
+    read_word(
+      value,
+      expected,
+      place,
+      edit problems,
+      text => Self.read(text),
+      text => is_beyond_units<Self>(text, Int.min_value(), Int.max_value()),
+    )
   }
 
   fn write(self, _depth: Int) -> Written fails WriteError { :word(@text()) }
@@ -215,6 +243,10 @@ every Decimal is Field {
 
   fn measure(value: Value, path: [Str]) -> Measure? { measure_exact(value, path) }
 }
+
+// A Duration is a number of seconds with this many places, and arithmetic stops at the longest.
+type DecimalSeconds = Decimal(6)
+const most_micros = Duration.from_seconds(Int.max_value()).micros()
 
 Duration is Field {
   unit = :seconds
@@ -226,6 +258,7 @@ Duration is Field {
       place,
       edit problems,
       seconds => Duration.checked_from_micros(try decimal.read(seconds, 6)),
+      seconds => is_beyond_units<DecimalSeconds>(seconds, -most_micros, most_micros),
     )
   }
 
@@ -246,6 +279,7 @@ every FromText is Field {
       place,
       edit problems,
       text => FromText.read<Self>(text),
+      _ => false,
     )
   }
 

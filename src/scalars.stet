@@ -8,6 +8,10 @@ pub trait Scalar: Owned + Shown {
   const is_number: Bool = true
   parse(text: Str) -> Self? uses nothing
 
+  // Says whether text that `parse` refuses is too large. That's needless if `expected` has the
+  // limits.
+  is_too_large(_text: Str) -> Bool uses nothing { false }
+
   // Says whether `parse` gives this value back from its text.
   reads_back(self) -> Bool uses nothing { true }
 
@@ -55,6 +59,7 @@ fn infinity(text: Str) -> F64? {
 F64 is Scalar {
   expected = "a number"
   fn parse(text: Str) -> F64? { text.to_float() else infinity(text) }
+  fn is_too_large(text: Str) -> Bool { decimal.split(text) is not none }
   fn amount(text: Str) -> Amount? { :double(try Scalar.parse<F64>(text)) }
   fn reads_back(self) -> Bool { not @is_nan() }
 }
@@ -62,6 +67,7 @@ F64 is Scalar {
 F32 is Scalar {
   expected = "a number"
   fn parse(text: Str) -> F32? { text.to_f32() else F32(try infinity(text)) }
+  fn is_too_large(text: Str) -> Bool { decimal.split(text) is not none }
   fn amount(text: Str) -> Amount? { :single(try Scalar.parse<F32>(text)) }
   fn reads_back(self) -> Bool { not @is_nan() }
 }
@@ -81,6 +87,10 @@ fn whole(text: Str) -> i128? {
 Int is Scalar {
   expected = "a whole number"
   fn parse(text: Str) -> Int? { Int.of(try whole(text)) }
+
+  fn is_too_large(text: Str) -> Bool {
+    amounts.is_beyond(text, Unbounded.of_int(Int.min_value()), Unbounded.of_int(Int.max_value()))
+  }
 }
 
 i8 is Scalar {
