@@ -120,3 +120,11 @@ test "a refused item may nest as deep as a file may, and what's deeper can't be 
   item = `{`.repeat(depth) + `}`.repeat(depth)
   expect sizes_told<OnRecord<Int>>("x = \{ {item}, {item}, {item} }") == [size]
 }
+
+test "items aren't called repeats because what tells them apart is misspelled" {
+  (first, second) = (`{ charge = 1, nmae = b }`, `{ charge = 1, nmae = c }`)
+  expect summary<OnRecord<Ion>>("x = \{ {first}, {second} }, other = 1")
+    == ["1 x[1] unknown_field", "1 x[2] unknown_field"]
+  expect summary<OnKeys<Ion>>("x = \{ {first} = 1, {second} = 1 }, other = 1")
+    == ["1 x[1] unknown_field", "1 x[2] unknown_field"]
+}
