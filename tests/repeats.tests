@@ -128,3 +128,45 @@ test "items aren't called repeats because what tells them apart is misspelled" {
   expect summary<OnKeys<Ion>>("x = \{ {first} = 1, {second} = 1 }, other = 1")
     == ["1 x[1] unknown_field", "1 x[2] unknown_field"]
 }
+
+// The refused items here all have something left over, and would be the first without it.
+const stray_ions: Items = [
+  ions[0],
+  ions[1],
+  [`{ charge = 1, nmae = b }`, `{ nmae = b, charge = 1 }`],
+  [`{ charge = 1, c }`, `{ charge = 1, "c" }`],
+  [`{ charge = 1, charge = 2 }`, `{ charge = 1, charge = 2.0 }`],
+]
+
+const stray_pairs: Items = [
+  pairs[0],
+  pairs[1],
+  [`{ 1, 2, 3 }`, `{ 1, 2, +3 }`],
+  [`{ 1, 2, 4 }`, `{ 1, 2, 4 }`],
+  [`{ 1, 2, a = 3 }`, `{ 1, 2, a = 3 }`],
+]
+
+fn repeats_told<T: Field>(text: Str) -> List<Text> {
+  problems<T>(text)
+    .filter(problem => problem.kind is :duplicate and problem.field.ends_with("]"))
+    .map(problem => problem.field)
+}
+
+fn expect_true_repeats<T: Field + Key + Copy>(items: Items, picks: [Pick]) {
+  var expected = List<Text>()
+  for index, pick in picks {
+    is_repeat = picks[..index].any(earlier => earlier.item == pick.item)
+    if is_repeat and pick.item < 2 { expected.push("x[{index + 1}]") }
+  }
+
+  written = picks.map(pick => items[pick.item][pick.spelling])
+  expect repeats_told<One<Set<T>>>("x = \{ {written.join(", ")} }") == expected
+  keyed = written.map(key => "{key} = 1")
+  expect repeats_told<One<Map<T, Int>>>("x = \{ {keyed.join(", ")} }") == expected
+  expect_true_size<T>(items, picks, "1")
+}
+
+test "an item is called a repeat just if it's good, and was written before" (picks: Picks) {
+  expect_true_repeats<Ion>(each(ions, stray_ions), picks)
+  expect_true_repeats<(Charge, Charge)>(each(pairs, stray_pairs), picks)
+}
