@@ -26,7 +26,7 @@
 - A float may be `inf` or `-inf` if its range allows, but never `nan`.
 - A type that has an array of no items, or a unit on anything but a bare number, stops the build.
 - An unknown field is refused, and so is a field, a Map's key or a Set's item that's given twice. A List may repeat an item.
-- A Set's repeated item or a Map's repeated key counts once in any rule about size. Those that are refused for some other reason have no value, so they count once if they're written alike, apart from layout, quotes, the order of names and how a number is spelled. One that has something in it that can't be parsed is never taken for a repeat.
+- A Set's repeated item or a Map's repeated key counts once in any rule about size. One that's refused for some other reason has no value, so it isn't called a repeat. Those count once if they're written alike, apart from layout, quotes, the order of names and how a number is spelled, and each on its own if it can't be parsed.
 - Outside quotes, a comma with no space after it is refused, since `1,5` could be one number or two. A `#` in the middle of a word doesn't start a comment.
 - Each comma that has nothing before it is one syntax problem, even in `1,,3`. One that follows a `}` with no partner isn't, since the brace is the mistake. The empty entry counts as one that can't be parsed, so it keeps its place, and the entries around it are checked.
 - In quotes, a backslash starts one of `\\`, `\"`, `\n`, `\t` or `\uXXXX`. An optional's text `"none"` needs quotes, and so does a list's item that starts with the word `include`.

@@ -46,11 +46,22 @@ fn read_in_braces<T: Field>(value: Value, place: Place, edit problems: List<Prob
   none
 }
 
+// Reads a Set's item or a Map's key. One that has any problem is no use for finding repeats, since
+// what tells it from the others may be in an entry that was refused.
+fn read_key<T: Field>(value: Value, place: Place, edit problems: List<Problem>) -> T? {
+  claim problems.size >= (old problems).size
+
+  earlier = problems.size
+  key = read<T>(value, place, edit problems)
+  if problems.size == earlier { key } else { none }
+}
+
 // Passes each item that can be read to `add`, and returns whether they all could.
 fn read_items<T: Field>(
   entries: [Entry],
   place: Place,
   edit problems: List<Problem>,
+  are_keys: Bool,
   add: fn(take T, Place) -> Problem?,
 ) -> Bool {
   claim if result { have_no_keys(entries) }
@@ -66,7 +77,16 @@ fn read_items<T: Field>(
         )
       )
       is_whole = false
-    } else if read<T>(entry.value, here, edit problems) is some(item) {
+      continue
+    }
+
+    found = if are_keys {
+      read_key<T>(entry.value, here, edit problems)
+    } else {
+      read<T>(entry.value, here, edit problems)
+    }
+
+    if take found is some(item) {
       if add(item, here) is some(problem) { problems.push(problem) }
     } else {
       is_whole = false
@@ -99,7 +119,7 @@ fn measure_distinct<K: Field + Key + Copy>(
   for entry in try entries_to_count(value, path) {
     var problems = List<Problem>()  // These are reported when the block itself is read.
     written = key_of(entry) else Value.broken
-    if read<K>(written, Place { line: entry.line }, edit problems) is some(key) {
+    if read_key<K>(written, Place { line: entry.line }, edit problems) is some(key) {
       keys.add(key)
     } else if spelling_of<K>(written) is some(spelling) {
       refused.add(spelling)
@@ -134,7 +154,7 @@ List<T: Field> is Field {
 
     entries = try entries_of(value, place, edit problems)
     var items = List<T>()
-    is_whole = read_items<T>(entries, place, edit problems, (take item, _) => {
+    is_whole = read_items<T>(entries, place, edit problems, are_keys: false, (take item, _) => {
       items.push(item)
       none
     })
@@ -155,7 +175,7 @@ Set<T: Field + Key + Copy> is Field {
 
     entries = try entries_of(value, place, edit problems)
     var items = Set<T>()
-    is_whole = read_items<T>(entries, place, edit problems, (take item, here) => {
+    is_whole = read_items<T>(entries, place, edit problems, are_keys: true, (take item, here) => {
       if items.has(item) { return here.problem(:duplicate, "is already in the set") }
       items.add(item)
       none
@@ -201,7 +221,7 @@ Map<K: Field + Key + Copy, V: Field> is Field {
         continue
       }
 
-      key = read<K>(written_key, here, edit problems)
+      key = read_key<K>(written_key, here, edit problems)
       item = read<V>(entry.value, here, edit problems)
       match take key {
         none => is_whole = false
