@@ -1,23 +1,18 @@
 # Notes
 
 ## Open questions about the spec
-- **What does a method file look like?** The spec gives no syntax, so this package has its own, which README.md describes.
-- **Should units that need no mass be converted?** They are: daltons and millidaltons, and seconds and minutes. The spec only rules out ppm and millidaltons, and its reason doesn't apply to these.
-- **Which line does a refusal name if the method file is empty or can't be read?** None exists, so these are failures of their own, which name just the file.
-- **Does "every broken rule" include any condition that a type can state?** Units, ranges and plain comparisons are all reported at once. Any other condition can only be run on a whole value, and Stet stops at the first that fails. So it may only be reported once the rest of that value is right. That includes a named constant anywhere but in one field's bounds, as in `start < end <= max_time`, since Stet only gives the package its name. The alternative is to stop the build for a type that has such a condition.
-- **Should the values in an entry that can't be parsed be checked too?** They aren't. Two rows with no comma between them are one problem, and any range that they miss is reported on the next pass. The alternative is to guess what was meant, and sometimes report problems that aren't there.
-- **Should includes have a limit by default?** There's none unless the caller passes `max_bytes`. Twenty tiny files that each include the next one twice take several seconds, and each further one doubles that. The alternative is a default limit, which could refuse a lab's real lists.
-- **Does the round trip cover a record whose line skips a field?** It doesn't. The field loads as its default, so the record may differ, or be refused if a rule mentions that field. The alternative is to stop the build for such a type.
+None.
 
 ## Rules that must always hold
 1. A record that loads meets every range that's declared on its type.
 2. A tolerance written in ppm never ends up in a field of millidaltons, or the reverse.
-3. I'm told of every broken rule at once, so that I can fix the file in one pass.
+3. I'm told of every broken rule at once, so that I can fix the file in one pass. That has two limits. A condition that can only be run on a whole value may wait until the rest of that value is right, and the values in an entry that can't be parsed may wait until it can be.
 4. Every refusal names a line that exists in the file that it cites.
-5. What the package writes from a valid record loads back as an equal record.
+5. What the package writes from a valid record loads back as an equal record. That doesn't cover a record that skips a field, which loads as its default, so that the record may differ or be refused.
 6. Nothing that I wrote in a file is silently ignored.
 7. A method file can't make the package read anything that the caller didn't grant.
 8. A value never lands in any place but the one where I wrote it.
+9. Every problem that I'm told of is real, and what it says about my file is true.
 
 ## Other rules
 - A number for a field with a unit has to have one, and a number for any other field mustn't. A unit's case matters, since MDa isn't mDa.
@@ -32,9 +27,10 @@
 - In quotes, a backslash starts one of `\\`, `\"`, `\n`, `\t` or `\uXXXX`. An optional's text `"none"` needs quotes, and so does a list's item that starts with the word `include`.
 - The `=` before a `{` may be left out. An optional of an optional has its value in braces.
 - Files are UTF-8, with LF or CR LF but not CR alone, and may have a byte order mark. A comment may hold any bytes.
+- A method file that's empty or can't be read has no line to cite, so its failure names just the file.
 - An empty method file is refused even if every field has a default. An empty included file adds nothing.
 - `include` works in any block, and at the top of a file. A file can't include itself, even through others, or name an absolute path.
-- Blocks and includes together may nest 100 deep.
+- Blocks and includes together may nest 100 deep. Includes have no limit on their number or size, unless the caller passes `max_bytes`.
 - A missing field is cited at the line that opens its record, or at line 1. A record's own rule is cited at the first field that the file gives and that's in one of its false comparisons. If none is known to be false, it's cited by its named constants, as README.md says. A skipped field isn't a constant. If the rule isn't a plain comparison, any field that it mentions will do.
 - No field is called missing in a block where an include failed, or where an entry is empty or its name can't be read. Nor is that block's size judged.
 - A problem is printed on one line. A file's name or a number that has a control character in it is shown in quotes, with escapes.
