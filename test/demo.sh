@@ -45,6 +45,10 @@ seq 200000 | sed 's/.*/{ name = [M+&]+, shift = & ppm, charge = 7 }/' > "$list"
 refuse lipids.method
 test "$(wc -l < refusal.txt)" -eq 400000
 
+yes , | head -n 200000 | tr '\n' ' ' > "$list"
+refuse lipids.method
+test "$(grep -c 'nothing before this comma' refusal.txt)" -eq 200000
+
 # Prints the character $1 a million times.
 million() { head -c 1000000 /dev/zero | tr '\0' "$1"; }
 
