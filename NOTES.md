@@ -1,18 +1,21 @@
 # Notes
 
 ## Open questions about the spec
-None.
+- Is a table's row an item if all that it has is a note? For now it's skipped, as a line that has just a comment is. Otherwise a record whose fields all have defaults would gain an item that nobody wrote.
+- Which field is that of a heading that names none, such as `shfit`? For now it may be any that has no column, as the rule on misspelled headings below says. So `name,shfit` has two problems, as a typed row would: the unknown field, and the missing `shift`.
 
 ## Rules that must always hold
 1. A record that loads meets every range that's declared on its type.
 2. A tolerance written in ppm never ends up in a field of millidaltons, or the reverse.
-3. I'm told of every broken rule at once, so that I can fix the file in one pass. That has two limits. A condition that can only be run on a whole value may wait until the rest of that value is right, and the values in an entry that can't be parsed may wait until it can be.
+3. I'm told of every broken rule at once, so that I can fix the file in one pass. That has three limits. A condition that can only be run on a whole value may wait until the rest of that value is right. The values in an entry that can't be parsed may wait until it can be, and so may a table whose row of headings can't be. The cells under a refused heading wait until it's mended: their field isn't called missing, and no rule is judged on its default, but the other columns are still checked.
 4. Every refusal names a line that exists in the file that it cites.
 5. What the package writes from a valid record loads back as an equal record. That doesn't cover a record that skips a field, which loads as its default, so that the record may differ or be refused.
 6. Nothing that I wrote in a file is silently ignored.
 7. A method file can't make the package read anything that the caller didn't grant.
 8. A value never lands in any place but the one where I wrote it.
 9. Every problem that I'm told of is real, and what it says about my file is true.
+10. A table that loads gives exactly the record that I'd get by typing out its rows.
+11. Every rule that holds for a typed list holds for a table.
 
 ## Other rules
 - A number for a field with a unit has to have one, and a number for any other field mustn't. A unit's case matters, since MDa isn't mDa.
@@ -29,10 +32,23 @@ None.
 - Files are UTF-8, with LF or CR LF but not CR alone, and may have a byte order mark. A comment may hold any bytes.
 - A method file that's empty or can't be read has no line to cite, so its failure names just the file.
 - An empty method file is refused even if every field has a default. An empty included file adds nothing.
-- `include` works in any block, and at the top of a file. A file can't include itself, even through others, or name an absolute path.
+- `include` works in any block, and at the top of a file, unless it names a table. A file can't include itself, even through others, or name an absolute path.
 - Blocks and includes together may nest 100 deep. Includes have no limit on their number or size, unless the caller passes `max_bytes`.
 - A missing field is cited at the line that opens its record, or at line 1. A record's own rule is cited at the first field that the file gives and that's in one of its false comparisons. If none is known to be false, it's cited by its named constants, as README.md says. A skipped field isn't a constant. If the rule isn't a plain comparison, any field that it mentions will do.
 - No field is called missing in a block where an include failed, or where an entry is empty or its name can't be read. Nor is that block's size judged.
 - A problem is printed on one line. A file's name or a number that has a control character in it is shown in quotes, with escapes.
 - Problems are sorted by line, with the method file's first, and then the other files' by name.
 - A mistake that's made twice on a line is listed twice. One in a file that's included twice is listed once, unless it's then about two different fields.
+
+### Tables
+- A table that's anywhere but in a List, a Set or an array of records is one include problem, and isn't read. Tuples and optionals aren't records. Under an entry that's refused itself, such as a misspelled field, nobody can tell where it is, so just its syntax is checked.
+- The method file itself is never a table, whatever it's called. A table with no rows adds nothing.
+- A row that has more or fewer cells than the headings, a stray or unclosed quote, or a CR alone is one syntax problem, and counts as an entry that can't be parsed. An unclosed quote takes in the rest of the file. Spaces outside a cell's quotes are dropped.
+- A column of notes may hold any bytes. Any other cell that isn't UTF-8 is a syntax problem, and if it's a heading, the row of headings can't be parsed.
+- Each mistake in the headings is reported once, at their line, even if there are no rows. A column that has no heading or names no field is an unknown field, a second one for a field is a duplicate, a required field of the row's record that has none is missing, a unit that's unknown or doesn't fit is a wrong unit, and a column for a whole record, tuple or collection is a wrong type. The problem's `field` leads from the row, as in `window.start`, and is empty for an unknown field.
+- A second column for a field has its unit checked too. The first is still read.
+- In a row that has a cell under a misspelled heading, the fields that it could have meant wait too. Those are the ones that have no column, in the record where the name is unknown.
+- A row that has a cell under a refused heading isn't called a repeat.
+- Any other problem has the field and the kind that it would have in a typed row, and is cited at the line where its row starts. So a nested record's field that has no column is missing in each row that gives that record.
+- A variant may have a column of its own, for the cases that hold nothing, beside those for its other cases. An optional of an optional needs no braces in a table, where `none` is the outer one.
+- A table nests as deep as an included file of its rows would. A heading that leads over 100 deep is a syntax problem.
