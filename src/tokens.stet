@@ -14,11 +14,14 @@ pub const blanks = ascii_set(" \t\r\u{b}\u{c}")
 const word_ends = ascii_set(`{},="#`)
 const quote_or_escape = ascii_set(`"\`)
 
+pub const lone_cr = "lines have to end with LF or CR LF, and not CR alone"
+pub const not_utf8 = "this isn't UTF-8, so save the file in that encoding"
+
+// A file whose lines end with CR alone is one line here, which a comment could swallow whole.
+pub fn has_lone_cr(line: [u8]) -> Bool { line.trim_end().has('\r') }
+
 pub fn split(line: [u8]) -> List<Token> {
-  // A file whose lines end with CR alone is one line here, which a comment could swallow whole.
-  if line.trim_end().has('\r') {
-    return [:bad("lines have to end with LF or CR LF, and not CR alone")]
-  }
+  if has_lone_cr(line) { return [:bad(lone_cr)] }
 
   text = line.utf8_lossy()
   is_damaged = line.utf8() is none
@@ -28,7 +31,7 @@ pub fn split(line: [u8]) -> List<Token> {
 
     tokens.push(match token {
       :word(written) | :quoted(written) if is_damaged and written.contains("\u{fffd}") =>
-        :bad("this isn't UTF-8, so save the file in that encoding")
+        :bad(not_utf8)
       else => token
     })
   }
