@@ -27,6 +27,10 @@ Optional<T: Field> is Field {
 
   fn form() -> Form { :optional }
 
+  fn shape() -> Shape {
+    if T.form() is :optional { :braces(:later(shape<T>)) } else { :optional(:later(shape<T>)) }
+  }
+
   fn write(self, depth: Int) -> Written fails WriteError {
     some(value) = self else return :word("none")
     if T.form() is not :optional { return write(value, depth) }
@@ -166,6 +170,8 @@ List<T: Field> is Field {
 
   fn form() -> Form { :block }
 
+  fn shape() -> Shape { :items(:later(shape<T>)) }
+
   fn measure(value: Value, path: [Str]) -> Measure? { measure_list<T>(value, path) }
 }
 
@@ -187,6 +193,8 @@ Set<T: Field + Key + Copy> is Field {
   fn write(self, depth: Int) -> Written fails WriteError { write_items(@keys(), depth) }
 
   fn form() -> Form { :block }
+
+  fn shape() -> Shape { :items(:later(shape<T>)) }
 
   fn measure(value: Value, path: [Str]) -> Measure? {
     measure_distinct<T>(value, path, entry => if entry.key is none { entry.value } else { none })
@@ -250,6 +258,8 @@ Map<K: Field + Key + Copy, V: Field> is Field {
 
   fn form() -> Form { :block }
 
+  fn shape() -> Shape { :map(:later(shape<K>), :later(shape<V>)) }
+
   fn measure(value: Value, path: [Str]) -> Measure? {
     measure_distinct<K>(value, path, entry => entry.key)
   }
@@ -286,6 +296,8 @@ Array<T: Field + Copy, n> is Field {
   fn write(self, depth: Int) -> Written fails WriteError { write_items(self, depth) }
 
   fn form() -> Form { :block }
+
+  fn shape() -> Shape { :items(:later(shape<T>)) }
 
   fn measure(value: Value, path: [Str]) -> Measure? { measure_list<T>(value, path) }
 }

@@ -10,6 +10,7 @@ import ./problems { Place, Problem }
 import ./records { Part }
 import ./rules { Measure }
 import ./scalars { Scalar }
+import ./shapes { Member, Shape }
 import ./source
 import ./syntax { Entry, Value }
 import ./tokens
@@ -19,8 +20,8 @@ import ./units { Unit }
 // yet.
 type Form = number | optional | block | other
 
-// Call the functions `read`, `write` and `measure` below, and not these members, which know nothing
-// of units.
+// Call the functions `read`, `write`, `measure` and `shape` below, and not these members, which
+// know nothing of units.
 pub trait Field: Owned reads, builds {
   // A number type's line gives this to say what it counts.
   const unit: Unit? = none
@@ -44,6 +45,8 @@ pub trait Field: Owned reads, builds {
   }
 
   internal form() -> Form uses nothing { :other }
+
+  internal shape() -> Shape uses nothing { :word(none) }
 
   else "A method file can hold numbers, text, records, variants, optionals and collections."
 }
@@ -105,6 +108,18 @@ pub fn write<T: Field>(value: T, depth: Int) -> Written fails WriteError {
 
 fn write_part<T: Field>(name: Str, value: T, depth: Int) -> Row fails WriteError {
   Row { key: if name.is_empty() { none } else { :word(name) }, value: write(value, depth) }
+}
+
+pub fn shape<T: Field>() -> Shape {
+  if unit_of<T> is some(unit) { :word(unit) } else { T.shape() }
+}
+
+fn member<T: Field>(name: Str, has_default: Bool) -> Member {
+  Member {
+    name,
+    shape: :later(shape<T>),
+    is_required: not has_default and T.form() is not :optional,
+  }
 }
 
 fn measure<T: Field>(value: Value, path: [Str]) -> Measure? {
@@ -321,6 +336,11 @@ every wrapper of Field is Field {
     panic("a wrapper has one part")
   }
 
+  fn shape() -> Shape {
+    for _<F> in Self { return shape<F>() }
+    panic("a wrapper has one part")
+  }
+
   fn write(self, depth: Int) -> Written fails WriteError {
     for part in Self { return write(self[part], depth) }
     panic("a wrapper has one part")
@@ -391,6 +411,12 @@ every record of Field is Field {
   }
 
   fn form() -> Form { :block }
+
+  fn shape() -> Shape {
+    var members = List<Member>()
+    for part<F> in Self { members.push(member<F>(part.name, part.has_default)) }
+    if Self.facts.is_tuple { :tuple(members) } else { :record(members) }
+  }
 
   fn measure(value: Value, path: [Str]) -> Measure? {
     :block(entries) = value else return none
@@ -526,6 +552,17 @@ every variant of Field is Field {
 
     problems.push(wrong_type(choices.join(" or "), value, place))
     none
+  }
+
+  fn shape() -> Shape {
+    var cases = List<Member>()
+    for case in Self {
+      var values = List<Member>()
+      for part<F> in case { values.push(member<F>(part.name, has_default: false)) }
+      if case.size > 0 { cases.push(Member { name: case.name, shape: shapes.of_case(values) }) }
+    }
+
+    :variant(cases)
   }
 
   fn write(self, depth: Int) -> Written fails WriteError {
