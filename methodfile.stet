@@ -105,7 +105,7 @@ fn fill<T: Field>(name: Str, contents: [u8], read: fn(Str) -> List<u8> fails Una
   lines = source.lines_of(name, contents)
   first = lines.first() else fail :empty(name)
   var found = List<Problem>()
-  entries = includes.parse(lines, edit found, read)
+  entries = includes.parse(lines, fields.shape<T>(), edit found, read)
   record = fields.read<T>(:block(entries), problems.Place { line: first }, edit found)
   verdict(name, record, found)
 }

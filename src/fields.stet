@@ -559,7 +559,9 @@ every variant of Field is Field {
     for case in Self {
       var values = List<Member>()
       for part<F> in case { values.push(member<F>(part.name, has_default: false)) }
-      if case.size > 0 { cases.push(Member { name: case.name, shape: shapes.of_case(values) }) }
+      if case.size > 0 {
+        cases.push(Member { name: case.name, shape: shapes.of_case(values) })
+      }
     }
 
     :variant(cases)

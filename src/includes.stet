@@ -1,7 +1,10 @@
 // Replaces each `include` with the entries of the file that it names.
 import ./problems { Place, Problem }
+import ./shapes { Shape }
+import ./sheets
 import ./source { Line }
 import ./syntax { Entry, Value }
+import ./tables
 import ./tokens
 
 // Why an included file's contents can't be had.
@@ -62,16 +65,18 @@ proof fn more_room_is_enough(entries: [Entry], room: Int) {
   }
 }
 
-// Parses a method file, and all that it includes. `read` returns a file's contents.
+// Parses a method file, and all that it includes. `read` returns a file's contents. Here and below,
+// `shape` is that of the block that the entries go in, which only matters to a table.
 pub fn parse(
   lines: [Line],
+  shape: Shape,
   edit problems: List<Problem>,
   read: fn(Str) -> List<u8> fails Unavailable,
 ) -> List<Entry> {
   claim are_expanded(result, syntax.max_nesting)
 
   var expander = Expander {}
-  entries = expander.file(lines, 0, read)
+  entries = expander.file(lines, shape.written(), 0, read)
   problems.append(expander.problems)
   entries
 }
@@ -80,6 +85,7 @@ pub fn parse(
 fn Expander.file(
   edit self,
   lines: [Line],
+  shape: Shape,
   depth: Depth,
   read: fn(Str) -> List<u8> fails Unavailable,
 ) -> List<Entry> {
@@ -89,7 +95,7 @@ fn Expander.file(
   first = lines.first() else return []
   @open_files.push(copy first.file())
 
-  entries = @entries(syntax.parse(lines, edit @problems), depth, read)
+  entries = @entries(syntax.parse(lines, edit @problems), shape, depth, read)
   _ = @open_files.pop()
   entries
 }
@@ -97,6 +103,7 @@ fn Expander.file(
 fn Expander.entries(
   edit self,
   take entries: List<Entry>,
+  shape: Shape,
   depth: Depth,
   read: fn(Str) -> List<u8> fails Unavailable,
 ) -> List<Entry> {
@@ -107,20 +114,25 @@ fn Expander.entries(
   for entry in take entries {
     Entry { line, key, value } = take entry
     if value is :include(name) {
-      expanded.append(@included(line, name, depth, read) catch problem {
+      expanded.append(@included(line, name, shape.after(expanded.size), depth, read) catch problem {
         @problems.push(
           Place { line }.problem(:include, "can't include {tokens.quote(name)}: {problem.why}")
         )
-        [Entry { line, key: none, value: :broken }]
+        [syntax.gap(line)]
       })
 
       continue
     }
 
+    inner = if value is :block(_) { shape.of_value(key, expanded.size) } else { Shape.unknown }
     expanded.push(Entry {
       line,
-      key: if take key is some(written) { @value(written, line, depth, read) } else { none },
-      value: @value(value, line, depth, read),
+      key: if take key is some(written) {
+        @value(written, line, shape.of_key(), depth, read)
+      } else {
+        none
+      },
+      value: @value(value, line, inner, depth, read),
     })
   }
 
@@ -133,6 +145,7 @@ fn Expander.value(
   edit self,
   take value: Value,
   line: Line,
+  shape: Shape,
   depth: Depth,
   read: fn(Str) -> List<u8> fails Unavailable,
 ) -> Value {
@@ -145,7 +158,7 @@ fn Expander.value(
       @problems.push(Place { line }.problem(:syntax, too_deep))
       :broken
     }
-    :block(entries) => :block(@entries(entries, depth + 1, read))
+    :block(entries) => :block(@entries(entries, shape.written(), depth + 1, read))
     other => other
   }
 }
@@ -154,6 +167,7 @@ fn Expander.included(
   edit self,
   line: Line,
   name: Str,
+  shape: Shape,
   depth: Depth,
   read: fn(Str) -> List<u8> fails Unavailable,
 ) -> List<Entry> fails Unavailable {
@@ -161,10 +175,24 @@ fn Expander.included(
   claim if succeeds { are_expanded(result, syntax.max_nesting - depth) }
 
   file = resolve(line.file(), name) else fail Unavailable { why: "it's outside the method folder" }
+  separator = sheets.separator_of(file)
+  if separator is not none and shape is not :unknown and shape.row_members() is none {
+    fail Unavailable { why: "a table belongs in a list, a set or an array of records" }
+  }
+
   if @open_files.has(file) { fail Unavailable { why: "it would include itself" } }
   if depth >= syntax.max_nesting { fail Unavailable { why: too_deep } }
   @readings += 1
-  entries = @file(source.lines_of(file, read(file), @readings), depth + 1, read)
+  lines = source.lines_of(file, read(file), @readings)
+  entries = if separator is some(between) {
+    sheet = sheets.parse(lines, between, edit @problems) else return []
+
+    // This holds the rows to the same limit on nesting as typed ones.
+    @entries(tables.entries(sheet), :unknown, depth + 1, read)
+  } else {
+    @file(lines, shape, depth + 1, read)
+  }
+
   proof more_room_is_enough(entries, syntax.max_nesting - depth - 1)
   entries
 }

@@ -44,6 +44,11 @@ pub fn Shape.row_members(self) -> List<Member>? {
   if find() is :record(members) { members } else { none }
 }
 
+// Returns the shape of what's left of a block after `count` entries.
+pub fn Shape.after(self, count: Size) -> Shape {
+  if self is :tuple(members) { :tuple(members[min(count, members.size)..]) } else { self }
+}
+
 // Returns the shape of an entry's key, in a block of this shape.
 pub fn Shape.of_key(self) -> Shape {
   if self is :map(key, _) { key } else { :unknown }

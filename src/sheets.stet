@@ -19,6 +19,11 @@ pub data Heading { column: Size, text: Text }
 // it's empty or a note.
 pub data Row { line: Line, cells: List<Value?>? }
 
+pub fn Row.cell(self, column: Size) -> read Value? {
+  cells = @cells else return none
+  cells.get(column) else panic("a row has a cell for each heading")
+}
+
 // `headings` leaves out the columns that are skipped, and is none if their row can't be parsed.
 pub data Sheet { line: Line, headings: List<Heading>?, rows: List<Row> = [] }
 

@@ -23,6 +23,9 @@ pub type Value =
 // `key = value`, or a value alone.
 pub data Entry { line: Line, key: Value?, value: Value }
 
+// Stands for entries that couldn't be parsed or included.
+pub fn gap(line: Line) -> Entry { Entry { line, key: none, value: :broken } }
+
 pub fn Value.text(self) -> Str? {
   match self {
     :word(text) | :quoted(text) | :amount(text, _, _) => text
