@@ -76,7 +76,7 @@ pub fn read<T: Field>(value: Value, place: Place, edit problems: List<Problem>) 
     value.text() is some(text) and units.may_fill(text, unit)
   }
 
-  if value is :broken { return none }
+  if value is :broken | :waiting(_) { return none }
   unit = unit_of<T> else return T.read(value, place, edit problems)
   amount = amount_of(value, unit) catch mismatch {
     problems.push(place.problem(:wrong_unit, mismatch.explain(describe(value), unit)))
@@ -384,13 +384,17 @@ every record of Field is Field {
     }
 
     entries = try entries_of(value, place, edit problems)
+    checked = records.without_waiting(entries)
     var unmet: Int? = none
-    built = build(entries, place, edit problems) catch Unmet(failure) {
+    built = build(checked, place, edit problems) catch Unmet(failure) {
       unmet = failure.rule
       none
     }
 
-    if built is not none { return built }
+    // A row that has cells still to be checked has no value, or it could be called a repeat.
+    if built is not none {
+      return if checked.size == entries.size { built } else { none }
+    }
 
     var names: List<Str> = copy Self.facts.skipped
     for part in Self { names.push(part.name) }

@@ -176,7 +176,8 @@ fn Expander.included(
 
   file = resolve(line.file(), name) else fail Unavailable { why: "it's outside the method folder" }
   separator = sheets.separator_of(file)
-  if separator is not none and shape is not :unknown and shape.row_members() is none {
+  row_members = shape.row_members()
+  if separator is not none and row_members is none and shape is not :unknown {
     fail Unavailable { why: "a table belongs in a list, a set or an array of records" }
   }
 
@@ -186,9 +187,10 @@ fn Expander.included(
   lines = source.lines_of(file, read(file), @readings)
   entries = if separator is some(between) {
     sheet = sheets.parse(lines, between, edit @problems) else return []
+    members = row_members else return [syntax.gap(line)]  // The entry around it will be refused.
 
     // This holds the rows to the same limit on nesting as typed ones.
-    @entries(tables.entries(sheet), :unknown, depth + 1, read)
+    @entries(tables.entries(sheet, members, edit @problems), :unknown, depth + 1, read)
   } else {
     @file(lines, shape, depth + 1, read)
   }

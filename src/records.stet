@@ -56,6 +56,12 @@ pub fn without_gaps(entries: [Entry]) -> Value? {
   if others.is_empty() { none } else { :block(others) }
 }
 
+// Leaves out the entry that stands for a row's cells under refused headings, if there is one.
+pub fn without_waiting(entries: [Entry]) -> [Entry] {
+  last = entries.last() else return entries
+  if last.key is none and last.value is :waiting(_) { entries[..entries.size - 1] } else { entries }
+}
+
 // Refuses each entry that isn't for one of the parts. A misspelled name mustn't be ignored, since
 // its field would then get its default.
 pub fn refuse_strays(parts: [Part], entries: [Entry], place: Place, edit problems: List<Problem>) {

@@ -38,6 +38,11 @@ pub fn Shape.written(self) -> Shape {
   }
 }
 
+// Returns the parts that have names.
+pub fn Shape.members(self) -> [Member] {
+  if self is :record(members) | :variant(members) { members } else { [] }
+}
+
 // Returns the fields of the records, if a table belongs in a block of this shape.
 pub fn Shape.row_members(self) -> List<Member>? {
   :items(:later(find)) = self else return none

@@ -15,6 +15,8 @@ pub fn separator_of(name: Str) -> u8? {
 // Columns are counted from 0.
 pub data Heading { column: Size, text: Text }
 
+pub fn Heading.described(self) -> Text { "the column {tokens.quote(@text)}" }
+
 // `line` is where the row starts. It has no `cells` if it can't be parsed, and a cell is none if
 // it's empty or a note.
 pub data Row { line: Line, cells: List<Value?>? }
@@ -22,6 +24,11 @@ pub data Row { line: Line, cells: List<Value?>? }
 pub fn Row.cell(self, column: Size) -> read Value? {
   cells = @cells else return none
   cells.get(column) else panic("a row has a cell for each heading")
+}
+
+// Says whether any of these columns has a cell that isn't empty.
+pub fn Row.has_any(self, columns: [Size]) -> Bool {
+  columns.any(column => @cell(column) is not none)
 }
 
 // `headings` leaves out the columns that are skipped, and is none if their row can't be parsed.

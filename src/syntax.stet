@@ -19,6 +19,10 @@ pub type Value =
   | include(Text)
   // Its problem has been reported, so whatever reads it reports nothing more.
   | broken
+  // What a table's row may hold under headings that were refused, of which nothing more is
+  // reported. With a key, it keeps that field from being missing or its default. With none, it ends
+  // the row, and has the spelling of those cells.
+  | waiting(Text)
 
 // `key = value`, or a value alone.
 pub data Entry { line: Line, key: Value?, value: Value }
@@ -29,7 +33,7 @@ pub fn gap(line: Line) -> Entry { Entry { line, key: none, value: :broken } }
 pub fn Value.text(self) -> Str? {
   match self {
     :word(text) | :quoted(text) | :amount(text, _, _) => text
-    :block(_) | :include(_) | :broken => none
+    :block(_) | :include(_) | :broken | :waiting(_) => none
   }
 }
 
@@ -38,6 +42,7 @@ pub fn Value.text(self) -> Str? {
 // parsed.
 // allow(deep-input): once includes are expanded, no value nests over max_nesting deep.
 pub fn Value.spelling(self) -> Text? {
+  if self is :waiting(cells) { return cells }
   :block(entries) = self else {
     text = try @text()
     return if Unbounded.read(text) is some(number) { "{number}" } else { tokens.quote(text) }
@@ -45,6 +50,7 @@ pub fn Value.spelling(self) -> Text? {
 
   var parts = List<Text>()
   for index, entry in entries {
+    if entry.value is :waiting("") { continue }
     name = if entry.key is some(key) { try key.spelling() } else { "#{index}" }
     parts.push("{name} = {try entry.value.spelling()}")
   }

@@ -1,0 +1,100 @@
+// Matches a table's headings with the fields of its rows' record, and reports each mistake once.
+import ./problems { Place, Problem }
+import ./shapes { Member, Shape }
+import ./sheets { Heading }
+import ./source { Line }
+
+pub data Column { index: Size }
+
+// The row's record, or one of its fields, with the columns that are for it.
+pub data Slot {
+  name: Text,
+  shape: Shape,
+  // The one whose cells are its values, unless that was refused.
+  column: Column? = none,
+  // Whether a heading names it, even one that was refused.
+  is_named: Bool = false,
+  // Whether a heading for it was refused, or is missing.
+  is_waiting: Bool = false,
+  // The columns whose headings name a field that it doesn't have.
+  strays: List<Size> = [],
+  inner: List<Slot> = [],
+}
+
+// `refused` lists the columns whose cells have to wait.
+pub data Plan { row: Slot, refused: List<Size> = [] }
+
+pub fn plan(
+  headings: [Heading],
+  line: Line,
+  members: [Member],
+  edit problems: List<Problem>,
+) -> Plan {
+  var found = Plan { row: Slot { name: "", shape: :record(members) } }
+  for heading in headings {
+    mistakes = found.row.add(heading, Place { line })
+    if not mistakes.is_empty() { found.refused.push(heading.column) }
+    problems.append(mistakes)
+  }
+
+  for member in members {
+    if not member.is_required or found.row.has_slot_for(member) { continue }
+    place = Place { line, field: member.name }
+    problems.push(place.problem(:missing_field, "is missing, since no column is for it"))
+    found.row.slot_for(member).is_waiting = true
+  }
+
+  found
+}
+
+pub fn Slot.has_slot_for(self, member: Member) -> Bool {
+  @inner.any(slot => slot.name == member.name)
+}
+
+fn Slot.slot_for(edit self, member: Member) -> edit Slot {
+  if not @has_slot_for(member) {
+    @inner.push(Slot { name: member.name, shape: member.shape.written() })
+  }
+
+  @inner.first_where(slot => slot.name == member.name) else panic("the slot was just added")
+}
+
+// Finds the field that a heading names, and returns the heading's mistakes.
+fn Slot.add(edit self, heading: Heading, place: Place) -> List<Problem> {
+  member = copy @shape.members().first_where(member => member.name == heading.text) else {
+    @strays.push(heading.column)
+    return [place.problem(:unknown_field, @unknown(heading))]
+  }
+
+  edit slot = @slot_for(member)
+  mistakes = slot.take_column(heading, place.of_field(member.name, place.line))
+  if not mistakes.is_empty() { slot.is_waiting = true }
+  mistakes
+}
+
+fn Slot.unknown(self, heading: Heading) -> Text {
+  if heading.text.is_empty() {
+    return "column {heading.column + 1} has cells, but no heading"
+  }
+
+  names = @shape.members().map(member => member.name)
+  choices = if names.is_empty() { "" } else { ", where there's {names.join(", ")}" }
+  "{heading.described()} isn't a field here{choices}"
+}
+
+fn Slot.take_column(edit self, heading: Heading, place: Place) -> List<Problem> {
+  var mistakes = List<Problem>()
+  column = heading.described()
+  if @is_named {
+    mistakes.push(place.problem(:duplicate, "{column} is a second one for this field"))
+  }
+
+  @is_named = true
+  if @shape is :record(_) | :tuple(_) | :items(_) | :map(_, _) {
+    message = "{column} is for a whole record or collection, which a cell can't hold"
+    mistakes.push(place.problem(:wrong_type, message))
+  }
+
+  if mistakes.is_empty() { @column = Column { index: heading.column } }
+  mistakes
+}
