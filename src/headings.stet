@@ -1,10 +1,12 @@
 // Matches a table's headings with the fields of its rows' record, and reports each mistake once.
-import ./problems { Place, Problem }
+import ./problems { Kind, Place, Problem }
 import ./shapes { Member, Shape }
 import ./sheets { Heading }
 import ./source { Line }
+import ./units { Unit }
 
-pub data Column { index: Size }
+// `unit` is that of each bare number in the column.
+pub data Column { index: Size, unit: Unit? = none }
 
 // The row's record, or one of its fields, with the columns that are for it.
 pub data Slot {
@@ -32,7 +34,8 @@ pub fn plan(
 ) -> Plan {
   var found = Plan { row: Slot { name: "", shape: :record(members) } }
   for heading in headings {
-    mistakes = found.row.add(heading, Place { line })
+    (name, _) = split(heading)
+    mistakes = found.row.add(heading, name, Place { line })
     if not mistakes.is_empty() { found.refused.push(heading.column) }
     problems.append(mistakes)
   }
@@ -45,6 +48,15 @@ pub fn plan(
   }
 
   found
+}
+
+// Splits `shift (Da)` into its name and its unit's symbol.
+fn split(heading: Heading) -> (Str, Str?) {
+  if heading.text.strip_suffix(")") is some(rest) and rest.cut('(') is (name, some(symbol)) {
+    return (name.trim_end(), symbol.trim())
+  }
+
+  (heading.text, none)
 }
 
 pub fn Slot.has_slot_for(self, member: Member) -> Bool {
@@ -60,8 +72,8 @@ fn Slot.slot_for(edit self, member: Member) -> edit Slot {
 }
 
 // Finds the field that a heading names, and returns the heading's mistakes.
-fn Slot.add(edit self, heading: Heading, place: Place) -> List<Problem> {
-  member = copy @shape.members().first_where(member => member.name == heading.text) else {
+fn Slot.add(edit self, heading: Heading, name: Str, place: Place) -> List<Problem> {
+  member = copy @shape.members().first_where(member => member.name == name) else {
     @strays.push(heading.column)
     return [place.problem(:unknown_field, @unknown(heading))]
   }
@@ -90,11 +102,34 @@ fn Slot.take_column(edit self, heading: Heading, place: Place) -> List<Problem> 
   }
 
   @is_named = true
-  if @shape is :record(_) | :tuple(_) | :items(_) | :map(_, _) {
-    message = "{column} is for a whole record or collection, which a cell can't hold"
-    mistakes.push(place.problem(:wrong_type, message))
+  found = column_of(heading, @shape) catch Unfit(unfit) {
+    mistakes.push(place.problem(unfit.kind, unfit.message))
+    return mistakes
   }
 
-  if mistakes.is_empty() { @column = Column { index: heading.column } }
+  if mistakes.is_empty() { @column = found }
   mistakes
+}
+
+// Why a column can't be for the field that it names.
+data Unfit { kind: Kind, message: Text }
+
+fn column_of(heading: Heading, shape: Shape) -> Column fails Unfit {
+  column = heading.described()
+  if shape is :record(_) | :tuple(_) | :items(_) | :map(_, _) {
+    fail Unfit {
+      kind: :wrong_type,
+      message: "{column} is for a whole record or collection, which a cell can't hold",
+    }
+  }
+
+  (_, some(symbol)) = split(heading) else return Column { index: heading.column }
+  :word(some(wanted)) = shape
+    else fail Unfit { kind: :wrong_unit, message: "{column} has a unit, but this field takes none" }
+
+  unit = units.of_heading(symbol, wanted) catch mismatch {
+    fail Unfit { kind: :wrong_unit, message: mismatch.explain(column, wanted, "a column in") }
+  }
+
+  Column { index: heading.column, unit }
 }

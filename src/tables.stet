@@ -1,9 +1,10 @@
 // Turns a table's rows into the entries that typing them out would give.
-import ./headings { Plan, Slot }
+import ./headings { Column, Plan, Slot }
 import ./problems { Problem }
 import ./shapes { Member }
 import ./sheets { Row, Sheet }
 import ./syntax { Entry, Value }
+import ./units
 
 // `members` are the fields of each row's record.
 pub fn entries(sheet: Sheet, members: [Member], edit problems: List<Problem>) -> List<Entry> {
@@ -40,11 +41,18 @@ fn block(record: Slot, row: Row) -> List<Entry> {
 }
 
 fn add_entries(edit fields: List<Entry>, slot: Slot, row: Row) {
-  if slot.column is some(column) and row.cell(column.index) is some(cell) {
+  if slot.column is some(column) and typed(column, row) is some(cell) {
     fields.push(entry(slot.name, cell, row))
   } else if slot.is_waiting {
     fields.push(entry(slot.name, :waiting(""), row))
   }
+}
+
+// Returns the row's cell in this column as it would be typed, or none if it's empty.
+fn typed(column: Column, row: Row) -> Value? {
+  cell = try row.cell(column.index)
+  if cell is :word(text) and column.unit is some(unit) { return :word(units.with_unit(text, unit)) }
+  cell
 }
 
 fn entry(name: Str, take value: Value, row: Row) -> Entry {

@@ -60,9 +60,26 @@ pub fn amount_in(text: Str, wanted: Unit) -> Text fails Mismatch {
   (number, unit) = split(text) else fail :unexpected
   if not is_number(number) { fail :unexpected }
   if unit == wanted { return copy number }
-  if unit.dimension == wanted.dimension { return scaled(number, unit.size, wanted.size) }
+  check_converts(unit, wanted)
+  scaled(number, unit.size, wanted.size)
+}
+
+fn check_converts(unit: Unit, wanted: Unit) fails Mismatch {
+  if unit.dimension == wanted.dimension { return }
   if unit.dimension is :time or wanted.dimension is :time { fail :unexpected }
   fail :needs_mass
+}
+
+// Returns the unit that a table's heading gives, over a field whose unit is `wanted`.
+pub fn of_heading(symbol: Str, wanted: Unit) -> Unit fails Mismatch {
+  unit = Unit.all.first_where(known => known.symbol == symbol) else fail :unexpected
+  check_converts(unit, wanted)
+  unit
+}
+
+// Returns a cell as it would be typed, under a heading that gives this unit.
+pub fn with_unit(cell: Str, unit: Unit) -> Text {
+  if is_number(cell) { "{cell} {unit.symbol}" } else { cell }
 }
 
 fn is_number(text: Str) -> Bool {
@@ -104,10 +121,11 @@ fn divided(digits: Str, divisor: Factor) -> Text {
   quotient
 }
 
-// Says what's wrong, given what was found in words, such as `"5 ppm"`.
-pub fn Mismatch.explain(self, found: Str, wanted: Unit) -> Text {
+// Says what's wrong, given what was found in words, such as `"5 ppm"`. `lead` comes before the
+// units that would do.
+pub fn Mismatch.explain(self, found: Str, wanted: Unit, lead: Str = "a number and then") -> Text {
   symbols = Unit.all.filter(unit => unit.dimension == wanted.dimension).map(unit => unit.symbol)
-  expected = "expected a number and then {symbols.join(" or ")}, but found {found}"
+  expected = "expected {lead} {symbols.join(" or ")}, but found {found}"
   match self {
     :unexpected => expected
     :needs_mass => "{expected}, and converting that needs a mass"

@@ -17,22 +17,22 @@ test "a required field that has no column is missing once" {
 }
 
 test "a column that has no heading is told by its number" {
-  put("name,shift,\na,1 Da,\nb,2 Da,x")
+  put("name,shift (Da),\na,1,\nb,2,x")
   expect messages<Method>() == ["a.csv:1: column 3 has cells, but no heading"]
   expect summary<Method>() == ["a.csv:1  unknown_field"]
 }
 
 test "a misspelled heading is refused, even if there are no rows" {
-  put("\nname,shift,chrage")
+  put("name,shift (Da),chrage")
   expect messages<Method>() == [
     "m:1: adducts: its number of items must be at least 1, but is 0",
-    `a.csv:2: the column "chrage" isn't a field here, where there's name, shift, charge, tolerance, window`,
+    `a.csv:1: the column "chrage" isn't a field here, where there's name, shift, charge, tolerance, window`,
   ]
 }
 
 test "a heading is shown on one line" {
-  put("name,shift,\"a\nb\"\nc,1 Da,2")
-  expect messages<Method>() is [message] and message.contains(`"a\nb"`)
+  put("\nname,shift,\"a\nb\"\nc,1 Da,2")
+  expect messages<Method>() is [message] and message.starts_with(`a.csv:2: the column "a\nb" `)
 }
 
 test "a second column for a field waits, and the first is checked" {
@@ -51,6 +51,9 @@ data Whole {
 }
 
 test "a column for a whole record or collection is a wrong type" {
+  put("name,shift (Da),window\na,1,")
+  expect summary<Method>() == ["a.csv:1 window wrong_type"]
+
   names = ["record", "optional", "tuple", "list", "set", "array", "map"]
   put("{names.join(",")}\n1,none,,1,,,", "include a.csv")
   expect summary<List<Whole>>() == names.map(name => "a.csv:1 {name} wrong_type")

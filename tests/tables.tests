@@ -57,7 +57,7 @@ test "anywhere else, a table is one problem, whatever it holds" {
 }
 
 test "a table outside the list is refused at its line" {
-  put("{just_the_table}\ninclude a.csv", "name,shift\na,1 Da\nb,2 Da")
+  put("{just_the_table}\ninclude a.csv", "name,shift (Da)\na,1\nb,2")
   expect summary<Method>() == ["m:4  include"]
 }
 
@@ -67,7 +67,7 @@ test "under a misspelled field, a table isn't called misplaced, and just its syn
 }
 
 test "a row that can't be parsed keeps its number, and the others are checked" {
-  put(just_the_table, "name,shift,charge\na,1,007276 Da,1\nb,2 Da\nc,3 Da,9\n\"d,4 Da,1\ne,5 Da,1")
+  put(just_the_table, "name,shift (Da),charge\na,1,007276,1\nb,2\nc,3,9\n\"d,4,1\ne,5,1")
   expect messages<Method>() == [
     "a.csv:2: expected 3 cells, as in the row of headings, but found 4",
     "a.csv:3: expected 3 cells, as in the row of headings, but found 2",
@@ -82,7 +82,7 @@ test "a list isn't called empty if its table's headings or rows can't be parsed"
 }
 
 test "a table with no rows adds nothing" {
-  put(just_the_table, each("", ",,\n", "name,shift", "name,shift,# source\n,,Smith"))
+  put(just_the_table, each("", ",,\n", "name,shift (Da)", "name,shift,# source\n,,Smith"))
   expect summary<Method>() == ["m:1 adducts unmet_rule"]
 }
 
