@@ -11,6 +11,7 @@ import ./records { Part }
 import ./rules { Measure }
 import ./scalars { Scalar }
 import ./shapes { Member, Shape }
+import ./sheets
 import ./source
 import ./syntax { Entry, Value }
 import ./tokens
@@ -469,6 +470,16 @@ fn read_part<T: Field>(
   found
 }
 
+fn no_case(choices: [Text], value: Value, place: Place) -> Problem {
+  // A table has no blocks to speak of, and only makes a wrong one from the cells of several cases.
+  if value is :block(entries) and sheets.is_in_table(place.line) {
+    cases = entries.filter_map(entry => entry.key?.text()).join(" and ")
+    return place.problem(:wrong_type, "can only be one case, but this row has cells for {cases}")
+  }
+
+  wrong_type(choices.join(" or "), value, place)
+}
+
 // A case that holds nothing is its name. Any other is `{ name = value }`, where several values go
 // in a block, as a record's do.
 every variant of Field is Field {
@@ -554,7 +565,7 @@ every variant of Field is Field {
       }
     }
 
-    problems.push(wrong_type(choices.join(" or "), value, place))
+    problems.push(no_case(choices, value, place))
     none
   }
 

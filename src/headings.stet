@@ -3,20 +3,24 @@ import ./problems { Kind, Place, Problem }
 import ./shapes { Member, Shape }
 import ./sheets { Heading }
 import ./source { Line }
+import ./syntax { Depth }
 import ./units { Unit }
 
 // `unit` is that of each bare number in the column.
 pub data Column { index: Size, unit: Unit? = none }
 
-// The row's record, or one of its fields, with the columns that are for it.
+// The row's record, or a field, a case or an optional's value in it, with the columns that are for
+// it.
 pub data Slot {
   name: Text,
   shape: Shape,
+  // All whose headings lead to it or into it.
+  columns: List<Size> = [],
   // The one whose cells are its values, unless that was refused.
   column: Column? = none,
   // Whether a heading names it, even one that was refused.
   is_named: Bool = false,
-  // Whether a heading for it was refused, or is missing.
+  // Whether one of those headings was refused, or its column is missing.
   is_waiting: Bool = false,
   // The columns whose headings name a field that it doesn't have.
   strays: List<Size> = [],
@@ -35,7 +39,7 @@ pub fn plan(
   var found = Plan { row: Slot { name: "", shape: :record(members) } }
   for heading in headings {
     (name, _) = split(heading)
-    mistakes = found.row.add(heading, name, Place { line })
+    mistakes = found.row.add(heading, name.split('.').list(), Place { line }, 0)
     if not mistakes.is_empty() { found.refused.push(heading.column) }
     problems.append(mistakes)
   }
@@ -71,25 +75,63 @@ fn Slot.slot_for(edit self, member: Member) -> edit Slot {
   @inner.first_where(slot => slot.name == member.name) else panic("the slot was just added")
 }
 
-// Finds the field that a heading names, and returns the heading's mistakes.
-fn Slot.add(edit self, heading: Heading, name: Str, place: Place) -> List<Problem> {
-  member = copy @shape.members().first_where(member => member.name == name) else {
-    @strays.push(heading.column)
-    return [place.problem(:unknown_field, @unknown(heading))]
+// Follows what's left of a heading's name to its field, and returns the heading's mistakes.
+// allow(deep-input): `depth` never passes max_nesting.
+fn Slot.add(
+  edit self,
+  heading: Heading,
+  steps: [Str],
+  place: Place,
+  depth: Depth,
+) -> List<Problem> {
+  decreases 2 * (syntax.max_nesting - depth) + 1
+
+  @columns.push(heading.column)
+  mistakes = if steps.is_empty() and @shape is not :braces(_) {
+    @take_column(heading, place)
+  } else {
+    @add_inside(heading, steps, place, depth)
   }
 
-  edit slot = @slot_for(member)
-  mistakes = slot.take_column(heading, place.of_field(member.name, place.line))
-  if not mistakes.is_empty() { slot.is_waiting = true }
+  if not mistakes.is_empty() { @is_waiting = true }
   mistakes
 }
 
-fn Slot.unknown(self, heading: Heading) -> Text {
+fn Slot.add_inside(
+  edit self,
+  heading: Heading,
+  steps: [Str],
+  place: Place,
+  depth: Depth,
+) -> List<Problem> {
+  decreases 2 * (syntax.max_nesting - depth)
+
+  no_field = Place { line: place.line }
+  if depth >= syntax.max_nesting {
+    message = "{heading.described()} leads more than {syntax.max_nesting} deep"
+    return [no_field.problem(:syntax, message)]
+  }
+
+  // A heading has no step for an optional's braces.
+  if copy @shape is :braces(shape) {
+    return @slot_for(Member { name: "", shape }).add(heading, steps, place, depth + 1)
+  }
+
+  [step, ..] = steps else panic("the heading has a step left")
+  member = copy @shape.members().first_where(member => member.name == step) else {
+    @strays.push(heading.column)
+    return [no_field.problem(:unknown_field, @unknown(heading, place))]
+  }
+
+  @slot_for(member).add(heading, steps[1..], place.of_field(step, place.line), depth + 1)
+}
+
+fn Slot.unknown(self, heading: Heading, place: Place) -> Text {
   if heading.text.is_empty() {
     return "column {heading.column + 1} has cells, but no heading"
   }
 
-  names = @shape.members().map(member => member.name)
+  names = @shape.members().map(member => place.of_field(member.name, place.line).field)
   choices = if names.is_empty() { "" } else { ", where there's {names.join(", ")}" }
   "{heading.described()} isn't a field here{choices}"
 }

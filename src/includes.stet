@@ -3,7 +3,7 @@ import ./problems { Place, Problem }
 import ./shapes { Shape }
 import ./sheets
 import ./source { Line }
-import ./syntax { Entry, Value }
+import ./syntax { Depth, Entry, Value }
 import ./tables
 import ./tokens
 
@@ -26,9 +26,6 @@ fn resolve(including: Str, name: Str) -> Text? {
 
   path.join("/")
 }
-
-// How many blocks and includes are around an entry.
-type Depth = Int where 0 <= it <= syntax.max_nesting
 
 // `open_files` are those that are being read, from the method file inward.
 type Expander { open_files: List<Text> = [], readings: Int = 0, problems: List<Problem> = [] }

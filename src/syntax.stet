@@ -9,6 +9,9 @@ import ./units { Unit }
 // How deep blocks and includes may nest, so that no file can overflow the stack.
 pub const max_nesting = 100
 
+// How many blocks and includes are around an entry.
+pub type Depth = Int where 0 <= it <= max_nesting
+
 pub type Value =
   | word(Text)
   | quoted(Text)

@@ -26,25 +26,46 @@ fn item(plan: Plan, row: Row) -> Entry {
   Entry { line: row.line, key: none, value: :block(fields) }
 }
 
-fn block(record: Slot, row: Row) -> List<Entry> {
-  var fields = List<Entry>()
-  for slot in record.inner { add_entries(edit fields, slot, row) }
+// Returns the entries in the block that a row has for this slot.
+// allow(deep-input): slots nest at most max_nesting deep.
+fn block(outer: Slot, row: Row) -> List<Entry> {
+  var inside = List<Entry>()
+  for slot in outer.inner { add_entries(edit inside, slot, row) }
+
+  // A case that waits mustn't count as a second one.
+  if outer.shape is not :record(_) {
+    inside.retain(entry => entry.value is not :waiting(_))
+    return inside
+  }
 
   // A misspelled heading may have been meant for any field that has no column.
-  if row.has_any(record.strays) {
-    for member in record.shape.members() {
-      if not record.has_slot_for(member) { fields.push(entry(member.name, :waiting(""), row)) }
+  if row.has_any(outer.strays) {
+    for member in outer.shape.members() {
+      if not outer.has_slot_for(member) { inside.push(entry(member.name, :waiting(""), row)) }
     }
   }
 
-  fields
+  inside
 }
 
-fn add_entries(edit fields: List<Entry>, slot: Slot, row: Row) {
+// A variant is given twice if the row has a cell in its own column, and one for a case too.
+fn add_entries(edit entries: List<Entry>, slot: Slot, row: Row) {
+  earlier = entries.size
   if slot.column is some(column) and typed(column, row) is some(cell) {
-    fields.push(entry(slot.name, cell, row))
-  } else if slot.is_waiting {
-    fields.push(entry(slot.name, :waiting(""), row))
+    entries.push(entry(slot.name, cell, row))
+  }
+
+  if slot.inner.any(inner => row.has_any(inner.columns)) {
+    inside = block(slot, row)
+    if slot.shape is :braces(_) and inside is [only] and only.value is :word("none") {
+      entries.push(entry(slot.name, :word("none"), row))
+    } else if not inside.is_empty() {
+      entries.push(entry(slot.name, :block(inside), row))
+    }
+  }
+
+  if slot.is_waiting and entries.size == earlier {
+    entries.push(entry(slot.name, :waiting(""), row))
   }
 }
 
@@ -56,5 +77,5 @@ fn typed(column: Column, row: Row) -> Value? {
 }
 
 fn entry(name: Str, take value: Value, row: Row) -> Entry {
-  Entry { line: row.line, key: Value.word(name), value }
+  Entry { line: row.line, key: if name.is_empty() { none } else { Value.word(name) }, value }
 }
