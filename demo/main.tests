@@ -15,3 +15,11 @@ test "the sample loads, and reads back from its own text" {
   expect method.adducts.map(adduct => adduct.name) == ["[M+H]+", "[M+NH4]+", "[M+Na]+", "[M+2H]2+"]
   expect methodfile.from_text<Method>("copy", methodfile.to_text(method)) == method
 }
+
+test "the sample that includes a table loads" {
+  expect load_sample("acids.method").adducts == [
+    Adduct { name: "[M-H]-", shift: -1.007276 },
+    Adduct { name: "[M+Cl]-", shift: 34.969402 },
+    Adduct { name: "[M-2H]2-", shift: -2.014553, charge: 2 },
+  ]
+}
