@@ -12,7 +12,8 @@ pub type Kind =
   | unmet_rule  // A condition that the type declares is false.
 
 // One broken rule. `field` leads from the record to the value, as in `adducts[2].charge`, where
-// items are counted from 1. It's empty if the problem isn't about one field.
+// items are counted from 1. For a table's heading, it leads from the row. It's empty if the problem
+// isn't about one field.
 pub data Problem { line: Line, field: Text, kind: Kind, message: Text }
 
 pub Problem is Shown {

@@ -8,6 +8,13 @@ import ./units
 
 // `members` are the fields of each row's record.
 pub fn entries(sheet: Sheet, members: [Member], edit problems: List<Problem>) -> List<Entry> {
+  // No row is lost or moved, whatever is wrong with the headings.
+  claim if sheet.headings is not none {
+    result.size == sheet.rows.size and every index, row in sheet.rows {
+      result[index].key is none and identical(result[index].line, row.line)
+    }
+  }
+
   written = sheet.headings else return [syntax.gap(sheet.line)]
   plan = headings.plan(written, sheet.line, members, edit problems)
   sheet.rows.map(row => item(plan, row))

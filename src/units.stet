@@ -72,6 +72,15 @@ fn check_converts(unit: Unit, wanted: Unit) fails Mismatch {
 
 // Returns the unit that a table's heading gives, over a field whose unit is `wanted`.
 pub fn of_heading(symbol: Str, wanted: Unit) -> Unit fails Mismatch {
+  // A column in ppm is only ever for a field in ppm, and a column of mass for a field of mass.
+  claim if succeeds {
+    result.symbol == symbol
+      and (symbol == "ppm") == (wanted is :ppm)
+      and (symbol == "mDa" or symbol == "Da") == (wanted is :millidaltons | :daltons)
+  }
+
+  claim if symbol == wanted.symbol { succeeds }
+
   unit = Unit.all.first_where(known => known.symbol == symbol) else fail :unexpected
   check_converts(unit, wanted)
   unit
@@ -79,6 +88,9 @@ pub fn of_heading(symbol: Str, wanted: Unit) -> Unit fails Mismatch {
 
 // Returns a cell as it would be typed, under a heading that gives this unit.
 pub fn with_unit(cell: Str, unit: Unit) -> Text {
+  // A cell that's in ppm or a mass is never given another unit.
+  claim if cell.ends_with("ppm") or cell.ends_with("Da") { result == cell }
+
   if is_number(cell) { "{cell} {unit.symbol}" } else { cell }
 }
 
