@@ -1,8 +1,8 @@
 # Notes
 
 ## Open questions about the spec
-- Is a table's row an item if all that it has is a note? For now it's skipped, as a line that has just a comment is. Otherwise a record whose fields all have defaults would gain an item that nobody wrote.
-- Which field is that of a heading that names none, such as `shfit`? For now it may be any that has no column, as the rule on misspelled headings below says. So `name,shfit` has two problems, as a typed row would: the unknown field, and the missing `shift`.
+- Is a value still checked once an override has replaced it? For now it is, in full and at its own line, since SPEC.md has every value checked, and rule 6 has nothing ignored. So a base that says `precursor_tolerance = 80 ppm` is refused even in a study that overrides it.
+- Should a rule between fields wait for a failed include, which might have held an override? For now it's judged on the values that could be read, since rule 3 doesn't let it wait.
 
 ## Rules that must always hold
 1. A record that loads meets every range that's declared on its type.
@@ -16,6 +16,8 @@
 9. Every problem that I'm told of is real, and what it says about my file is true.
 10. A table that loads gives exactly the record that I'd get by typing out its rows.
 11. Every rule that holds for a typed list holds for a table.
+12. A method that loads gives exactly the record that I'd get by editing each overridden setting where it was first written.
+13. A setting that's given twice by accident is still refused.
 
 ## Other rules
 - A number for a field with a unit has to have one, and a number for any other field mustn't. A unit's case matters, since MDa isn't mDa.
@@ -23,7 +25,7 @@
 - A number that its type can't hold, on either side of 0, is a wrong type that's told it's too large, unless the message gives the type's limits. That goes for `inf` in an Int, a Decimal or a Duration, and for one that has too many decimal places as well.
 - A float may be `inf` or `-inf` if its range allows, but never `nan`.
 - A type that has an array of no items, or a unit on anything but a bare number, stops the build.
-- An unknown field is refused, and so is a field, a Map's key or a Set's item that's given twice. A List may repeat an item.
+- An unknown field is refused, and so is a field that's given again without `override`, or a Map's key or a Set's item that's given twice. A List may repeat an item.
 - A Set's repeated item or a Map's repeated key counts once in any rule about size. One that's refused for some other reason has no value, so it isn't called a repeat. Those count once if they're written alike, apart from layout, quotes, the order of names and how a number is spelled, and each on its own if it can't be parsed.
 - Outside quotes, a comma with no space after it is refused, since `1,5` could be one number or two. A `#` in the middle of a word doesn't start a comment.
 - Each comma that has nothing before it is one syntax problem, even in `1,,3`. One that follows a `}` with no partner isn't, since the brace is the mistake. The empty entry counts as one that can't be parsed, so it keeps its place, and the entries around it are checked.
@@ -40,7 +42,18 @@
 - Problems are sorted by line, with the method file's first, and then the other files' by name.
 - A mistake that's made twice on a line is listed twice. One in a file that's included twice is listed once, unless it's then about two different fields.
 
+### Overrides
+- `override`, in lower case and outside quotes, may go before a field's name, which may be in quotes. It replaces the whole value that an earlier entry of the block gave, in any file, or else just gives the field.
+- A field ends up with its last override, or with its first entry if it has none. A rule between fields is judged on that entry, and cited at it if it's cited at that field. A duplicate is told where the field was first given.
+- A case's block of named values, as in `between = { start = 1, end = 2 }`, counts as a record's.
+- Nothing else has overrides. In a Map, `override a = 1` has the key `override a`. Outside a record, `override "a" = 1` is a syntax problem, and counts as an entry that can't be parsed.
+- A field may be called `override`, and is then given as `override = 1`.
+- Two refused items of a Set, or keys of a Map, aren't written alike unless each field has the same overrides in the same order.
+
 ### Tables
+- A row that has only a note is skipped.
+- A heading that names no field doesn't stand in for one. So `name,shfit` has two problems, as a typed row would: the unknown field, and the missing `shift`.
+- A table has no overrides, so a heading such as `override name` is an unknown field.
 - A table that's anywhere but in a List, a Set or an array of records is one include problem, and isn't read. Tuples and optionals aren't records. Under an entry that's refused itself, such as a misspelled field, nobody can tell where it is, so just its syntax is checked.
 - The method file itself is never a table, whatever it's called. A table with no rows adds nothing.
 - A row that has more or fewer cells than the headings, a stray or unclosed quote, or a CR alone is one syntax problem, and counts as an entry that can't be parsed. An unclosed quote takes in the rest of the file. Spaces outside a cell's quotes are dropped.
