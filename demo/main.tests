@@ -23,3 +23,100 @@ test "the sample that includes a table loads" {
     Adduct { name: "[M-2H]2-", shift: -2.014553, charge: 2 },
   ]
 }
+
+const base = """
+  name = Base
+  polarity = positive
+  precursor_tolerance = 5 ppm
+  fragment_tolerance = 10 mDa
+  retention = \{ start = 1 min, end = 12 min }
+  max_charge = 2
+  adducts = \{ \{ name = [M+H]+, shift = 1.007276 Da } }
+  """
+
+// Loads a method file that has these lines, in a folder with the base and a few other files.
+fn load_study(lines: [Str]) -> Method {
+  Fs.write_file("lab/base", base)
+  Fs.write_file("lab/site", "include base\noverride max_charge = 3")
+  Fs.write_file("lab/w", "start = 2 min\nend = 9 min")
+  Fs.write_file("lab/a.csv", "name,shift (Da)\n[M+Na]+,22.989221")
+  Fs.write_file("lab/m", lines.join("\n"))
+  methodfile.load<Method>(grants.readable("lab"), "m")
+}
+
+fn study_problems(lines: [Str]) -> List<Text> {
+  _ = load_study(lines) catch :refused(found) {
+    return found.map(problem => "{problem.kind.name} {problem}")
+  }
+
+  []
+}
+
+test "a study that overrides two settings is the base with those lines edited" {
+  study = load_study([
+    "include base",
+    "override precursor_tolerance = 3 ppm",
+    "override fragment_tolerance = 0.002 Da",
+  ])
+  expect study == Method { ..load_study([base]), precursor_tolerance: 3, fragment_tolerance: 2 }
+  edited = base.replace("5 ppm", "3 ppm").replace("10 mDa", "0.002 Da")
+  expect methodfile.to_text(study) == methodfile.to_text(load_study([edited]))
+}
+
+test "an override replaces a whole block or list, and may include a table" {
+  study = load_study([
+    "include base",
+    `override retention { start = 30 s, end = 20 min }`,
+    `override adducts = { include a.csv }`,
+  ])
+  expect study.retention == Window { start: 0.5, end: 20 }
+  expect study.adducts == [Adduct { name: "[M+Na]+", shift: 22.989221 }]
+}
+
+test "blocks aren't merged" {
+  expect study_problems(["include base", `override retention = { end = 20 min }`])
+    == ["missing_field m:2: retention.start: is missing"]
+}
+
+test "the last override wins, and a rule between fields is judged on it and cited at it" {
+  study = load_study(["include site", "override max_charge = 4", "override min_charge = 4"])
+  expect study.min_charge == 4 and study.max_charge == 4
+  expect study_problems(["include site", "override min_charge = 2", "override min_charge = 4"]) == [
+    "unmet_rule m:3: min_charge: must meet `min_charge <= max_charge`, "
+      + "but min_charge is 4 and max_charge is 3",
+  ]
+}
+
+test "an entry without the word is still a duplicate, even after an override" {
+  expect study_problems(["include base", "max_charge = 3"])
+    == ["duplicate m:2: max_charge: is already given at base:6"]
+  expect study_problems(["override max_charge = 3", "include base"])
+    == ["duplicate base:6: max_charge: is already given at m:1"]
+}
+
+test "an override's name, range and unit are checked" {
+  expect study_problems([
+    "include base",
+    "override precursor_tolerance = 80 ppm",
+    "override fragment_tolerance = 5 ppm",
+    "override polarty = negative",
+  ])
+    == [
+      "unmet_rule m:2: precursor_tolerance: must be above 0 ppm and at most 50 ppm, but is 80 ppm",
+      "wrong_unit m:3: fragment_tolerance: expected a number and then mDa or Da, "
+        + `but found "5 ppm", and converting that needs a mass`,
+      `unknown_field m:4: "polarty" isn't a field here, where there's name, polarity, `
+        + "precursor_tolerance, fragment_tolerance, retention, min_charge, max_charge, adducts",
+    ]
+}
+
+test "a nested record's block may override what it includes" {
+  study = load_study([
+    "include base",
+    `override retention = {`,
+    "include w",
+    "override end = 15 min",
+    `}`,
+  ])
+  expect study.retention == Window { start: 2, end: 15 }
+}

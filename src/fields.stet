@@ -367,11 +367,11 @@ every record of Field is Field {
     Self { for part => try slots[part].take() }
   }
 
-  // Says that the entry at `index` is for one of the fields, and is the only one that is.
+  // Says that the entry at `index` is for one of the fields, and isn't a duplicate.
   spec fn has_place_for(entries: [Entry], index: Int) -> Bool {
     for part in Self {
       field = Part { name: part.name, index: part.index }
-      if field.is_given_only_by(entries, index) { return true }
+      if field.is_rightly_given_by(entries, index) { return true }
     }
 
     false
@@ -431,8 +431,8 @@ every record of Field is Field {
     if Self.facts.is_tuple and records.has_gap(entries) { return none }
     for part<F> in Self {
       if step != if Self.facts.is_tuple { "{part.index}" } else { part.name } { continue }
-      given = Part { name: part.name, index: part.index }.entries_in(entries)
-      if given is [first, ..] { return measure<F>(first.value, path[1..]) }
+      given = Part { name: part.name, index: part.index }.final_entry_in(entries)
+      if given is some(entry) { return measure<F>(entry.value, path[1..]) }
       if not records.has_gap(entries) { return measure_default(try part.default(), path[1..]) }
     }
 
@@ -448,7 +448,7 @@ fn read_part<T: Field>(
   edit problems: List<Problem>,
 ) -> T? {
   claim problems.size >= (old problems).size
-  claim if part.is_given_twice(entries) { problems.size > (old problems).size }
+  claim if part.has_duplicate(entries) { problems.size > (old problems).size }
 
   given = part.entries_in(entries)
   [first, ..] = given else {
@@ -460,11 +460,16 @@ fn read_part<T: Field>(
     return none
   }
 
-  found = read<T>(first.value, part.place_in(record, first.line), edit problems)
+  // Every value is checked, even one that's replaced.
+  var found = read<T>(first.value, part.place_in(record, first.line), edit problems)
   for again in given[1..] {
     place = part.place_in(record, again.line)
-    problems.push(place.problem(:duplicate, "is already given at {first.line}"))
-    _ = read<T>(again.value, place, edit problems)
+    if again.is_override() {
+      found = read<T>(again.value, place, edit problems)
+    } else {
+      problems.push(place.problem(:duplicate, "is already given at {first.line}"))
+      _ = read<T>(again.value, place, edit problems)
+    }
   }
 
   found
@@ -501,7 +506,7 @@ every variant of Field is Field {
     for case in Self {
       for part in case {
         field = Part { name: part.name, index: part.index }
-        if case.index == chosen and field.is_given_only_by(entries, index) { return true }
+        if case.index == chosen and field.is_rightly_given_by(entries, index) { return true }
       }
     }
 

@@ -1,4 +1,5 @@
-// Replaces each `include` with the entries of the file that it names.
+// Replaces each `include` with the entries of the file that it names, and marks the overrides in
+// each record's block.
 import ./problems { Place, Problem }
 import ./shapes { Shape }
 import ./sheets
@@ -63,7 +64,7 @@ proof fn more_room_is_enough(entries: [Entry], room: Int) {
 }
 
 // Parses a method file, and all that it includes. `read` returns a file's contents. Here and below,
-// `shape` is that of the block that the entries go in, which only matters to a table.
+// `shape` is that of the block that the entries go in, which matters to a table or an override.
 pub fn parse(
   lines: [Line],
   shape: Shape,
@@ -109,7 +110,7 @@ fn Expander.entries(
 
   var expanded = List<Entry>()
   for entry in take entries {
-    Entry { line, key, value } = take entry
+    Entry { line, key: written_key, value } = take entry
     if value is :include(name) {
       expanded.append(@included(line, name, shape.after(expanded.size), depth, read) catch problem {
         @problems.push(
@@ -121,6 +122,8 @@ fn Expander.entries(
       continue
     }
 
+    var key = written_key
+    if shape is :record(_) and syntax.overridden_name(key) is some(name) { key = :override(name) }
     inner = if value is :block(_) { shape.of_value(key, expanded.size) } else { Shape.unknown }
     expanded.push(Entry {
       line,

@@ -11,21 +11,26 @@ fn Part.is_given_by(self, entry: Entry, index: Int) -> Bool {
   if @name.is_empty() { entry.key is none and index == @index } else { entry.key?.text() == @name }
 }
 
-// Says that the entry at `index` gives this part, and that no other does.
-pub spec fn Part.is_given_only_by(self, entries: [Entry], index: Int) -> Bool {
-  every at, entry in entries { @is_given_by(entry, at) == (at == index) }
+// Says that the entry at `index` gives this part, and is an override if an earlier one does too.
+pub spec fn Part.is_rightly_given_by(self, entries: [Entry], index: Int) -> Bool {
+  entry = entries.get(index) else return false
+  @is_given_by(entry, index)
+    and (entry.key is some(:override(_))
+      or every at in 0..index { not @is_given_by(entries[at], at) })
 }
 
-pub spec fn Part.is_given_twice(self, entries: [Entry]) -> Bool {
+pub spec fn Part.has_duplicate(self, entries: [Entry]) -> Bool {
   any at, entry in entries {
-    @is_given_by(entry, at) and not @is_given_only_by(entries, at)
+    @is_given_by(entry, at) and not @is_rightly_given_by(entries, at)
   }
 }
 
-// Returns the entries that give this part. There's more than one only by mistake.
+// Returns the entries that give this part. Each after the first is an override or a mistake.
 pub fn Part.entries_in(self, entries: [Entry]) -> List<read Entry> {
   from entries
-  claim if @is_given_twice(entries) { result.size > 1 }
+  claim if @has_duplicate(entries) {
+    any at in 1..result.size { not result[at].is_override() }
+  }
 
   var found = List<read Entry>()
   for index, entry in entries {
@@ -37,6 +42,18 @@ pub fn Part.entries_in(self, entries: [Entry]) -> List<read Entry> {
   }
 
   found
+}
+
+// Returns the entry whose value this part ends up with.
+pub fn Part.final_entry_in(self, entries: [Entry]) -> read Entry? {
+  from entries
+
+  var final: read Entry? = none
+  for index, entry in entries {
+    if @is_given_by(entry, index) and (final is none or entry.is_override()) { final = entry }
+  }
+
+  final
 }
 
 pub fn Part.place_in(self, record: Place, line: Line) -> Place {
@@ -97,7 +114,7 @@ pub fn refuse_strays(parts: [Part], entries: [Entry], place: Place, edit problem
 // A record's rule is cited at the first of the fields at fault that the file gives.
 pub fn place_of_rule(fields: [Text], entries: [Entry], record: Place) -> Place {
   for name in fields {
-    if entries.first_where(entry => entry.key?.text() == name) is some(entry) {
+    if Part { name, index: 0 }.final_entry_in(entries) is some(entry) {
       return record.of_field(name, entry.line)
     }
   }

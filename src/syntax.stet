@@ -20,6 +20,8 @@ pub type Value =
   | amount(number: Text, unit: Unit, written: Text)
   // `include NAME`, which is replaced before any value is read.
   | include(Text)
+  // The key `override NAME`, which only a record's block has once includes are expanded.
+  | override(Text)
   // Its problem has been reported, so whatever reads it reports nothing more.
   | broken
   // What a table's row may hold under headings that were refused, of which nothing more is
@@ -33,9 +35,18 @@ pub data Entry { line: Line, key: Value?, value: Value }
 // Stands for entries that couldn't be parsed or included.
 pub fn gap(line: Line) -> Entry { Entry { line, key: none, value: :broken } }
 
+pub fn Entry.is_override(self) -> Bool { @key is some(:override(_)) }
+
+// Returns the name in a key such as `override a`. Outside a record, such a key is just text.
+pub fn overridden_name(key: Value?) -> Text? {
+  some(:word(text)) = key else return none
+  name = try after_keyword("override", text)
+  if name.is_empty() { none } else { copy name }
+}
+
 pub fn Value.text(self) -> Str? {
   match self {
-    :word(text) | :quoted(text) | :amount(text, _, _) => text
+    :word(text) | :quoted(text) | :amount(text, _, _) | :override(text) => text
     :block(_) | :include(_) | :broken | :waiting(_) => none
   }
 }
@@ -219,12 +230,17 @@ fn Parser.end_entry(edit self) {
 fn included_name(pieces: [Piece]) -> Str? {
   match pieces {
     [:value(:word("include")), :value(:quoted(name))] => name
-    [:value(:word(text))] => {
-      rest = try text.strip_prefix("include")
-      if rest.trim_start() == rest and not rest.is_empty() { none } else { rest.trim_start() }
-    }
+    [:value(:word(text))] => after_keyword("include", text)
     else => none
   }
+}
+
+// Returns the rest of the text, if the keyword is its first word.
+fn after_keyword(keyword: Str, text: Str) -> Str? {
+  from text
+
+  rest = try text.strip_prefix(keyword)
+  if rest.trim_start() == rest and not rest.is_empty() { none } else { rest.trim_start() }
 }
 
 fn Parser.only_value(edit self, line: Line, take pieces: List<Piece>) -> Value {

@@ -6,6 +6,7 @@ fn outline(value: Value) -> Text {
     :quoted(text) => "'{text}'"
     :block(entries) => "({entries.map(outline_entry).join(" ")})"
     :include(name) => "<{name}>"
+    :override(name) => "!{name}"
     :broken | :waiting(_) => "?"
   }
 }
