@@ -1,0 +1,105 @@
+// What counts as an override, and what's still checked around one. The ticket's own cases are in
+// demo/main.tests.
+import methodfile { Millidaltons }
+import system { FakeDisk }
+import ./helpers { One, loaded, messages, summary, value }
+import ./table_helpers
+
+with Fs, Disk, FileInfo, FileControl = FakeDisk.new()
+
+data Span { start: Int = 0, end: Int where it <= 9 } where start < end
+type Gate = everything | after(Int) | between(start: Int, end: Int) | mixed(Int, end: Int)
+
+const span = `{ end = 1, override end = 2 }`
+
+test "an override that has nothing to replace gives the field" {
+  expect loaded<Span>("override end = 2, override\t start = 1") == Span { start: 1, end: 2 }
+}
+
+test "a record may have overrides wherever it is" {
+  final = Span { end: 2 }
+  expect value<Box<Span?>>(span) == Box.of(some(final))
+  expect value<Span??>("\{ {span} }") == some(some(final))
+  expect value<(Int, [Span; 1])>("\{ 1, \{ {span} } }") == (1, [final])
+  expect value<Map<Span, Set<Span>>>("\{ {span} = \{ {span} } }")
+    == Map.of_pairs([(final, Set.of([final]))])
+}
+
+test "a case whose values all have names is like a record" {
+  expect value<Gate>(`{ between = { start = 1, end = 2, override start = 0 } }`)
+    == :between(start: 0, end: 2)
+}
+
+test "a variant, a tuple or a list refuses one" {
+  expect summary<One<Gate>>(`x = { override after = 1 }`) == ["1 x wrong_type"]
+  expect summary<One<Gate>>(`x = { mixed = { 1, end = 2, override end = 3 } }`)
+    == ["1 x.mixed unknown_field"]
+  expect summary<(Int, Int)>("1, 2, override 0 = 3") == ["1  unknown_field"]
+  expect summary<List<Int>>("1, override a = 3") == ["1 [2] syntax"]
+}
+
+test "the word is plain text in a Map's key, an item or a value, as it's always been written" {
+  keyed = Map.of_pairs([(copy "a", 1), (copy "override a", 2)])
+  expect methodfile.to_text(keyed) == "a = 1\noverride a = 2\n"
+  expect loaded<Map<Text, Int>>("a = 1\noverride a = 2\n") == keyed
+  expect loaded<List<Text>>("override a, override") == ["override a", "override"]
+  expect value<Text>("override a") == "override a"
+}
+
+test "it has to be one whole word, in lower case and outside quotes" {
+  key = each("Override end", "OVERRIDE end", "overrideend", `"override end"`, "override")
+  expect summary<Span>("end = 1\n{key} = 2") == ["2  unknown_field"]
+  expect summary<Span>("end = 1\noverride override end = 2") == ["2  unknown_field"]
+}
+
+test "it needs a name and a value" {
+  line = each("override", "override end", "override end =", "override include a")
+  expect summary<Span>("end = 1\n{line}") == ["2  syntax"]
+}
+
+data Switches { override: Span, overrides: Int = 0 }
+
+test "a field may be called override" {
+  expect loaded<Switches>(`override { end = 1 }, overrides = 1`)
+    == Switches { override: Span { end: 1 }, overrides: 1 }
+  switches = loaded<Switches>(`override = { end = 1 }, override override { end = 2 }`)
+  expect switches.override.end == 2
+  expect loaded<Switches>(methodfile.to_text(switches)) == switches
+}
+
+test "a value that's replaced is still checked" {
+  expect summary<Span>("end = 10\noverride end = x\noverride end = 2")
+    == ["1 end unmet_rule", "2 end wrong_type"]
+  expect summary<One<Millidaltons>>("x = 5 ppm\noverride x = 5 mDa") == ["1 x wrong_unit"]
+  expect summary<One<Span>>("x = \{ end = 1, strat = 0 }\noverride x = \{ end = 1 }")
+    == ["1 x unknown_field"]
+}
+
+test "an override doesn't excuse a duplicate, and a duplicate doesn't replace an override" {
+  expect summary<Span>("end = 1\nend = 2\noverride end = 3") == ["2 end duplicate"]
+  expect messages<Span>("end = 5\noverride end = 0\nend = 3") == [
+    "m:2: end: must meet `start < end`, but start is 0 and end is 0",
+    "m:3: end: is already given at m:1",
+  ]
+}
+
+test "a rule between fields doesn't fall back on a replaced value" {
+  (bad, problem) = each(("x", "3 end wrong_type"), ("1,5", "3  syntax"))
+  expect summary<Span>("start = 5\nend = 1\noverride end = {bad}") == [problem]
+}
+
+data Doubled { low: Int, high: Int } where low * 2 <= high
+
+test "a rule that isn't a plain comparison goes by the last override too" {
+  expect loaded<Doubled>("low = 3, high = 4, override low = 2") == Doubled { low: 2, high: 4 }
+  expect summary<Doubled>("low = x, high = 4\noverride low = 1\noverride low = 3")
+    == ["1 low wrong_type", "3 low unmet_rule"]
+}
+
+test "a table has no overrides" {
+  Fs.write_file("lab/m", "include a.csv")
+  Fs.write_file("lab/a.csv", "end,override end\n1,2")
+  expect table_helpers.summary<List<Span>>() == ["a.csv:1  unknown_field"]
+  Fs.write_file("lab/a.csv", "x\noverride x")
+  expect table_helpers.load<List<One<Text>>>() == [One { x: copy "override x" }]
+}
