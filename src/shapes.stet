@@ -49,9 +49,12 @@ pub fn Shape.row_members(self) -> List<Member>? {
   if find() is :record(members) { members } else { none }
 }
 
-// Returns the shape of what's left of a block after `count` entries.
+// Returns the shape of what's left of a block after `count` entries. A case may name just some of
+// its values, and those can come in any order.
 pub fn Shape.after(self, count: Size) -> Shape {
-  if self is :tuple(members) { :tuple(members[min(count, members.size)..]) } else { self }
+  :tuple(members) = self else return self
+  passed = min(count, members.size)
+  :tuple(members[passed..] + members[..passed].filter(member => not member.name.is_empty()))
 }
 
 // Returns the shape of an entry's key, in a block of this shape.
@@ -62,9 +65,9 @@ pub fn Shape.of_key(self) -> Shape {
 // Returns the shape of the value of the entry at `index`, in a block of this shape.
 pub fn Shape.of_value(self, key: Value?, index: Int) -> Shape {
   match self {
-    :record(members) | :variant(members) =>
-      members.first_where(member => key?.text() == member.name)?.shape else :unknown
     :tuple(members) if key is none => members.get(index)?.shape else :unknown
+    :record(members) | :variant(members) | :tuple(members) =>
+      members.first_where(member => key?.text() == member.name)?.shape else :unknown
     :items(item) | :braces(item) if key is none => item
     :map(_, value) if key is not none => value
     else => :unknown

@@ -25,6 +25,15 @@ test "a record may have overrides wherever it is" {
     == Map.of_pairs([(final, Set.of([final]))])
 }
 
+type Stage = ramp(Int, first: Span, last: Span)
+
+test "so may one in a case that only names some of its values" {
+  Fs.write_file("lab/m", "x = \{ ramp = \{ 1, last = {span}, include rest } }")
+  Fs.write_file("lab/rest", "first = {span}")
+  final = Span { end: 2 }
+  expect table_helpers.load<One<Stage>>().x == :ramp(1, first: final, last: final)
+}
+
 test "a case whose values all have names is like a record" {
   expect value<Gate>(`{ between = { start = 1, end = 2, override start = 0 } }`)
     == :between(start: 0, end: 2)

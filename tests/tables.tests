@@ -35,6 +35,13 @@ test "the list may be a Map's key, or in a tuple that another file finishes" {
   expect load<(Int, Int, List<Ion>)>() == (1, 2, a_and_b)
 }
 
+type Scan = targeted(Int, ions: List<Ion>)
+
+test "or in a case that only names some of its values" {
+  put(`x = { targeted = { 1, ions = { include a.csv } } }`, ions)
+  expect load<One<Scan>>().x == :targeted(1, ions: a_and_b)
+}
+
 test "a cell is plain text, in quotes or not, apart from none in an optional" {
   quote = each("", `"`)
   text = each("none", "#1", "a = b", `{x}`, `\n\`, "include a.csv")
