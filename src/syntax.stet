@@ -20,7 +20,7 @@ pub type Value =
   | amount(number: Text, unit: Unit, written: Text)
   // `include NAME`, which is replaced before any value is read.
   | include(Text)
-  // The key `override NAME`, which only a record's block has once includes are expanded.
+  // The key `override NAME`. Once includes are expanded, it's only read in a record's block.
   | override(Text)
   // Its problem has been reported, so whatever reads it reports nothing more.
   | broken
@@ -37,7 +37,8 @@ pub fn gap(line: Line) -> Entry { Entry { line, key: none, value: :broken } }
 
 pub fn Entry.is_override(self) -> Bool { @key is some(:override(_)) }
 
-// Returns the name in a key such as `override a`. Outside a record, such a key is just text.
+// Returns the name in a key such as `override a`. The parser leaves that as one word, since outside
+// a record it's just text.
 pub fn overridden_name(key: Value?) -> Text? {
   some(:word(text)) = key else return none
   name = try after_keyword("override", text)
@@ -212,8 +213,14 @@ fn Parser.end_entry(edit self) {
     return
   }
 
+  if pieces is [:value(:word("override")), :value(:quoted(name)), :equals | :value(:block(_)), ..] {
+    pieces[1] = :value(:override(name))
+    _ = pieces.remove(0)
+  }
+
   has_key = match pieces {
-    [:value(_), :equals, ..] | [:value(:word(_) | :quoted(_)), :value(:block(_))] => true
+    [:value(_), :equals, ..] => true
+    [:value(:word(_) | :quoted(_) | :override(_)), :value(:block(_))] => true
     else => false
   }
 

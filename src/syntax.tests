@@ -63,6 +63,13 @@ test "include is only a keyword at the start of an entry that has no name" {
     == ("1:<a b> 1:<c> 1:included 1:include=d 1:e=include f", [])
 }
 
+test "override is only joined to a name in quotes if a value follows" {
+  expect parsed(`override "a" = 1, override "b" { 2 }, override c = 3, override { 4 }`)
+    == ("1:!a=1 1:!b=(1:2) 1:override c=3 1:override=(1:4)", [])
+  bad = each(`override "a"`, `override "a" 1`, `override "a" {} 1`, `"override" "a" = 1`)
+  expect parsed(bad) == ("1:?", [1])
+}
+
 const fragments = ["\n", "\n  ", `{`, `}`, ", ", ",", " = ", `"`, `"q"`, " # ", "a", "b"]
 
 type Fragment = Int where 0 <= it < fragments.size

@@ -20,6 +20,8 @@ const fragments: [Str; _] = [
   `"`,
   " # ",
   "low",
+  "override ",
+  `"low"`,
   "high = 1",
   "low = 3",
   "adducts = ",

@@ -61,6 +61,25 @@ test "it has to be one whole word, in lower case and outside quotes" {
   expect summary<Span>("end = 1\noverride override end = 2") == ["2  unknown_field"]
 }
 
+test "the field's name may be in quotes, as it may without the word" {
+  expect loaded<Span>(`end = 1, override "end" = 2`) == Span { end: 2 }
+  expect loaded<One<Span>>(`x { end = 1 }, override "x" { end = 2 }`).x == Span { end: 2 }
+  expect summary<Span>(`end = 1, override "override end" = 2`) == ["1  unknown_field"]
+}
+
+test "outside a record that's one syntax problem, and isn't taken for the name alone" {
+  expected: List<Text> = ["m:1: only a record's field can be overridden"]
+  text = `x = { override "after" = 1 }`
+  expect messages<One<Map<Text, Int>>>(text) == expected and messages<One<Gate>>(text) == expected
+  expect messages<One<List<Int>>>(text) == expected and messages<One<Int??>>(text) == expected
+  expect messages<One<(Int, Int)>>(text) == expected
+  expect messages<One<Gate>>(`x = { mixed = { 1, end = 2, override "end" = 3 } }`) == expected
+}
+
+test "under a misspelled field, it isn't called misplaced" {
+  expect summary<One<Span?>>(`y = { override "end" = 1 }`) == ["1  unknown_field"]
+}
+
 test "it needs a name and a value" {
   line = each("override", "override end", "override end =", "override include a")
   expect summary<Span>("end = 1\n{line}") == ["2  syntax"]

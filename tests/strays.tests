@@ -70,6 +70,8 @@ const strays: [Str; _] = [
   `{} = 7`,
   "=",
   "include a",
+  "override stray = 7",
+  `override "7" = 7`,
 ]
 
 // Adds the entry to the start and to the end of each block in turn, and of the file.
