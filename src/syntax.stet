@@ -63,10 +63,18 @@ pub fn Value.spelling(self) -> Text? {
     return if Unbounded.read(text) is some(number) { "{number}" } else { tokens.quote(text) }
   }
 
-  var parts = List<Text>()
+  var parts = List<Text>(), overrides = Map<Text, Int>()
   for index, entry in entries {
     if entry.value is :waiting("") { continue }
-    name = if entry.key is some(key) { try key.spelling() } else { "#{index}" }
+    var name = if entry.key is some(key) { try key.spelling() } else { "#{index}" }
+
+    // The order of a field's overrides matters, so they're numbered.
+    if entry.is_override() {
+      edit count = overrides.get_or_insert(name, 0)
+      count += 1
+      name = "override {count} of {name}"
+    }
+
     parts.push("{name} = {try entry.value.spelling()}")
   }
 

@@ -170,3 +170,25 @@ test "an item is called a repeat just if it's good, and was written before" (pic
   expect_true_repeats<Ion>(each(ions, stray_ions), picks)
   expect_true_repeats<(Charge, Charge)>(each(pairs, stray_pairs), picks)
 }
+
+// The good items here end up as the first two ions. The refused ones end up with different charges.
+const overridden_ions: Items = [
+  [`{ charge = 1 }`, `{ charge = 2, override charge = 1 }`],
+  [`{ charge = 1, override name = b }`, `{ name = c, override name = b, override charge = 1 }`],
+  [
+    `{ charge = 7, override charge = 8, override charge = 9, override name = b }`,
+    `{ override name = b, charge = 7, override  charge = 8, override "charge" = 9.0 }`,
+  ],
+  [
+    `{ charge = 7, override charge = 9, override charge = 8, override name = b }`,
+    `{ charge = 7, override charge = 9, override name = b, override charge = 8 }`,
+  ],
+  [
+    `{ charge = 9, override charge = 8, override charge = 7, override name = b }`,
+    `{ charge = 9, override charge = 8, override charge = 7, override "name" = b }`,
+  ],
+]
+
+test "items that have overrides are told apart by what they end up with" (picks: Picks) {
+  expect_true_repeats<Ion>(overridden_ions, picks)
+}
