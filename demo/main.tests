@@ -24,6 +24,14 @@ test "the sample that includes a table loads" {
   ]
 }
 
+test "the sample study loads as the method that it includes, with two settings changed" {
+  expect load_sample("study.method") == Method {
+    ..load_sample("lipids.method"),
+    precursor_tolerance: 3,
+    retention: Window { start: 0.5, end: 25 },
+  }
+}
+
 const base = """
   name = Base
   polarity = positive
