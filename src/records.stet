@@ -25,6 +25,12 @@ pub spec fn Part.has_duplicate(self, entries: [Entry]) -> Bool {
   }
 }
 
+spec fn Part.is_overridden_after(self, entries: [Entry], index: Int) -> Bool {
+  any at, entry in entries {
+    at > index and @is_given_by(entry, at) and entry.key is some(:override(_))
+  }
+}
+
 // Returns the entries that give this part. Each after the first is an override or a mistake.
 pub fn Part.entries_in(self, entries: [Entry]) -> List<read Entry> {
   from entries
@@ -47,6 +53,14 @@ pub fn Part.entries_in(self, entries: [Entry]) -> List<read Entry> {
 // Returns the entry whose value this part ends up with.
 pub fn Part.final_entry_in(self, entries: [Entry]) -> read Entry? {
   from entries
+
+  // That's its last override, or else the first entry that gives it.
+  claim (result is none) == every at, entry in entries { not @is_given_by(entry, at) }
+  claim every index, entry in entries {
+    if @is_rightly_given_by(entries, index) and not @is_overridden_after(entries, index) {
+      result is some(final) and identical(final, entry)
+    }
+  }
 
   var final: read Entry? = none
   for index, entry in entries {
