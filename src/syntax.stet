@@ -63,21 +63,20 @@ pub fn Value.spelling(self) -> Text? {
     return if Unbounded.read(text) is some(number) { "{number}" } else { tokens.quote(text) }
   }
 
-  var parts = List<Text>(), overrides = Map<Text, Int>()
+  var parts = List<Text>(), overrides = Map<Text, List<Text>>()
   for index, entry in entries {
     if entry.value is :waiting("") { continue }
-    var name = if entry.key is some(key) { try key.spelling() } else { "#{index}" }
-
-    // The order of a field's overrides matters, so they're numbered.
+    name = if entry.key is some(key) { try key.spelling() } else { "#{index}" }
+    value = try entry.value.spelling()
     if entry.is_override() {
-      edit count = overrides.get_or_insert(name, 0)
-      count += 1
-      name = "override {count} of {name}"
+      overrides.get_or_insert(name, []).push(value)
+    } else {
+      parts.push("{name} = {value}")
     }
-
-    parts.push("{name} = {try entry.value.spelling()}")
   }
 
+  // A field's overrides stay in order, since the last one wins.
+  for name, values in overrides { parts.push("override {name} = {values.join(" = ")}") }
   "\{{parts.sorted().join(", ")}}"
 }
 
