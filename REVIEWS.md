@@ -1,0 +1,31 @@
+# Reviews
+
+## 2027-01-07, at becbebf
+**Tried,** through the demo and through records of other shapes: overrides in each kind of block, and through 97 levels of includes; the edges of ranges and conversions; odd numbers and text; tables as spreadsheets save them; files that are cut short, included twice or reached through links; and 200,000 rows, overrides, includes or mistakes, each of which took under a second. 3,000 drawn studies agreed with their edited files. Of 9,000 damaged copies, none caused a panic, cited a line that doesn't exist, or failed to load back once written. No value got past its field's range or unit.
+
+Below, the record is the demo's, `base` is the file in TICKET.md, and the method file is `m` unless it's named. ⏎ separates lines.
+
+### Bugs, worst first
+1. **Through a linked folder, `include ../NAME` loads the wrong file, with no warning.**
+   - Input: the granted folder has `base` (5 ppm), `v2/base` (the same, with 2 ppm), and `v2/study/m`, which is `include ../base`. `cur` is a link to `v2/study`, as made by `ln -s v2/study cur`. Run `tmp/demo FOLDER cur/m`, or load a file that says `include cur/m`.
+   - Right answer: 2 ppm. README.md says that NAME is relative to the file that says it, and `cat cur/../base` shows 2 ppm. `tmp/demo FOLDER v2/study/m`, which is the very same file, gives 2 ppm.
+   - It did: load with `precursor_tolerance = 5 ppm`, and exit with 0. If the top folder has no file of that name, it says "no such file or folder" of an include that exists.
+2. **A field that's on a line with a slip is called missing, and rules are judged without it.**
+   - Input: `base` with `retention = { start = 1 min,end = 12 min }`, or with that comma left out.
+   - Right answer: just the syntax problem at line 5. The file gives `end`, and rule 9 says that what a problem says about my file is true. NOTES.md also has no field called missing in a block where an entry's name can't be read.
+   - It did: report that, and also `m:5: retention.end: is missing`. Likewise, `{ name = [M+H]+,shift = 1.007276 Da }` is told that `shift` is missing.
+   - It can blame a line that's right. `include base` ⏎ `override min_charge = 3` ⏎ `override name = X,override max_charge = 4` has one mistake, on line 3, but also gets ``m:2: min_charge: must meet `min_charge <= max_charge`, but min_charge is 3 and max_charge is 2``.
+3. **A UTF-16 file from Windows is told that its lines end with CR alone.**
+   - Input: `base` saved as UTF-16 with a byte order mark and CR LF, as Notepad's "Unicode" does. Or `include base` ⏎ `override adducts = { include a.tsv }`, where a.tsv is `name<tab>shift (Da)` ⏎ `[M+H]+<tab>1.007`, saved in that way, as Excel's "Unicode Text" does.
+   - Right answer: a refusal that says the file isn't UTF-8, as the same method gets with LF alone. Its lines do end with CR LF, so rule 9 is broken, and nothing tells the chemist what to change.
+   - It did: print `lines have to end with LF or CR LF, and not CR alone` for each of the method's seven lines, and as the table's only problem. Neither report mentions the encoding.
+
+### For the owner to decide
+README.md or NOTES.md describes each of these. I tried them, and they could hurt a user.
+- **In a Map, `override` silently makes a new key.** In a `Map<Text, Ppm>`, `PC = 5 ppm` ⏎ `override PC = 3 ppm` loads with PC still at 5 ppm, beside a key `override PC`. A chemist can't tell a Map's block from a record's. Should it override, or be refused?
+- **`#` means different things, and none of them warns.** `name = Plate #3` loads as `Plate`. In a table, the row `#[M+Na]+,22.9` isn't commented out, and loads as an adduct. The headings `#charge,name,shift (Da)` make notes of the charges, so a charge of 2 loads as 1.
+- **An override can't mend a bad base.** A base with 80 ppm, or with a window that starts after it ends, is refused even if the study replaces that setting. Yet a range that's declared on the record isn't applied to a replaced field, so `{ start = -5 min, override start = 1 min, end = 12 min }` loads.
+- **A study's mistake can be cited in a shared file.** If an included file has `min_charge = 2`, and the study says `override max_charge = 1`, the only problem is at the included file's line. Mending it there would change every study.
+- **A rule can be cited at a line that's right.** With constants of 1 and 30 min in `min_time <= start < end <= max_time`, `start = 2 min` ⏎ `end = 40 min` is cited at `start`. And a misspelled `include`, followed by `override min_charge = 3`, gets a broken rule too, though the file that was meant may raise `max_charge`.
+- **A skipped field doesn't load back,** though SPEC.md makes no exception. One that held 2 was written with no warning, and loaded as its default of 7.
+- **Includes have no limit unless the caller passes `max_bytes`.** 23 tiny files, each but the last of which includes the next twice, took 34 s, and each further file doubles that.
