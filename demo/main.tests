@@ -1,3 +1,4 @@
+import file_details
 import system { FakeDisk }
 
 with Fs, Disk, FileInfo, FileControl = FakeDisk.new()
@@ -127,4 +128,43 @@ test "a nested record's block may override what it includes" {
     `}`,
   ])
   expect study.retention == Window { start: 2, end: 15 }
+}
+
+// The top folder's base has 5 ppm, and the one in v2 has 2 ppm.
+fn put_linked_folder() {
+  Fs.write_file("lab/base", base)
+  Fs.write_file("lab/v2/base", base.replace("5 ppm", "2 ppm"))
+  Fs.write_file("lab/v2/study/m", "include ../base")
+  Fs.write_file("lab/v2/near", "include base")
+  Fs.write_file("lab/outer", "include cur/m")
+  Fs.write_file("lab/back", "include cur/../base")
+  file_details.make_symlink("v2/study", "lab/cur")
+  file_details.make_symlink("v2/near", "lab/latest")
+  file_details.make_symlink("v2", "lab/now")
+  file_details.make_symlink("v2/base", "lab/plain")
+}
+
+test "an include that a link would lead astray is refused, and names the link" {
+  put_linked_folder()
+  (name, cited, link) = each(
+    ("cur/m", "cur/m:1", "cur"),
+    ("outer", "cur/m:1", "cur"),
+    ("latest", "latest:1", "latest"),
+    ("back", "back:1", "cur"),
+  )
+  method = methodfile.load<Method>(grants.readable("lab"), name) catch :refused([problem]) {
+    expect problem.kind is :include and "{problem.line}" == cited
+    expect problem.message.contains("\"{link}\"") and problem.message.contains("link")
+    return
+  }
+
+  panic("it loaded with {F64(method.precursor_tolerance)} ppm")
+}
+
+test "any other method loads through a link, or with just its own files granted" {
+  put_linked_folder()
+  name = each("v2/study/m", "now/study/m", "now/near", "plain")
+  expect methodfile.load<Method>(grants.readable("lab"), name).precursor_tolerance == 2
+  files = grants.readable_files("lab", ["v2/study/m", "v2/base"], 1000)
+  expect methodfile.load<Method>(files, "v2/study/m").precursor_tolerance == 2
 }
