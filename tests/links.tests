@@ -1,0 +1,87 @@
+// A symbolic link never changes what a method loads as. The ticket's own cases are in
+// demo/main.tests.
+import file_details
+import grants
+import io
+import methodfile
+import system { FakeDisk }
+
+with Fs, Disk, FileInfo, FileControl = FakeDisk.new()
+
+// Each folder has a method `m`, and a `base` that says which folder it's in.
+data Method { folder: Text }
+
+const folders = [".", "a", "a/b", "a/b/c", "b"]
+
+// Ways to reach a method through links, each with that method's own name.
+const routes = [
+  ("to_a/m", "a/m"),
+  ("to_a/b/m", "a/b/m"),
+  ("to_b/m", "a/b/m"),
+  ("to_b/c/m", "a/b/c/m"),
+  ("to_b/to_a/m", "a/m"),
+  ("to_a/to_b/m", "b/m"),
+  ("b/to_b/m", "a/b/c/m"),
+  ("to_m", "a/b/m"),
+  ("to_a/to_m", "a/m"),
+  ("b/to_m", "a/b/m"),
+]
+
+// Every method has this one include.
+fn put_folders(included: Str) {
+  for folder in folders {
+    Fs.write_file("lab/{folder}/base", "folder = {folder}")
+    Fs.write_file("lab/{folder}/m", "include {included}")
+  }
+
+  file_details.make_symlink("a", "lab/to_a")
+  file_details.make_symlink("a/b", "lab/to_b")
+  file_details.make_symlink("../b", "lab/a/to_b")
+  file_details.make_symlink("..", "lab/a/b/to_a")
+  file_details.make_symlink("../a/b/c", "lab/b/to_b")
+  file_details.make_symlink("a/b/m", "lab/to_m")
+  file_details.make_symlink("m", "lab/a/to_m")
+  file_details.make_symlink("../to_m", "lab/b/to_m")
+}
+
+fn load(name: Str) -> Method? {
+  methodfile.load<Method>(grants.readable("lab"), name) catch :refused(_) { none }
+}
+
+// Returns the base that the disk itself finds from a method's folder.
+fn on_disk(method: Str, included: Str) -> Method? {
+  path = try Path.read("lab/{method.trim_suffix("m")}{included}")
+  text = io.read_text(path) catch _ { return none }
+  methodfile.from_text<Method>("base", text)
+}
+
+const steps = ["..", "a", "b", "to_a", "to_b"]
+
+type Step = Int where 0 <= it < steps.size
+type Steps = List<Step> where it.size <= 3
+
+fn name_of(drawn: Steps) -> Text { drawn.map(step => "{steps[step]}/").join("") + "base" }
+
+test "a method that's reached through a link loads as by its own name, or is refused" (
+  drawn: Steps,
+) {
+  put_folders(name_of(drawn))
+  for (route, own_name) in routes {
+    Fs.write_file("lab/outer", "include {route}")
+    for name in [route, "outer"] {
+      if load(name) is some(method) { expect load(own_name) == method }
+    }
+  }
+}
+
+test "an include reads the file that the disk has by that name, and only a link stops it" (
+  drawn: Steps,
+) {
+  included = name_of(drawn)
+  put_folders(included)
+  for (_, own_name) in routes {
+    expected = on_disk(own_name, included) else continue
+    found = load(own_name)
+    expect found == expected or (found is none and included.contains("to_"))
+  }
+}
