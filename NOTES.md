@@ -3,6 +3,7 @@
 ## Open questions about the spec
 - Is a value still checked once an override has replaced it? For now it is, in full and at its own line, since SPEC.md has every value checked, and rule 6 has nothing ignored. So a base that says `precursor_tolerance = 80 ppm` is refused even in a study that overrides it.
 - Should a rule between fields wait for a failed include, which might have held an override? For now it's judged on the values that could be read, since rule 3 doesn't let it wait.
+- What should `include cur/../base` do if the caller grants just a list of files? Such a grant won't say whether `cur` is a link. For now it reads the granted `base`, since every include that steps out of a plain folder has to load under any grant. Such a grant never reads a file through a link, so rule 14 still holds.
 
 ## Rules that must always hold
 1. A record that loads meets every range that's declared on its type.
@@ -18,6 +19,7 @@
 11. Every rule that holds for a typed list holds for a table.
 12. A method that loads gives exactly the record that I'd get by editing each overridden setting where it was first written.
 13. A setting that's given twice by accident is still refused.
+14. A method that I reach through a symbolic link gives the same record as by its own name, or is refused.
 
 ## Other rules
 - A number for a field with a unit has to have one, and a number for any other field mustn't. A unit's case matters, since MDa isn't mDa.
@@ -35,6 +37,7 @@
 - A method file that's empty or can't be read has no line to cite, so its failure names just the file.
 - An empty method file is refused even if every field has a default. An empty included file adds nothing.
 - `include` works in any block, and at the top of a file, unless it names a table. A file can't include itself, even through others, or name an absolute path.
+- An include's `..` may undo any step that isn't a link, even one that doesn't exist. If the disk fails when it's asked about a link, the include is refused.
 - Blocks and includes together may nest 100 deep. Includes have no limit on their number or size, unless the caller passes `max_bytes`.
 - A missing field is cited at the line that opens its record, or at line 1. A record's own rule is cited at the first field that the file gives and that's in one of its false comparisons. If none is known to be false, it's cited by its named constants, as README.md says. A skipped field isn't a constant. If the rule isn't a plain comparison, any field that it mentions will do.
 - No field is called missing in a block where an include failed, or where an entry is empty or its name can't be read. Nor is that block's size judged.

@@ -7,7 +7,7 @@ must only panic explicitly
 
 import grants
 import io
-import system
+import system { FileKind }
 import ./src/fields
 import ./src/includes { Unavailable }
 import ./src/printer
@@ -66,29 +66,50 @@ pub fn load<T: Field>(
   name: Str,
   max_bytes: Size = system.default_decode_limit,
 ) -> T fails Error uses files.read {
-  claim never uses files except [grants.Readable.read]
+  claim never uses files except [grants.Readable.read, grants.Readable.stat]
 
   contents = folder.read(name, max_bytes) catch error { fail :unreadable(error) }
   var room = max_bytes - contents.size
-  fill<T>(name, contents, included => {
-    more = folder.read(included, room) catch error {
-      fail Unavailable {
-        why: if error.reason is :too_large {
-          "it's over max_bytes, or the folder's size limit"
-        } else {
-          error.unquoted()
-        },
+  fill<T>(
+    name,
+    contents,
+    included => {
+      more = folder.read(included, room) catch error {
+        fail Unavailable {
+          why: if error.reason is :too_large {
+            "it's over max_bytes, or the folder's size limit"
+          } else {
+            error.unquoted()
+          },
+        }
       }
-    }
 
-    room -= more.size
-    more
-  })
+      room -= more.size
+      more
+    },
+    asked => kind_in(folder, asked),
+  )
+}
+
+// Returns none if there's nothing of that name, or the grant doesn't cover it. A grant of single
+// files covers no folder, and itself refuses to read through a link.
+fn kind_in(folder: grants.Readable, name: Str) -> FileKind? fails Unavailable uses files.read {
+  found = folder.stat(name) catch error {
+    if error.reason is :denied | :not_folder | :invalid { return none }
+    fail Unavailable { why: error.unquoted() }
+  }
+
+  found?.kind
 }
 
 // Reads a method that's already in memory, and so can't include files. Problems cite it as `name`.
 pub fn from_text<T: Field>(name: Str, contents: [u8]) -> T fails Error {
-  fill<T>(name, contents, _ => fail Unavailable { why: "this method wasn't loaded from a folder" })
+  fill<T>(
+    name,
+    contents,
+    _ => fail Unavailable { why: "this method wasn't loaded from a folder" },
+    _ => none,
+  )
 }
 
 // Writes a method file that loads as an equal record. It has every field, and includes nothing.
@@ -97,15 +118,19 @@ pub fn to_text<T: Field>(record: T) -> Text fails WriteError {
   printer.print(fields.write(record, 0))
 }
 
-fn fill<T: Field>(name: Str, contents: [u8], read: fn(Str) -> List<u8> fails Unavailable) -> T
-    fails Error {
+fn fill<T: Field>(
+  name: Str,
+  contents: [u8],
+  read: fn(Str) -> List<u8> fails Unavailable,
+  kind_of: fn(Str) -> FileKind? fails Unavailable,
+) -> T fails Error {
   claim if fails :refused(report) { not report.is_empty() }
 
   _ = fields.is_whole_file<T>
   lines = source.lines_of(name, contents)
   first = lines.first() else fail :empty(name)
   var found = List<Problem>()
-  entries = includes.parse(lines, fields.shape<T>(), edit found, read)
+  entries = includes.parse(lines, fields.shape<T>(), edit found, read, kind_of)
   record = fields.read<T>(:block(entries), problems.Place { line: first }, edit found)
   verdict(name, record, found)
 }

@@ -1,5 +1,6 @@
 // Replaces each `include` with the entries of the file that it names, and marks the overrides in
 // each record's block.
+import system { FileKind }
 import ./problems { Place, Problem }
 import ./shapes { Shape }
 import ./sheets
@@ -11,17 +12,47 @@ import ./tokens
 // Why an included file's contents can't be had.
 pub data Unavailable { why: Text }
 
-// Returns the name, in the granted folder, of what the file `including` calls `name`. Returns none
-// if that's outside the folder. The grant would refuse it too, but less clearly.
-fn resolve(including: Str, name: Str) -> Text? {
-  if name.starts_with("/") { return none }
+// The grant would refuse such a name too, but less clearly.
+const outside = Unavailable { why: "it's outside the method folder" }
+
+// Returns the name, in the granted folder, of what the file `including` calls `name`. That's worked
+// out from the names alone, so it fails wherever a link would lead the disk somewhere else.
+fn resolve(including: Str, name: Str, kind_of: fn(Str) -> FileKind? fails Unavailable) -> Text
+    fails Unavailable {
+  if kind_of(including) is some(:link) {
+    fail Unavailable {
+      why: "{tokens.quote(including)} is a link, so use the file that it leads to by its own name",
+    }
+  }
+
+  if name.starts_with("/") { fail outside }
+  may_step_back = name.contains("..")
   var path = including.split('/').list()
   _ = path.pop()
+
+  // How many steps come before one that leads to nothing. There's no link past that, and asking
+  // about each of a long name's steps would be slow.
+  var dead_end: Int? = none
   for step in name.split('/') {
     match step {
       "" | "." => {}
-      ".." => _ = try path.pop()
-      else => path.push(step)
+      ".." => {
+        if path.is_empty() { fail outside }
+        if dead_end is none and kind_of(path.join("/")) is some(:link) {
+          fail Unavailable {
+            why: "its .. steps back out of {tokens.quote(path.join("/"))}, which is a link",
+          }
+        }
+
+        _ = path.pop()
+        if dead_end == path.size { dead_end = none }
+      }
+      else => {
+        path.push(step)
+        if may_step_back and dead_end is none and kind_of(path.join("/")) is none {
+          dead_end = path.size - 1
+        }
+      }
     }
   }
 
@@ -63,18 +94,20 @@ proof fn more_room_is_enough(entries: [Entry], room: Int) {
   }
 }
 
-// Parses a method file, and all that it includes. `read` returns a file's contents. Here and below,
-// `shape` is that of the block that the entries go in, which matters to a table or an override.
+// Parses a method file, and all that it includes. `read` returns a file's contents, and `kind_of`
+// says what a name is, if it's anything that the caller granted. Here and below, `shape` is that of
+// the block that the entries go in, which matters to a table or an override.
 pub fn parse(
   lines: [Line],
   shape: Shape,
   edit problems: List<Problem>,
   read: fn(Str) -> List<u8> fails Unavailable,
+  kind_of: fn(Str) -> FileKind? fails Unavailable,
 ) -> List<Entry> {
   claim are_expanded(result, syntax.max_nesting)
 
   var expander = Expander {}
-  entries = expander.file(lines, shape.written(), 0, read)
+  entries = expander.file(lines, shape.written(), 0, read, kind_of)
   problems.append(expander.problems)
   entries
 }
@@ -86,6 +119,7 @@ fn Expander.file(
   shape: Shape,
   depth: Depth,
   read: fn(Str) -> List<u8> fails Unavailable,
+  kind_of: fn(Str) -> FileKind? fails Unavailable,
 ) -> List<Entry> {
   decreases 3 * (syntax.max_nesting - depth) + 3
   claim are_expanded(result, syntax.max_nesting - depth)
@@ -93,7 +127,7 @@ fn Expander.file(
   first = lines.first() else return []
   @open_files.push(copy first.file())
 
-  entries = @entries(syntax.parse(lines, edit @problems), shape, depth, read)
+  entries = @entries(syntax.parse(lines, edit @problems), shape, depth, read, kind_of)
   _ = @open_files.pop()
   entries
 }
@@ -104,6 +138,7 @@ fn Expander.entries(
   shape: Shape,
   depth: Depth,
   read: fn(Str) -> List<u8> fails Unavailable,
+  kind_of: fn(Str) -> FileKind? fails Unavailable,
 ) -> List<Entry> {
   decreases 3 * (syntax.max_nesting - depth) + 2
   claim are_expanded(result, syntax.max_nesting - depth)
@@ -112,7 +147,8 @@ fn Expander.entries(
   for entry in take entries {
     Entry { line, key: written_key, value } = take entry
     if value is :include(name) {
-      expanded.append(@included(line, name, shape.after(expanded.size), depth, read) catch problem {
+      rest = shape.after(expanded.size)
+      expanded.append(@included(line, name, rest, depth, read, kind_of) catch problem {
         @problems.push(
           Place { line }.problem(:include, "can't include {tokens.quote(name)}: {problem.why}")
         )
@@ -134,11 +170,11 @@ fn Expander.entries(
     expanded.push(Entry {
       line,
       key: if take key is some(written) {
-        @value(written, line, shape.of_key(), depth, read)
+        @value(written, line, shape.of_key(), depth, read, kind_of)
       } else {
         none
       },
-      value: @value(value, line, inner, depth, read),
+      value: @value(value, line, inner, depth, read, kind_of),
     })
   }
 
@@ -154,6 +190,7 @@ fn Expander.value(
   shape: Shape,
   depth: Depth,
   read: fn(Str) -> List<u8> fails Unavailable,
+  kind_of: fn(Str) -> FileKind? fails Unavailable,
 ) -> Value {
   decreases 3 * (syntax.max_nesting - depth) + 1
   claim is_expanded(result, syntax.max_nesting - depth)
@@ -164,7 +201,7 @@ fn Expander.value(
       @problems.push(Place { line }.problem(:syntax, too_deep))
       :broken
     }
-    :block(entries) => :block(@entries(entries, shape.written(), depth + 1, read))
+    :block(entries) => :block(@entries(entries, shape.written(), depth + 1, read, kind_of))
     other => other
   }
 }
@@ -176,11 +213,12 @@ fn Expander.included(
   shape: Shape,
   depth: Depth,
   read: fn(Str) -> List<u8> fails Unavailable,
+  kind_of: fn(Str) -> FileKind? fails Unavailable,
 ) -> List<Entry> fails Unavailable {
   decreases 3 * (syntax.max_nesting - depth) + 1
   claim if succeeds { are_expanded(result, syntax.max_nesting - depth) }
 
-  file = resolve(line.file(), name) else fail Unavailable { why: "it's outside the method folder" }
+  file = resolve(line.file(), name, kind_of)
   separator = sheets.separator_of(file)
   row_members = shape.row_members()
   if separator is not none and row_members is none and shape is not :unknown {
@@ -196,9 +234,9 @@ fn Expander.included(
     members = row_members else return [syntax.gap(line)]  // The entry around it will be refused.
 
     // This holds the rows to the same limit on nesting as typed ones.
-    @entries(tables.entries(sheet, members, edit @problems), :unknown, depth + 1, read)
+    @entries(tables.entries(sheet, members, edit @problems), :unknown, depth + 1, read, kind_of)
   } else {
-    @file(lines, shape, depth + 1, read)
+    @file(lines, shape, depth + 1, read, kind_of)
   }
 
   proof more_room_is_enough(entries, syntax.max_nesting - depth - 1)

@@ -85,3 +85,38 @@ test "an include reads the file that the disk has by that name, and only a link 
     expect found == expected or (found is none and included.contains("to_"))
   }
 }
+
+fn report(name: Str) -> Text {
+  _ = methodfile.load<Method>(grants.readable("lab"), name) catch error { return "{error}" }
+  ""
+}
+
+test "a link is named, even where the include's name alone would leave the folder" {
+  put_folders("../../base")
+  expect report("to_b/m")
+    == `to_b/m:1: can't include "../../base": its .. steps back out of "to_b", which is a link`
+  expect report("to_m")
+    == `to_m:1: can't include "../../base": "to_m" is a link, `
+      + "so use the file that it leads to by its own name"
+}
+
+test "a .. may undo any step that isn't a link, under any grant" {
+  way = each("a/..", "gone/..", "gone/a/../..", "base/a/../..", "x".repeat(300) + "/..")
+  put_folders("{way}/base")
+  expect load("m") == Method { folder: "." }
+  files = grants.readable_files("lab", ["m", "base"], 1000)
+  expect methodfile.load<Method>(files, "m") == Method { folder: "." }
+}
+
+test "a link is still found after a step that leads to nothing" {
+  put_folders("gone/a/../../to_b/../base")
+  expect report("m").ends_with(`"to_b", which is a link`)
+}
+
+test "a failing disk never hides a link" {
+  put_folders("../base")
+  name = each("to_b/m", "a/to_m")
+  simulate(() => {
+    expect methodfile.load<Method>(grants.readable("lab"), name) fails _
+  })
+}
