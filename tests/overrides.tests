@@ -1,6 +1,6 @@
 // What counts as an override, and what's still checked around one. The ticket's own cases are in
 // demo/main.tests.
-import methodfile { Millidaltons }
+import methodfile { Millidaltons, Ppm }
 import system { FakeDisk }
 import ./helpers { One, loaded, messages, summary, value }
 import ./table_helpers
@@ -53,6 +53,20 @@ test "the word is plain text in a Map's key, an item or a value, as it's always 
   expect loaded<Map<Text, Int>>("a = 1\noverride a = 2\n") == keyed
   expect loaded<List<Text>>("override a, override") == ["override a", "override"]
   expect value<Text>("override a") == "override a"
+}
+
+data Classes { tolerances: Map<Text, Ppm> }
+
+test "a Map refuses one, and doesn't take it for a new key" {
+  expect messages<Classes>("tolerances = \{\nPC = 5 ppm\noverride PC = 3 ppm\n}")
+    == ["m:3: only a record's field can be overridden"]
+}
+
+test "a Map's key may be the word alone, or start with it in quotes" {
+  classes = loaded<Classes>("tolerances = \{\nPC = 5 ppm\n\"override PC\" = 3 ppm\n}")
+  expect classes.tolerances.keys() == ["PC", "override PC"]
+  expect loaded<Classes>(methodfile.to_text(classes)) == classes
+  expect loaded<Classes>(`tolerances = { override = 5 ppm }`).tolerances.keys() == ["override"]
 }
 
 test "it has to be one whole word, in lower case and outside quotes" {
