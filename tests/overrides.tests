@@ -1,6 +1,6 @@
 // What counts as an override, and what's still checked around one. The ticket's own cases are in
 // demo/main.tests.
-import methodfile { Millidaltons, Ppm }
+import methodfile { Field, Millidaltons, Ppm }
 import system { FakeDisk }
 import ./helpers { One, loaded, messages, summary, value }
 import ./table_helpers
@@ -144,4 +144,37 @@ test "a table has no overrides" {
   expect table_helpers.summary<List<Span>>() == ["a.csv:1  unknown_field"]
   Fs.write_file("lab/a.csv", "x\noverride x")
   expect table_helpers.load<List<One<Text>>>() == [One { x: copy "override x" }]
+}
+
+// How an override is spelled, and whether it comes from an included file.
+data Spelling { blank: Int where 0 <= it < 3, is_quoted: Bool, has_equals: Bool, is_included: Bool }
+
+// Gives `name` as 1 in a block, where the % of `around` is, and then overrides it with 2.
+fn expect_edited_or_refused<T: Field + Equal>(around: Str, name: Str, how: Spelling) {
+  key = if how.is_quoted { "\"{name}\"" } else { copy name }
+  line =
+    "override{[" ", "\t", "  "][how.blank]}{key} {if how.has_equals { "=" } else { "" }} \{ 2 }"
+  Fs.write_file("lab/more", line)
+  last = if how.is_included { "include more" } else { line }
+  Fs.write_file("lab/m", around.replace("%", "{name} = \{ 1 }\n{last}"))
+  edited = loaded<T>(around.replace("%", "{name} = \{ 2 }"))
+  found = table_helpers.load<T>() catch :refused(_) { return }
+  expect found == edited
+}
+
+type Keyed = Map<Text, List<Int>>
+type Holder = listed(List<Int>) | keyed(Keyed) | mixed(Int, x: List<Int>, keyed: Keyed?)
+
+test "in any block that has names, an override takes effect or is refused" (how: Spelling) {
+  expect_edited_or_refused<One<List<Int>>>("%", "x", how)
+  expect_edited_or_refused<One<Holder>>(`x = { % }`, "listed", how)
+  expect_edited_or_refused<One<Holder>>(`x = { mixed = { 1, % } }`, "x", how)
+  expect_edited_or_refused<Keyed>("%", "a b", how)
+  expect_edited_or_refused<Map<Text?, List<Int>>>("%", "override", how)
+  expect_edited_or_refused<One<Box<Keyed?>>>(`x = { % }`, "a", how)
+  expect_edited_or_refused<One<Keyed??>>(`x = { { % } }`, "a", how)
+  expect_edited_or_refused<(Int, List<Keyed>)>(`1, { { % } }`, "a", how)
+  expect_edited_or_refused<Map<Int, Keyed>>(`1 = { % }`, "a", how)
+  expect_edited_or_refused<One<Holder>>(`x = { keyed = { % } }`, "a", how)
+  expect_edited_or_refused<One<Holder>>(`x = { mixed = { 1, x = {}, keyed = { % } } }`, "a", how)
 }

@@ -70,6 +70,18 @@ test "text that looks like syntax reads back wherever it is" {
   expect reads_back(Map.of_pairs([(text, text)]))
 }
 
+const words = ["override", "include", "none", "a", " ", "\t", "\u{a0}", `"`]
+
+type Word = Int where 0 <= it < words.size
+type Words = List<Word> where it.size <= 4
+
+test "text that's made of keywords reads back wherever it is" (drawn: Words) {
+  text = drawn.map(index => words[index]).join("")
+  expect reads_back(One { x: [text].list() })
+  expect reads_back(Map.of_pairs([(text, text)]))
+  expect reads_back(One { x: Map.of_pairs([(some(Serial(text)), [[text].list()].list())]) })
+}
+
 type Real = F64 where not it.is_nan()
 type Single = F32 where not it.is_nan()
 type Shift = Decimal(6)
