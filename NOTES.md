@@ -49,7 +49,7 @@
 - `override`, in lower case and outside quotes, may go before a field's name, which may be in quotes. It replaces the whole value that an earlier entry of the block gave, in any file, or else just gives the field.
 - A field ends up with its last override, or with its first entry if it has none. A rule between fields is judged on that entry, and cited at it if it's cited at that field. A duplicate is told where the field was first given.
 - A case's block counts as a record's if all of its values have names, as in `between = { start = 1, end = 2 }`.
-- Nothing else has overrides. In a Map, `override a = 1` has the key `override a`. Outside a record, `override "a" = 1` is a syntax problem, and counts as an entry that can't be parsed.
+- Nothing else has overrides. In a Map, `override a = 1` is a syntax problem, and so is `override "a" = 1` anywhere outside a record. Each counts as an entry that can't be parsed.
 - A field may be called `override`, and is then given as `override = 1`.
 - Two refused items of a Set, or keys of a Map, aren't written alike unless each field has the same overrides in the same order.
 

@@ -158,14 +158,17 @@ fn Expander.entries(
       continue
     }
 
-    if written_key is some(:override(_)) and shape is not :record(_) | :unknown {
+    var key = written_key
+    if shape is :record(_) | :map(_, _) and syntax.overridden_name(key) is some(name) {
+      key = :override(name)
+    }
+
+    if key is some(:override(_)) and shape is not :record(_) | :unknown {
       @problems.push(Place { line }.problem(:syntax, "only a record's field can be overridden"))
       expanded.push(syntax.gap(line))
       continue
     }
 
-    var key = written_key
-    if shape is :record(_) and syntax.overridden_name(key) is some(name) { key = :override(name) }
     inner = if value is :block(_) { shape.of_value(key, expanded.size) } else { Shape.unknown }
     expanded.push(Entry {
       line,

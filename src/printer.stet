@@ -1,5 +1,5 @@
 // Lays out a tree of values as a method file.
-import ./syntax
+import ./syntax { Value }
 import ./tokens
 
 pub type Written = word(Text) | block(List<Row>)
@@ -74,7 +74,10 @@ fn fits_on_a_line(row: Row, inner: [Row]) -> Bool {
 }
 
 fn key_of(row: Row) -> Text {
-  if row.key is some(key) { "{one_line(key)} = " } else { "" }
+  key = one_line(row.key else return "")
+
+  // A Map's key mustn't look like an override.
+  "{if syntax.overridden_name(Value.word(key)) is none { key } else { tokens.quote(key) }} = "
 }
 
 fn one_line(value: Written) -> Text {

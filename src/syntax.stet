@@ -37,8 +37,8 @@ pub fn gap(line: Line) -> Entry { Entry { line, key: none, value: :broken } }
 
 pub fn Entry.is_override(self) -> Bool { @key is some(:override(_)) }
 
-// Returns the name in a key such as `override a`. The parser leaves that as one word, since outside
-// a record it's just text.
+// Returns the name in a key such as `override a`. The parser leaves that as one word, since it
+// only means an override in a record or a Map.
 pub fn overridden_name(key: Value?) -> Text? {
   some(:word(text)) = key else return none
   name = try after_keyword("override", text)

@@ -47,10 +47,11 @@ test "a variant, a tuple or a list refuses one" {
   expect summary<List<Int>>("1, override a = 3") == ["1 [2] syntax"]
 }
 
-test "the word is plain text in a Map's key, an item or a value, as it's always been written" {
+test "the word is plain text in an item or a value, and is written in quotes in a Map's key" {
   keyed = Map.of_pairs([(copy "a", 1), (copy "override a", 2)])
-  expect methodfile.to_text(keyed) == "a = 1\noverride a = 2\n"
-  expect loaded<Map<Text, Int>>("a = 1\noverride a = 2\n") == keyed
+  expect methodfile.to_text(keyed) == "a = 1\n\"override a\" = 2\n"
+  expect loaded<Map<Text, Int>>("a = 1\n\"override a\" = 2\n") == keyed
+  expect methodfile.to_text(One { x: copy "override a" }) == "x = override a\n"
   expect loaded<List<Text>>("override a, override") == ["override a", "override"]
   expect value<Text>("override a") == "override a"
 }
