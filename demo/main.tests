@@ -168,3 +168,27 @@ test "any other method loads through a link, or with just its own files granted"
   files = grants.readable_files("lab", ["v2/study/m", "v2/base"], 1000)
   expect methodfile.load<Method>(files, "v2/study/m").precursor_tolerance == 2
 }
+
+// Returns each problem's file, line and kind.
+fn cited(lines: [Str]) -> List<Text> {
+  _ = load_study(lines) catch :refused(found) {
+    return found.map(problem => "{problem.line} {problem.kind.name}")
+  }
+
+  []
+}
+
+test "a field that a slip hides isn't called missing" {
+  expect cited([base.replace("min, end", each("min,end", "min end", "minend"))]) == ["m:5 syntax"]
+}
+
+test "a rule isn't judged without a field that a slip hides" {
+  slip = "override name = X,override max_charge = 4"
+  expect cited(["include base", "override min_charge = 3", slip]) == ["m:3 syntax"]
+}
+
+test "a field that's nowhere in a slip is still called missing" {
+  spoiled = base.replace("polarity = positive\n", "").replace("5 ppm", "5,5 ppm")
+  expect cited([spoiled]) == ["m:1 missing_field", "m:2 syntax"]
+  expect study_problems([spoiled])[0] == "missing_field m:1: polarity: is missing"
+}
