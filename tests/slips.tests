@@ -1,0 +1,93 @@
+// A slip on a line gets one problem, and brings no false ones. The ticket's own cases are in
+// demo/main.tests.
+import system { FakeDisk }
+import ./table_helpers
+
+with Fs, Disk, FileInfo, FileControl = FakeDisk.new()
+
+data Window { start: Int = 9, end: Int = 0 } where start < end
+data Adduct { name: Text, shift: Int }
+type Gate = everything | between(from: Int, to: Int)
+
+data Method {
+  level: Int where it <= 6,
+  title: Text,
+  low: Int = 9,
+  high: Int,
+  window: Window,
+  column: Text,
+  classes: Map<Text, Int> where it.size >= 2,
+  gate: Gate,
+  adducts: List<Adduct> where it.size >= 2,
+} where low <= high
+
+// A good method, whose entries end at each |. Losing any of them would break some rule.
+const good = `title = "A, b"|low = 3|high = 1|override high = 4|include rest|`
+  + `window = { start = 1|end = 2 }|classes = { PC = 1|PE = 2 }|`
+  + `gate = { between = { from = 1|to = 2 } }|`
+  + `adducts = { { name = "H"|shift = 1 }|{ shift = 2|name = "Na" } }`
+
+// A bit says whether each entry ends its line.
+type Layout = u32
+
+fn laid_out(layout: Layout) -> Text {
+  var text = "", bits = layout
+  for index, entry in good.split('|').list() {
+    if index > 0 {
+      text.add(if bits % 2 == 1 { "\n" } else { ", " })
+    }
+
+    text.add(entry)
+    bits /= 2
+  }
+
+  text
+}
+
+// What a slip replaces, and what it puts there.
+const slips: [(Str, Str); _] = [
+  (", ", ","),
+  (", ", " "),
+  (", ", ""),
+  (" = ", " "),
+  (" = ", " == "),
+  (" = ", `,x = `),
+]
+
+type Slip = Int where 0 <= it < slips.size
+
+fn places_of(slip: Slip, text: Str) -> List<Int> {
+  List.filled_by(text.size + 1, at => at).filter(at => text[at..].starts_with(slips[slip].0))
+}
+
+// The file's first line has a real mistake, which no slip may hide.
+fn expect_just_the_slip(text: Str, slip: Slip, at: Int) {
+  (before, after) = (text[..at], text[at..].trim_prefix(slips[slip].0))
+  Fs.write_file("lab/rest", "column = C18")
+  Fs.write_file("lab/m", "level = 7\n{before}{slips[slip].1}{after}")
+  found = table_helpers.problems<Method>().map(problem => "{problem.line} {problem.kind.name}")
+
+  // Some slips just make other text, as `title = A include rest` does.
+  if found.any(problem => problem.ends_with("syntax")) {
+    expect found == ["m:1 unmet_rule", "m:{before.count("\n") + 2} syntax"]
+  }
+}
+
+test "however a good file is laid out, a slip in it is told of, and nothing else is" (
+  layout: Layout,
+  slip: Slip,
+  place: u8,
+) {
+  text = laid_out(layout)
+  places = places_of(slip, text)
+  if not places.is_empty() {
+    expect_just_the_slip(text, slip, places[Int(place) % places.size])
+  }
+}
+
+test "that goes for each slip in each place, on one line or on many" {
+  text = laid_out(each(0, Layout.max_value()))
+  for slip in 0..slips.size {
+    for at in places_of(slip, text) { expect_just_the_slip(text, slip, at) }
+  }
+}
