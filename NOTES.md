@@ -8,7 +8,7 @@
 ## Rules that must always hold
 1. A record that loads meets every range that's declared on its type.
 2. A tolerance written in ppm never ends up in a field of millidaltons, or the reverse.
-3. I'm told of every broken rule at once, so that I can fix the file in one pass. That has three limits. A condition that can only be run on a whole value may wait until the rest of that value is right. The values in an entry that can't be parsed may wait until it can be, and so may a table whose row of headings can't be. The cells under a refused heading wait until it's mended: their field isn't called missing, and no rule is judged on its default, but the other columns are still checked.
+3. I'm told of every broken rule at once, so that I can fix the file in one pass. That has four limits. A condition that can only be run on a whole value may wait until the rest of that value is right. The values in an entry that can't be parsed may wait until it can be, and so may a table whose row of headings can't be. A field whose name is in text that can't be parsed waits, and so do the rules that mention it. The cells under a refused heading wait until it's mended: their field isn't called missing, and no rule is judged on its default, but the other columns are still checked.
 4. Every refusal names a line that exists in the file that it cites.
 5. What the package writes from a valid record loads back as an equal record. That doesn't cover a record that skips a field, which loads as its default, so that the record may differ or be refused.
 6. Nothing that I wrote in a file is silently ignored.
@@ -40,7 +40,8 @@
 - An include's `..` may undo any step that isn't a link, even one that doesn't exist. If the disk fails when it's asked about a link, the include is refused.
 - Blocks and includes together may nest 100 deep. Includes have no limit on their number or size, unless the caller passes `max_bytes`.
 - A missing field is cited at the line that opens its record, or at line 1. A record's own rule is cited at the first field that the file gives and that's in one of its false comparisons. If none is known to be false, it's cited by its named constants, as README.md says. A skipped field isn't a constant. If the rule isn't a plain comparison, any field that it mentions will do.
-- No field is called missing in a block where an include failed, or where an entry is empty or its name can't be read. Nor is that block's size judged.
+- No field is called missing in a block where an include failed, or where an entry is empty or its name can't be read. Nor is that block's size judged. The same goes where a slip has the word `include` in it, or may hide a list's item or a Map's key.
+- A field's name is in a slip if it's a whole word there, or has run into the value before it, as in `1 minend = 2`. In a record, text with no `=`, such as `end 12 min`, is a slip too. The field's other entries are still checked.
 - A problem is printed on one line. A file's name or a number that has a control character in it is shown in quotes, with escapes.
 - Problems are sorted by line, with the method file's first, and then the other files' by name.
 - A mistake that's made twice on a line is listed twice. One in a file that's included twice is listed once, unless it's then about two different fields.

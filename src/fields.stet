@@ -12,6 +12,7 @@ import ./rules { Measure }
 import ./scalars { Scalar }
 import ./shapes { Member, Shape }
 import ./sheets
+import ./slips
 import ./source
 import ./syntax { Entry, Value }
 import ./tokens
@@ -321,7 +322,7 @@ every wrapper of Field is Field {
 
     if built is not none { return built }
 
-    found = rules.broken(Self.facts.rules, ["it"], unmet, path => {
+    found = rules.broken(Self.facts.rules, ["it"], [], unmet, path => {
       if path is ["it", ..] { Self.measure(value, path[1..]) } else { none }
     })
 
@@ -399,7 +400,14 @@ every record of Field is Field {
 
     var names: List<Str> = copy Self.facts.skipped
     for part in Self { names.push(part.name) }
-    for broken in rules.broken(Self.facts.rules, names, unmet, path => Self.measure(value, path)) {
+    hidden = slips.hidden_fields(entries)
+    for broken in rules.broken(
+      Self.facts.rules,
+      names,
+      hidden,
+      unmet,
+      path => Self.measure(value, path),
+    ) {
       problems.push(
         records.place_of_rule(broken.fields, entries, place).problem(:unmet_rule, broken.message)
       )

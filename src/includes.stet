@@ -4,6 +4,7 @@ import system { FileKind }
 import ./problems { Place, Problem }
 import ./shapes { Shape }
 import ./sheets
+import ./slips
 import ./source { Line }
 import ./syntax { Depth, Entry, Value }
 import ./tables
@@ -109,7 +110,14 @@ pub fn parse(
   var expander = Expander {}
   entries = expander.file(lines, shape.written(), 0, read, kind_of)
   problems.append(expander.problems)
-  entries
+  with_stand_ins(entries, shape.written())
+}
+
+// What a slip hides is only known once a block has the entries of all its files.
+fn with_stand_ins(take entries: List<Entry>, shape: Shape) -> List<Entry> {
+  var whole = entries
+  whole.append(slips.stand_ins(whole, shape))
+  whole
 }
 
 // allow(deep-input): `depth` never passes max_nesting.
@@ -145,7 +153,7 @@ fn Expander.entries(
 
   var expanded = List<Entry>()
   for entry in take entries {
-    Entry { line, key: written_key, value } = take entry
+    Entry { line, key: written_key, value, unparsed } = take entry
     if value is :include(name) {
       rest = shape.after(expanded.size)
       expanded.append(@included(line, name, rest, depth, read, kind_of) catch problem {
@@ -178,6 +186,7 @@ fn Expander.entries(
         none
       },
       value: @value(value, line, inner, depth, read, kind_of),
+      unparsed,
     })
   }
 
@@ -204,7 +213,10 @@ fn Expander.value(
       @problems.push(Place { line }.problem(:syntax, too_deep))
       :broken
     }
-    :block(entries) => :block(@entries(entries, shape.written(), depth + 1, read, kind_of))
+    :block(entries) => {
+      written = shape.written()
+      :block(with_stand_ins(@entries(entries, written, depth + 1, read, kind_of), written))
+    }
     other => other
   }
 }

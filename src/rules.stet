@@ -19,18 +19,21 @@ pub fn count(size: Int) -> Measure {
 // for the chemist.
 pub data Broken { fields: List<Text>, message: Text }
 
-// `fields` are the names that the rules have for the value's parts. `unmet` is the rule that Stet
-// found false, if it could try them. `measure` is given an operand such as `it` or `adducts.size`,
-// split at its dots, and returns none if that isn't known.
+// `fields` are the names that the rules have for the value's parts, and a rule that mentions a
+// `hidden` one waits. `unmet` is the rule that Stet found false, if it could try them. `measure` is
+// given an operand such as `it` or `adducts.size`, split at its dots, and returns none if that
+// isn't known.
 pub fn broken(
   rules: [Rule],
   fields: [Str],
+  hidden: [Text],
   unmet: Int?,
   measure: fn([Str]) -> Measure?,
 ) -> List<Broken> {
   var found = List<Broken>()
   for index, rule in rules {
     if unmet is some(first) and index < first { continue }
+    if not hidden.is_empty() and fields_in(rule.source).any(name => hidden.has(name)) { continue }
     trial = Trial { fields, is_unmet: unmet == index }
     if (missed_range(rule, measure) else false_comparison(rule, trial, measure)) is some(judged) {
       own = if rule.message is some(message) { " ({message})" } else { "" }

@@ -26,11 +26,11 @@ pub type Value =
   | broken
   // What a table's row may hold under headings that were refused, of which nothing more is
   // reported. With a key, it keeps that field from being missing or its default. With none, it ends
-  // the row, and has the spelling of those cells.
+  // the row, and has the spelling of those cells. As an override, it's a field that a slip hides.
   | waiting(Text)
 
-// `key = value`, or a value alone.
-pub data Entry { line: Line, key: Value?, value: Value }
+// `key = value`, or a value alone. `unparsed` is the text of a slip in it, which may hide others.
+pub data Entry { line: Line, key: Value?, value: Value, unparsed: Text? = none }
 
 // Stands for entries that couldn't be parsed or included.
 pub fn gap(line: Line) -> Entry { Entry { line, key: none, value: :broken } }
@@ -81,7 +81,18 @@ pub fn Value.spelling(self) -> Text? {
 }
 
 // What an entry is made of.
-type Piece = value(Value) | equals
+type Piece = value(Value) | equals | bad(Text)
+
+// Returns the text of pieces that make no entry. What's inside a block isn't part of it.
+fn text_of(pieces: [Piece]) -> Text {
+  pieces
+    .map(piece => match piece {
+      :value(value) => value.text() else `{}`
+      :equals => "="
+      :bad(text) => text
+    })
+    .join(" ")
+}
 
 // The file, or a block in it that's still open. `pieces` belong to an entry that starts at `start`.
 type Level {
@@ -153,7 +164,7 @@ fn Parser.add_line(edit self, line: Line, take row: List<Token>) {
   for token in take row {
     // Skipping an empty entry would move the values after it.
     if is_entry_due and token is :comma {
-      @add_token(line, :bad("there's nothing before this comma, so remove it or write `none`"))
+      @add_token(line, :bad("there's nothing before this comma, so remove it or write `none`", ""))
     }
 
     is_entry_due = token is :comma | :open
@@ -183,9 +194,9 @@ fn Parser.add_token(edit self, line: Line, take token: Token) {
       @refuse(line, `this } has no { to close`)
     }
     :close => @close_block()
-    :bad(why) => {
+    :bad(why, text) => {
       @refuse(line, why)
-      @add_piece(line, :value(:broken))
+      @add_piece(line, :bad(text))
     }
   }
 }
@@ -226,19 +237,26 @@ fn Parser.end_entry(edit self) {
   }
 
   has_key = match pieces {
-    [:value(_), :equals, ..] => true
+    [:value(_) | :bad(_), :equals, ..] => true
     [:value(:word(_) | :quoted(_) | :override(_)), :value(:block(_))] => true
     else => false
   }
 
-  var key: Value? = none
-  if has_key and pieces.remove(0) is :value(name) {
-    key = name
+  var key: Value? = none, unparsed = ""
+  if has_key {
+    if pieces.first() is some(:bad(text)) { unparsed.add("{text} = ") }
+    key = if pieces.remove(0) is :value(name) { name } else { Value.broken }
     if pieces.first() is some(:equals) { _ = pieces.remove(0) }
   }
 
+  if pieces is not [:value(_)] { unparsed.add(text_of(pieces)) }
   value = @only_value(line, pieces)
-  @current.entries.push(Entry { line, key, value })
+  @current.entries.push(Entry {
+    line,
+    key,
+    value,
+    unparsed: if unparsed.is_empty() { none } else { unparsed },
+  })
 }
 
 fn included_name(pieces: [Piece]) -> Str? {
@@ -258,7 +276,7 @@ fn after_keyword(keyword: Str, text: Str) -> Str? {
 }
 
 fn Parser.only_value(edit self, line: Line, take pieces: List<Piece>) -> Value {
-  if pieces.any(piece => piece is :value(:broken)) { return :broken }
+  if pieces.any(piece => piece is :bad(_)) { return :broken }
   is_alone = pieces.size == 1
   match pieces.pop() {
     some(:value(value)) if is_alone => return value

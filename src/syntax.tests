@@ -88,7 +88,7 @@ test "unless a problem is reported, the tree has every word and nothing broken" 
   var problems = List<Problem>()
   entries = parse(lines, edit problems)
   written = lines.flat_map(line => tokens.split(line.bytes())).filter_map(token => match token {
-    :word(text) | :quoted(text) | :bad(text) => copy text
+    :word(text) | :quoted(text) | :bad(text, _) => copy text
     else => none
   })
 

@@ -8,7 +8,7 @@ pub type Token =
   | equals
   | word(Text)  // Text without quotes, which may have spaces inside it.
   | quoted(Text)
-  | bad(Text)  // What can't be a token, with the reason.
+  | bad(why: Text, text: Text)  // What can't be a token.
 
 pub const blanks = ascii_set(" \t\r\u{b}\u{c}")
 const word_ends = ascii_set(`{},="#`)
@@ -21,9 +21,9 @@ pub const not_utf8 = "this isn't UTF-8, so save the file in that encoding"
 pub fn has_lone_cr(line: [u8]) -> Bool { line.trim_end().has('\r') }
 
 pub fn split(line: [u8]) -> List<Token> {
-  if has_lone_cr(line) { return [:bad(lone_cr)] }
-
   text = line.utf8_lossy()
+  if has_lone_cr(line) { return [:bad(lone_cr, text)] }
+
   is_damaged = line.utf8() is none
   var input = scan.new(text), tokens = List<Token>()
   while next_token(edit input) is some(token) {
@@ -31,7 +31,7 @@ pub fn split(line: [u8]) -> List<Token> {
 
     tokens.push(match token {
       :word(written) | :quoted(written) if is_damaged and written.contains("\u{fffd}") =>
-        :bad(not_utf8)
+        :bad(not_utf8, written)
       else => token
     })
   }
@@ -73,7 +73,8 @@ fn word(edit input: scan.Scanner) -> Token {
   if text.has(',') {
     return :bad(
       "{quote(text.trim_end())} has a comma with no space after it, so add a space, "
-        + "use a decimal point, or put the text in quotes"
+        + "use a decimal point, or put the text in quotes",
+      text,
     )
   }
 
@@ -94,12 +95,12 @@ fn rest_of_quoted(edit input: scan.Scanner) -> Token {
   loop {
     text.add(input.eat_until_one_of(quote_or_escape))
     if input.eat(`"`) { break }
-    if not input.eat(`\`) { return :bad("a quote isn't closed on its line") }
+    if not input.eat(`\`) { return :bad("a quote isn't closed on its line", text) }
     if escaped(edit input) is some(char) { text.push_char(char) } else { has_bad_escape = true }
   }
 
   if has_bad_escape {
-    return :bad(`in quotes, a \ has to start one of \\ \" \n \t or \uXXXX`)
+    return :bad(`in quotes, a \ has to start one of \\ \" \n \t or \uXXXX`, text)
   }
 
   :quoted(text)

@@ -1,6 +1,7 @@
 // A slip on a line gets one problem, and brings no false ones. The ticket's own cases are in
 // demo/main.tests.
 import system { FakeDisk }
+import ./helpers { One, summary }
 import ./table_helpers
 
 with Fs, Disk, FileInfo, FileControl = FakeDisk.new()
@@ -90,4 +91,32 @@ test "that goes for each slip in each place, on one line or on many" {
   for slip in 0..slips.size {
     for at in places_of(slip, text) { expect_just_the_slip(text, slip, at) }
   }
+}
+
+data Charges { charge: Int, max_charge: Int = 1, note: Text = "" } where 0 < charge <= max_charge
+
+test "a field isn't hidden by a longer word, or by a block's own field" {
+  slip = each("max_charge = 2", "charges", "charge2", `x = { charge = 1 }`)
+  expect summary<Charges>("note = a,{slip}") == ["1  syntax", "1 charge missing_field"]
+}
+
+test "a hidden field's other values are still checked, but no rule that mentions it is" {
+  slip = "note = a,override max_charge = 2"
+  expect summary<Charges>("charge = 0\nmax_charge = x\n{slip}")
+    == ["2 max_charge wrong_type", "3  syntax"]
+  expect summary<Charges>("{slip}\ncharge = 2\nmax_charge = 1") == ["1  syntax"]
+  expect summary<Charges>("charge = 2\nnote = a,b") == ["1 charge unmet_rule", "2  syntax"]
+}
+
+test "a slip in an included file hides a field of the block that includes it" {
+  Fs.write_file("lab/m", "charge = 2\ninclude rest")
+  Fs.write_file("lab/rest", "note = a,max_charge = 2")
+  expect table_helpers.summary<Charges>() == ["rest:1  syntax"]
+}
+
+type Pair = Map<Text, Int> where it.size >= 2
+
+test "a Map's size is still judged if a slip can't hide a key" {
+  expect summary<One<Pair>>(`x = { a = 1,5 }`) == ["1  syntax", "1 x unmet_rule"]
+  expect summary<One<Pair>>(each(`x = { a = 1,b = 2 }`, `x = { a = 1,include b }`)) == ["1  syntax"]
 }

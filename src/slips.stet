@@ -1,0 +1,64 @@
+// Finds what a block's slips may hide, so that it waits, and isn't blamed for them.
+import ./shapes { Member, Shape }
+import ./syntax { Entry }
+
+// Returns the entries that stand for whatever is hidden in a block of this shape. They go at its
+// end, where they move no value and make no field a duplicate.
+pub fn stand_ins(entries: [Entry], shape: Shape) -> List<Entry> {
+  claim every entry in result {
+    entry.key is none | some(:override(_)) and entry.value is :broken | :waiting(_)
+  }
+
+  var found = List<Entry>()
+  for entry in entries {
+    text = slip_in(entry, shape) else continue
+    if may_hide_entries(text, shape) { found.push(syntax.gap(entry.line)) }
+    :record(members) | :tuple(members) = shape else continue
+    for name in names_in(text, members) {
+      found.push(Entry { line: entry.line, key: :override(name), value: :waiting("") })
+    }
+  }
+
+  found
+}
+
+// Returns the names of the fields that stand-ins are for.
+pub fn hidden_fields(entries: [Entry]) -> List<Text> {
+  entries.filter_map(entry => {
+    if entry.key is some(:override(name)) and entry.value is :waiting(_) { copy name } else { none }
+  })
+}
+
+// A record can't make sense of text that has no name either, such as `end 12 min`.
+fn slip_in(entry: Entry, shape: Shape) -> Str? {
+  from entry
+
+  if entry.unparsed is some(text) { return text }
+  if entry.key is none and shape is :record(_) { entry.value.text() } else { none }
+}
+
+// Says whether the text may hold entries that can't be told by a field's name.
+fn may_hide_entries(text: Str, shape: Shape) -> Bool {
+  shape is :items(_)
+    or (shape is :map(_, _) and (text.has('=') or text.has('{')))
+    or words_in(text).has("include")
+}
+
+fn names_in(text: Str, members: [Member]) -> List<Text> {
+  names = members.map(member => member.name).filter(name => not name.is_empty())
+  words = words_in(text)
+
+  // A name may have run into the value before it, as in `start = 1 minend = 12 min`.
+  run_on = text.split_inclusive('=')
+    .filter_map(part => words_in(try part.strip_suffix("=")).last())
+    .filter(word => not names.has(word))
+  names.filter(name => words.has(name) or run_on.any(word => word.ends_with(name)))
+}
+
+const not_in_names = ascii_set_where(c => c is not 'a'..='z' | 'A'..='Z' | '0'..='9' | '_')
+
+fn words_in(text: Str) -> List<Str> {
+  from text
+
+  text.split_in(not_in_names).filter(word => not word.is_empty())
+}
