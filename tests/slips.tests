@@ -1,5 +1,6 @@
 // A slip on a line gets one problem, and brings no false ones. The ticket's own cases are in
 // demo/main.tests.
+import methodfile { Ppm }
 import system { FakeDisk }
 import ./helpers { One, summary }
 import ./table_helpers
@@ -119,4 +120,10 @@ type Pair = Map<Text, Int> where it.size >= 2
 test "a Map's size is still judged if a slip can't hide a key" {
   expect summary<One<Pair>>(`x = { a = 1,5 }`) == ["1  syntax", "1 x unmet_rule"]
   expect summary<One<Pair>>(each(`x = { a = 1,b = 2 }`, `x = { a = 1,include b }`)) == ["1  syntax"]
+}
+
+type Limits = (Int, Int, Ppm)
+
+test "a tuple's values after a slip aren't checked in the wrong places" {
+  expect summary<One<Limits>>(`x = { 1,2, 5 ppm }`) == ["1  syntax"]
 }
