@@ -9,7 +9,7 @@ with Fs, Disk, FileInfo, FileControl = FakeDisk.new()
 
 data Window { start: Int = 9, end: Int = 0 } where start < end
 data Adduct { name: Text, shift: Int }
-type Gate = everything | between(from: Int, to: Int)
+type Gate = everything | between(from: Int, to: Int) | ramp(Text, Ppm, to: Int)
 
 data Method {
   level: Int where it <= 6,
@@ -20,6 +20,8 @@ data Method {
   column: Text,
   classes: Map<Text, Int> where it.size >= 2,
   gate: Gate,
+  limits: (Text, Int, Ppm, Window),
+  ramp: Gate,
   adducts: List<Adduct> where it.size >= 2,
 } where low <= high
 
@@ -27,6 +29,8 @@ data Method {
 const good = `title = "A, b"|low = 3|high = 1|override high = 4|include rest|`
   + `window = { start = 1|end = 2 }|classes = { PC = 1|PE = 2 }|`
   + `gate = { between = { from = 1|to = 2 } }|`
+  + `limits = { "a"|2|5 ppm|{ start = 1|end = 2 } }|`
+  + `ramp = { ramp = { "a"|5 ppm|to = 2 } }|`
   + `adducts = { { name = "H"|shift = 1 }|{ shift = 2|name = "Na" } }`
 
 // A bit says whether each entry ends its line.
@@ -126,4 +130,15 @@ type Limits = (Int, Int, Ppm)
 
 test "a tuple's values after a slip aren't checked in the wrong places" {
   expect summary<One<Limits>>(`x = { 1,2, 5 ppm }`) == ["1  syntax"]
+}
+
+type Whole = (Text, Int, Ppm, List<Adduct>)
+
+test "whichever of a tuple's values a lost include holds, nothing else is blamed" {
+  Fs.write_file("lab/a.csv", "name,shift\nH,1")
+  values = ["a", "2", "5 ppm", `{ include a.csv }`]
+  (from, to) = (each(0..=4), each(0..=4))
+  if from > to { return }
+  Fs.write_file("lab/m", (values[..from] + ["include gone"] + values[to..]).join(", "))
+  expect table_helpers.summary<Whole>() == ["m:1  include"]
 }
