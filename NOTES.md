@@ -8,7 +8,7 @@
 ## Rules that must always hold
 1. A record that loads meets every range that's declared on its type.
 2. A tolerance written in ppm never ends up in a field of millidaltons, or the reverse.
-3. I'm told of every broken rule at once, so that I can fix the file in one pass. That has four limits. A condition that can only be run on a whole value may wait until the rest of that value is right. The values in an entry that can't be parsed may wait until it can be, and so may a table whose row of headings can't be. A field whose name is in text that can't be parsed waits, and so do the rules that mention it. The cells under a refused heading wait until it's mended: their field isn't called missing, and no rule is judged on its default, but the other columns are still checked.
+3. I'm told of every broken rule at once, so that I can fix the file in one pass. That has four limits. A condition that can only be run on a whole value may wait until the rest of that value is right. The values in an entry that can't be parsed may wait until it can be, and so may a table whose row of headings can't be. A field whose name is in text that can't be parsed waits, and so do the rules that mention it, and a tuple's values after a slip or a failed include. The cells under a refused heading wait until it's mended: their field isn't called missing, and no rule is judged on its default, but the other columns are still checked.
 4. Every refusal names a line that exists in the file that it cites.
 5. What the package writes from a valid record loads back as an equal record. That doesn't cover a record that skips a field, which loads as its default, so that the record may differ or be refused.
 6. Nothing that I wrote in a file is silently ignored.
@@ -30,7 +30,7 @@
 - An unknown field is refused, and so is a field that's given again without `override`, or a Map's key or a Set's item that's given twice. A List may repeat an item.
 - A Set's repeated item or a Map's repeated key counts once in any rule about size. One that's refused for some other reason has no value, so it isn't called a repeat. Those count once if they're written alike, apart from layout, quotes, the order of names and how a number is spelled, and each on its own if it can't be parsed.
 - Outside quotes, a comma with no space after it is refused, since `1,5` could be one number or two. A `#` in the middle of a word doesn't start a comment.
-- Each comma that has nothing before it is one syntax problem, even in `1,,3`. One that follows a `}` with no partner isn't, since the brace is the mistake. The empty entry counts as one that can't be parsed, so it keeps its place, and the entries around it are checked.
+- Each comma that has nothing before it is one syntax problem, even in `1,,3`. One that follows a `}` with no partner isn't, since the brace is the mistake. The empty entry counts as one that can't be parsed, so it keeps its place, and the entries around it are checked, even in a tuple.
 - In quotes, a backslash starts one of `\\`, `\"`, `\n`, `\t` or `\uXXXX`. An optional's text `"none"` needs quotes, and so does a list's item that starts with the word `include`.
 - The `=` before a `{` may be left out. An optional of an optional has its value in braces.
 - Files are UTF-8, with LF or CR LF but not CR alone, and may have a byte order mark. A comment may hold any bytes.

@@ -113,9 +113,16 @@ pub fn parse(
   with_stand_ins(entries, shape.written())
 }
 
-// What a slip hides is only known once a block has the entries of all its files.
+// What a slip hides is only known once a block has the entries of all its files. In a tuple, that
+// takes in the values after it.
 fn with_stand_ins(take entries: List<Entry>, shape: Shape) -> List<Entry> {
-  var whole = entries
+  var whole = List<Entry>(), has_places = true
+  for entry in take entries {
+    is_placed = has_places or entry.key is not none
+    if shape is :tuple(_) and entry.is_slip() { has_places = false }
+    whole.push(if is_placed { entry } else { Entry { ..entry, value: :broken } })
+  }
+
   whole.append(slips.stand_ins(whole, shape))
   whole
 }
@@ -143,7 +150,7 @@ fn Expander.file(
 fn Expander.entries(
   edit self,
   take entries: List<Entry>,
-  shape: Shape,
+  whole: Shape,
   depth: Depth,
   read: fn(Str) -> List<u8> fails Unavailable,
   kind_of: fn(Str) -> FileKind? fails Unavailable,
@@ -151,8 +158,13 @@ fn Expander.entries(
   decreases 3 * (syntax.max_nesting - depth) + 2
   claim are_expanded(result, syntax.max_nesting - depth)
 
-  var expanded = List<Entry>()
+  var expanded = List<Entry>(), shape = copy whole, seen = 0
   for entry in take entries {
+    if shape is :tuple(_) and expanded[seen..].any(earlier => earlier.is_slip()) {
+      shape = shape.after_slip()
+    }
+
+    seen = expanded.size
     Entry { line, key: written_key, value, unparsed } = take entry
     if value is :include(name) {
       rest = shape.after(expanded.size)

@@ -57,6 +57,14 @@ pub fn Shape.after(self, count: Size) -> Shape {
   :tuple(members[passed..] + members[..passed].filter(member => not member.name.is_empty()))
 }
 
+// Returns the shape of what's left of a block after a slip, where a tuple's values have no places.
+pub fn Shape.after_slip(self) -> Shape {
+  :tuple(members) = self else return self
+  :tuple(members.map(member => {
+    if member.name.is_empty() { Member { ..member, shape: :unknown } } else { member }
+  }))
+}
+
 // Returns the shape of an entry's key, in a block of this shape.
 pub fn Shape.of_key(self) -> Shape {
   if self is :map(key, _) { key } else { :unknown }

@@ -10,9 +10,9 @@ pub fn stand_ins(entries: [Entry], shape: Shape) -> List<Entry> {
   }
 
   var found = List<Entry>()
-  for entry in entries {
-    text = slip_in(entry, shape) else continue
-    if may_hide_entries(text, shape) { found.push(syntax.gap(entry.line)) }
+  for index, entry in entries {
+    text = slip_in(entry, index, shape) else continue
+    if may_hide_entries(text, index, shape) { found.push(syntax.gap(entry.line)) }
     :record(members) | :tuple(members) = shape else continue
     for name in names_in(text, members) {
       found.push(Entry { line: entry.line, key: :override(name), value: :waiting("") })
@@ -29,19 +29,23 @@ pub fn hidden_fields(entries: [Entry]) -> List<Text> {
   })
 }
 
-// A record can't make sense of text that has no name either, such as `end 12 min`.
-fn slip_in(entry: Entry, shape: Shape) -> Str? {
+// Where a name is due, text that has none is a slip too, such as `end 12 min`.
+fn slip_in(entry: Entry, index: Int, shape: Shape) -> Str? {
   from entry
 
   if entry.unparsed is some(text) { return text }
-  if entry.key is none and shape is :record(_) { entry.value.text() } else { none }
+  :record(members) | :tuple(members) = shape else return none
+  if entry.key is none and members.get(index)?.name != "" { entry.value.text() } else { none }
 }
 
-// Says whether the text may hold entries that can't be told by a field's name.
-fn may_hide_entries(text: Str, shape: Shape) -> Bool {
-  shape is :items(_)
-    or (shape is :map(_, _) and (text.has('=') or text.has('{')))
-    or words_in(text).has("include")
+// Says whether the slip at `index` may hold entries that can't be told by a field's name.
+fn may_hide_entries(text: Str, index: Int, shape: Shape) -> Bool {
+  words_in(text).has("include") or match shape {
+    :items(_) => true
+    :map(_, _) => text.has('=') or text.has('{')
+    :tuple(members) => any at, member in members { at >= index and member.name.is_empty() }
+    else => false
+  }
 }
 
 fn names_in(text: Str, members: [Member]) -> List<Text> {

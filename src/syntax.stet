@@ -33,7 +33,10 @@ pub type Value =
 pub data Entry { line: Line, key: Value?, value: Value, unparsed: Text? = none }
 
 // Stands for entries that couldn't be parsed or included.
-pub fn gap(line: Line) -> Entry { Entry { line, key: none, value: :broken } }
+pub fn gap(line: Line) -> Entry { Entry { line, key: none, value: :broken, unparsed: "" } }
+
+// Says whether there's no telling how many entries this one stands for. An empty entry is just one.
+pub fn Entry.is_slip(self) -> Bool { @unparsed is not none }
 
 pub fn Entry.is_override(self) -> Bool { @key is some(:override(_)) }
 

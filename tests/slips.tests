@@ -66,6 +66,18 @@ fn places_of(slip: Slip, text: Str) -> List<Int> {
   List.filled_by(text.size + 1, at => at).filter(at => text[at..].starts_with(slips[slip].0))
 }
 
+// A comma that's lost after a block is cited where that block starts.
+fn without_last_block(text: Str) -> Str {
+  from text
+
+  var rest = text
+  if not text.ends_with(`}`) { return text }
+  loop {
+    rest = rest.cut_last('{').0
+    if text[rest.size..].count(`{`) == text[rest.size..].count(`}`) { return rest }
+  }
+}
+
 // The file's first line has a real mistake, which no slip may hide.
 fn expect_just_the_slip(text: Str, slip: Slip, at: Int) {
   (before, after) = (text[..at], text[at..].trim_prefix(slips[slip].0))
@@ -75,7 +87,8 @@ fn expect_just_the_slip(text: Str, slip: Slip, at: Int) {
 
   // Some slips just make other text, as `title = A include rest` does.
   if found.any(problem => problem.ends_with("syntax")) {
-    expect found == ["m:1 unmet_rule", "m:{before.count("\n") + 2} syntax"]
+    earlier = if slips[slip].0 == ", " { without_last_block(before) } else { before }
+    expect found == ["m:1 unmet_rule", "m:{earlier.count("\n") + 2} syntax"]
   }
 }
 
@@ -141,4 +154,19 @@ test "whichever of a tuple's values a lost include holds, nothing else is blamed
   if from > to { return }
   Fs.write_file("lab/m", (values[..from] + ["include gone"] + values[to..]).join(", "))
   expect table_helpers.summary<Whole>() == ["m:1  include"]
+}
+
+type Low = Int where it <= 6
+type Stage = ramp(Ppm, Ppm, to: Low, by: Int)
+
+test "the values before a slip are still checked, and so are those that have names" {
+  expect summary<One<Stage>>(`x = { ramp = { 1, 2,3, 4, to = 7, by = 1 } }`)
+    == ["1  syntax", "1 x.ramp[1] wrong_unit", "1 x.ramp.to unmet_rule"]
+  expect summary<One<Stage>>(`x = { ramp = { 1 ppm, 2 ppm, to = 1,5 } }`)
+    == ["1  syntax", "1 x.ramp.by missing_field"]
+}
+
+test "an include that fails after a slip is still reported" {
+  Fs.write_file("lab/m", "1,2\ninclude gone\n\{ include lost }")
+  expect table_helpers.summary<Whole>() == ["m:1  syntax", "m:2  include", "m:3  include"]
 }
