@@ -192,3 +192,35 @@ test "a field that's nowhere in a slip is still called missing" {
   expect cited([spoiled]) == ["m:1 missing_field", "m:2 syntax"]
   expect study_problems([spoiled])[0] == "missing_field m:1: polarity: is missing"
 }
+
+const extra_brace = `this } has no { to close`
+const never_closed = `this { is never closed`
+
+test "a wrapped block isn't blamed for an extra brace further down" {
+  wrapped = "override retention = \{ start = 1 min,\n  end = 12 min }"
+  expect study_problems(["include base", wrapped, `override max_charge = 9 }`]) == [
+    "syntax m:4: {extra_brace}",
+    "unmet_rule m:4: max_charge: must be at least 1 and at most 6, but is 9",
+  ]
+  expect study_problems([base.replace("min, end", "min,\n  end") + ` }`])
+    == ["syntax m:8: {extra_brace}"]
+}
+
+test "nor is it blamed for a brace that's missing further down" {
+  expect study_problems([
+    "include base",
+    `override retention = { start = 1 min,`,
+    `end = 12 min }`,
+    `override adducts = { { name = A, shift = 1 Da }`,
+  ]) == ["syntax m:4: {never_closed}"]
+}
+
+test "a row that isn't closed is still found by its indentation" {
+  expect study_problems([
+    "include base",
+    `override adducts = {`,
+    `  { name = A, shift = 1 Da`,
+    `  { name = B, shift = 2 Da }`,
+    `}`,
+  ]) == ["syntax m:3: {never_closed}"]
+}
