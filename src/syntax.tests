@@ -94,3 +94,35 @@ test "unless a problem is reported, the tree has every word and nothing broken" 
 
   expect not problems.is_empty() or words_of(:block(entries)) == written
 }
+
+// Lines for around a block, whose braces needn't pair up.
+const loose_lines = [`a = {`, `a = { 1`, "b = 2", `}`, `3 }`, `{ 4 }`]
+
+// What may be inside a block. Each | is the end of a line.
+const insides = [`5|6`, `5,|6,`, `5|{|6|}|7`, `{ 5|6 }`, `{|5|}`, `5|c = { 6|}|7`]
+
+type Indent = Int where 0 <= it <= 3
+data Loose { line: Int where 0 <= it < loose_lines.size, indent: Indent }
+type Around = List<Loose> where it.size <= 3
+type Inside = Int where 0 <= it < insides.size
+
+fn indented(line: Str, indent: Indent) -> Text { "{" ".repeat(indent)}{line}\n" }
+
+fn text_around(lines: Around) -> Text {
+  lines.map(loose => indented(loose_lines[loose.line], loose.indent)).join("")
+}
+
+test "a block that has an entry beside each brace is read the same, whatever is around it" (
+  before: Around,
+  inside: Inside,
+  indents: [Indent; 5],
+  after: Around,
+) {
+  lines = "x = \{ {insides[inside]} }".split('|').list()
+  var block = ""
+  for index, line in lines { block.add(indented(line, indents[index])) }
+  (alone, _) = parsed("\n".repeat(before.size) + block)
+  (tree, refused) = parsed(text_around(before) + block + text_around(after))
+  expect tree.contains(alone)
+  expect not refused.any(line => before.size < line <= before.size + lines.size)
+}
