@@ -14,7 +14,7 @@
 6. Nothing that I wrote in a file is silently ignored.
 7. A method file can't make the package read anything that the caller didn't grant.
 8. A value never lands in any place but the one where I wrote it.
-9. Every problem that I'm told of is real, and what it says about my file is true.
+9. Apart from a wrong guess at a brace, every problem that I'm told of is real, and what it says about my file is true.
 10. A table that loads gives exactly the record that I'd get by typing out its rows.
 11. Every rule that holds for a typed list holds for a table.
 12. A method that loads gives exactly the record that I'd get by editing each overridden setting where it was first written.
@@ -31,6 +31,7 @@
 - A Set's repeated item or a Map's repeated key counts once in any rule about size. One that's refused for some other reason has no value, so it isn't called a repeat. Those count once if they're written alike, apart from layout, quotes, the order of names and how a number is spelled, and each on its own if it can't be parsed.
 - Outside quotes, a comma with no space after it is refused, since `1,5` could be one number or two. A `#` in the middle of a word doesn't start a comment.
 - Each comma that has nothing before it is one syntax problem, even in `1,,3`. One that follows a `}` with no partner isn't, since the brace is the mistake. The empty entry counts as one that can't be parsed, so it keeps its place, and the entries around it are checked, even in a tuple.
+- The blocks inside one that's taken as written are taken as written too.
 - In quotes, a backslash starts one of `\\`, `\"`, `\n`, `\t` or `\uXXXX`. An optional's text `"none"` needs quotes, and so does a list's item that starts with the word `include`.
 - The `=` before a `{` may be left out. An optional of an optional has its value in braces.
 - Files are UTF-8, with LF or CR LF but not CR alone, and may have a byte order mark. A comment may hold any bytes.

@@ -98,8 +98,10 @@ fn text_of(pieces: [Piece]) -> Text {
 }
 
 // The file, or a block in it that's still open. `pieces` belong to an entry that starts at `start`.
+// If it `is_as_written`, there's no guessing at its braces, or at any inside it.
 type Level {
   opened: Line,
+  is_as_written: Bool = false,
   entries: List<Entry> = [],
   start: Line? = none,
   pieces: List<Piece> = [],
@@ -113,6 +115,7 @@ type Parser {
   current: Level,
   outer: List<Level> = [],
   unpaired: Unpaired,
+  as_written: Set<Position>,
   problems: List<Problem> = [],
 }
 
@@ -121,8 +124,15 @@ pub fn parse(lines: [Line], edit problems: List<Problem>) -> List<Entry> {
 
   first = lines.first() else return []
   rows = lines.map(line => tokens.split(source.without_mark(line.bytes())))
-  var parser = Parser { current: Level { opened: first }, unpaired: count_unpaired(rows) }
-  for index, row in take rows { parser.add_line(lines[index], row) }
+  unpaired = count_unpaired(rows)
+  has_guesses = unpaired.opening > 0 or unpaired.closing > 0
+  var parser = Parser {
+    current: Level { opened: first },
+    unpaired,
+    as_written: if has_guesses { blocks_as_written(rows) } else { Set() },
+  }
+
+  for index, row in take rows { parser.add_line(lines[index], index, row) }
   while not parser.outer.is_empty() { parser.abandon_block() }
   problems.append(parser.problems)
   parser.current.entries
@@ -144,8 +154,30 @@ fn count_unpaired(rows: [List<Token>]) -> Unpaired {
   unpaired
 }
 
+// A row's index, and a token's in that row.
+type Position = (Int, Int)
+
+// Returns the { of each block that has an entry after it on its line, and one before its matching }
+// on that one. That's how a block is wrapped, so its indentation shows nothing.
+fn blocks_as_written(rows: [List<Token>]) -> Set<Position> {
+  var found = Set<Position>(), open = List<(Position, Bool)>()
+  for index, row in rows {
+    first = row.find_where(token => token is not :comma) else continue
+    last = row.find_last_where(token => token is not :comma) else continue
+    for at, token in row {
+      if token is :open { open.push(((index, at), at < last)) }
+      if token is :close and open.pop() is some((position, true)) and at > first {
+        found.add(position)
+      }
+    }
+  }
+
+  found
+}
+
 // Says whether the indentation shows that this block should have ended before `line`.
 fn Level.has_ended_before(self, line: Line, first: Token) -> Bool {
+  if @is_as_written { return false }
   last = @entries.last() else return false
   is_indented = last.line.number == @opened.number or indent(last.line) > indent(@opened)
   is_indented
@@ -156,7 +188,7 @@ fn Level.has_ended_before(self, line: Line, first: Token) -> Bool {
     }
 }
 
-fn Parser.add_line(edit self, line: Line, take row: List<Token>) {
+fn Parser.add_line(edit self, line: Line, index: Int, take row: List<Token>) {
   first = row.first() else return
   while @unpaired.opening > 0 and not @outer.is_empty() and @current.has_ended_before(line, first) {
     @unpaired.opening -= 1
@@ -164,7 +196,7 @@ fn Parser.add_line(edit self, line: Line, take row: List<Token>) {
   }
 
   var is_entry_due = true
-  for token in take row {
+  for at, token in take row {
     // Skipping an empty entry would move the values after it.
     if is_entry_due and token is :comma {
       @add_token(line, :bad("there's nothing before this comma, so remove it or write `none`", ""))
@@ -172,12 +204,14 @@ fn Parser.add_line(edit self, line: Line, take row: List<Token>) {
 
     is_entry_due = token is :comma | :open
     @add_token(line, token)
+    if @as_written.has((index, at)) { @current.is_as_written = true }
   }
 
   @end_entry()
 }
 
 fn Parser.is_stray_close(self, line: Line) -> Bool {
+  if @current.is_as_written { return false }
   @outer.is_empty() or (@unpaired.closing > 0 and indent(line) > indent(@current.opened))
 }
 
@@ -191,7 +225,10 @@ fn Parser.add_token(edit self, line: Line, take token: Token) {
     :quoted(text) => @add_piece(line, :value(:quoted(text)))
     :equals => @add_piece(line, :equals)
     :comma => @end_entry()
-    :open => @outer.push(replace(edit @current, Level { opened: line }))
+    :open => {
+      inner = Level { opened: line, is_as_written: @current.is_as_written }
+      @outer.push(replace(edit @current, inner))
+    }
     :close if @is_stray_close(line) => {
       @unpaired.closing -= 1
       @refuse(line, `this } has no { to close`)
