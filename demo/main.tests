@@ -224,3 +224,16 @@ test "a row that isn't closed is still found by its indentation" {
     `}`,
   ]) == ["syntax m:3: {never_closed}"]
 }
+
+test "an unclosed quote doesn't get the braces on its line called never closed" {
+  row = each(`name = "A, shift = 1 Da`, `name = 5" A, shift = 1 Da`)
+  expect study_problems([
+    "include base",
+    "override adducts = \{ \{ {row} } }",
+    "override max_charge = 9",
+  ])
+    == [
+      "syntax m:2: a quote isn't closed on its line",
+      "unmet_rule m:3: max_charge: must be at least 1 and at most 6, but is 9",
+    ]
+}
