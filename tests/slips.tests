@@ -31,7 +31,7 @@ const good = `title = "A, b"|low = 3|high = 1|override high = 4|include rest|`
   + `gate = { between = { from = 1|to = 2 } }|`
   + `limits = { "a"|2|5 ppm|{ start = 1|end = 2 } }|`
   + `ramp = { ramp = { "a"|5 ppm|to = 2 } }|`
-  + `adducts = { { name = "H"|shift = 1 }|{ shift = 2|name = "Na" } }`
+  + `adducts = { { name = "H"|shift = 1 }|{ shift = 2|name = "{Na}" } }`
 
 // A bit says whether each entry ends its line.
 type Layout = u32
@@ -58,6 +58,13 @@ const slips: [(Str, Str); _] = [
   (" = ", " "),
   (" = ", " == "),
   (" = ", `,x = `),
+  (`"`, ""),
+  (" ", ` "`),
+  (" ", `" `),
+  (",", `",`),
+  ("\n", "\"\n"),
+  ("\n", "\n\""),
+  ("\n", "\r"),
 ]
 
 type Slip = Int where 0 <= it < slips.size
@@ -88,7 +95,8 @@ fn expect_just_the_slip(text: Str, slip: Slip, at: Int) {
   // Some slips just make other text, as `title = A include rest` does.
   if found.any(problem => problem.ends_with("syntax")) {
     earlier = if slips[slip].0 == ", " { without_last_block(before) } else { before }
-    expect found == ["m:1 unmet_rule", "m:{earlier.count("\n") + 2} syntax"]
+    line = 2 + earlier.count("\n") + if slips[slip].1.starts_with("\n") { 1 } else { 0 }
+    expect found == ["m:1 unmet_rule", "m:{line} syntax"]
   }
 }
 
