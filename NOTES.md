@@ -31,6 +31,7 @@
 - A Set's repeated item or a Map's repeated key counts once in any rule about size. One that's refused for some other reason has no value, so it isn't called a repeat. Those count once if they're written alike, apart from layout, quotes, the order of names and how a number is spelled, and each on its own if it can't be parsed.
 - Outside quotes, a comma with no space after it is refused, since `1,5` could be one number or two. A `#` in the middle of a word doesn't start a comment.
 - Each comma that has nothing before it is one syntax problem, even in `1,,3`. One that follows a `}` with no partner isn't, since the brace is the mistake. The empty entry counts as one that can't be parsed, so it keeps its place, and the entries around it are checked, even in a tuple.
+- An unclosed quote takes in the rest of its line. If an earlier quote on that line runs into other text, as in `a = "x, b = "y"`, it starts there. A brace in that text, or on a line that has a CR alone, is never blamed, and is taken for text if the file has one too many.
 - The blocks inside one that's taken as written are taken as written too.
 - In quotes, a backslash starts one of `\\`, `\"`, `\n`, `\t` or `\uXXXX`. An optional's text `"none"` needs quotes, and so does a list's item that starts with the word `include`.
 - The `=` before a `{` may be left out. An optional of an optional has its value in braces.

@@ -97,14 +97,17 @@ fn text_of(pieces: [Piece]) -> Text {
     .join(" ")
 }
 
-// The file, or a block in it that's still open. `pieces` belong to an entry that starts at `start`.
-// If it `is_as_written`, there's no guessing at its braces, or at any inside it.
+// The file, or a block in it that's still open. `pieces` belong to an entry that starts at `start`,
+// and so does `unparsed`, which came after an unsure brace. If it `is_as_written`, there's no
+// guessing at its braces, or at any inside it. If it `is_unsure`, its { is in unparsed text.
 type Level {
   opened: Line,
   is_as_written: Bool = false,
+  is_unsure: Bool = false,
   entries: List<Entry> = [],
   start: Line? = none,
   pieces: List<Piece> = [],
+  unparsed: Text = "",
 }
 
 // How many braces have no partner. Indentation means nothing unless some don't. It's then used to
@@ -143,10 +146,10 @@ fn count_unpaired(rows: [List<Token>]) -> Unpaired {
   for row in rows {
     for token in row {
       match token {
-        :open => unpaired.opening += 1
-        :close if unpaired.opening > 0 => unpaired.opening -= 1
-        :close => unpaired.closing += 1
-        else => {}
+        _ if token.opens() => unpaired.opening += 1
+        _ if not token.closes() => {}
+        _ if unpaired.opening > 0 => unpaired.opening -= 1
+        else => unpaired.closing += 1
       }
     }
   }
@@ -165,8 +168,8 @@ fn blocks_as_written(rows: [List<Token>]) -> Set<Position> {
     first = row.find_where(token => token is not :comma) else continue
     last = row.find_last_where(token => token is not :comma) else continue
     for at, token in row {
-      if token is :open { open.push(((index, at), at < last)) }
-      if token is :close and open.pop() is some((position, true)) and at > first {
+      if token.opens() { open.push(((index, at), at < last)) }
+      if token.closes() and open.pop() is some((position, true)) and at > first {
         found.add(position)
       }
     }
@@ -203,8 +206,7 @@ fn Parser.add_line(edit self, line: Line, index: Int, take row: List<Token>) {
     }
 
     is_entry_due = token is :comma | :open
-    @add_token(line, token)
-    if @as_written.has((index, at)) { @current.is_as_written = true }
+    @add_token(line, token, is_as_written: @as_written.has((index, at)))
   }
 
   @end_entry()
@@ -219,16 +221,13 @@ fn Parser.refuse(edit self, line: Line, take message: Text) {
   @problems.push(Place { line }.problem(:syntax, message))
 }
 
-fn Parser.add_token(edit self, line: Line, take token: Token) {
+fn Parser.add_token(edit self, line: Line, take token: Token, is_as_written: Bool = false) {
   match token {
     :word(text) => @add_piece(line, :value(:word(text)))
     :quoted(text) => @add_piece(line, :value(:quoted(text)))
     :equals => @add_piece(line, :equals)
     :comma => @end_entry()
-    :open => {
-      inner = Level { opened: line, is_as_written: @current.is_as_written }
-      @outer.push(replace(edit @current, inner))
-    }
+    :open => @open_block(line, is_as_written)
     :close if @is_stray_close(line) => {
       @unpaired.closing -= 1
       @refuse(line, `this } has no { to close`)
@@ -238,7 +237,32 @@ fn Parser.add_token(edit self, line: Line, take token: Token) {
       @refuse(line, why)
       @add_piece(line, :bad(text))
     }
+
+    // An unsure brace is never blamed. It's taken for text if the file has one too many.
+    :unsure_open(after) if @unpaired.opening > 0 => {
+      @unpaired.opening -= 1
+      @current.unparsed.add("\{{after}")
+    }
+    :unsure_open(_) => {
+      @current.unparsed.add(`{`)
+      @open_block(line, is_as_written)
+      @current.is_unsure = true
+    }
+    :unsure_close(after) => @add_unsure_close(line, after)
   }
+}
+
+fn Parser.add_unsure_close(edit self, line: Line, after: Str) {
+  more = after.trim_chars(tokens.separators)
+  ends_entry = more.is_empty() or after.trim_start().starts_with(",")
+  if @unpaired.closing > 0 and not (@current.is_as_written and ends_entry) {
+    @unpaired.closing -= 1
+  } else if not @outer.is_empty() {
+    @close_block()
+    if not ends_entry { @add_piece(line, :bad("")) }
+  }
+
+  if not more.is_empty() { @current.unparsed.add(" {more} ") }
 }
 
 fn Parser.add_piece(edit self, line: Line, take piece: Piece) {
@@ -246,13 +270,18 @@ fn Parser.add_piece(edit self, line: Line, take piece: Piece) {
   @current.pieces.push(piece)
 }
 
+fn Parser.open_block(edit self, line: Line, is_as_written: Bool) {
+  inner = Level { opened: line, is_as_written: is_as_written or @current.is_as_written }
+  @outer.push(replace(edit @current, inner))
+}
+
 fn Parser.close_block(edit self) {
   claim @outer.size < (old @outer).size
 
   @end_entry()
   parent = @outer.pop() else panic("no block is open")
-  Level { opened, entries, .. } = replace(edit @current, parent)
-  @add_piece(opened, :value(:block(entries)))
+  Level { opened, is_unsure, entries, .. } = replace(edit @current, parent)
+  if not is_unsure { @add_piece(opened, :value(:block(entries))) }
 }
 
 fn Parser.abandon_block(edit self) {
@@ -282,7 +311,7 @@ fn Parser.end_entry(edit self) {
     else => false
   }
 
-  var key: Value? = none, unparsed = ""
+  var key: Value? = none, unparsed = replace(edit @current.unparsed, "")
   if has_key {
     if pieces.first() is some(:bad(text)) { unparsed.add("{text} = ") }
     key = if pieces.remove(0) is :value(name) { name } else { Value.broken }

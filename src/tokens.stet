@@ -9,11 +9,22 @@ pub type Token =
   | word(Text)  // Text without quotes, which may have spaces inside it.
   | quoted(Text)
   | bad(why: Text, text: Text)  // What can't be a token.
+  // A brace in a bad token that takes in the rest of its line, so that it may just be text. Each
+  // has what follows it, up to the next.
+  | unsure_open(Text)
+  | unsure_close(Text)
+
+pub fn Token.opens(self) -> Bool { self is :open | :unsure_open(_) }
+
+pub fn Token.closes(self) -> Bool { self is :close | :unsure_close(_) }
 
 pub const blanks = ascii_set(" \t\r\u{b}\u{c}")
 const word_ends = ascii_set(`{},="#`)
+const braces = ascii_set(`{}`)
+pub const separators = ascii_set(", \t\r\u{b}\u{c}")
 const quote_or_escape = ascii_set(`"\`)
 
+const unclosed_quote = "a quote isn't closed on its line"
 pub const lone_cr = "lines have to end with LF or CR LF, and not CR alone"
 pub const not_utf8 = "this isn't UTF-8, so save the file in that encoding"
 
@@ -22,7 +33,7 @@ pub fn has_lone_cr(line: [u8]) -> Bool { line.trim_end().has('\r') }
 
 pub fn split(line: [u8]) -> List<Token> {
   text = line.utf8_lossy()
-  if has_lone_cr(line) { return [:bad(lone_cr, text)] }
+  if has_lone_cr(line) { return unsplit(lone_cr, text) }
 
   is_damaged = line.utf8() is none
   var input = scan.new(text), tokens = List<Token>()
@@ -34,6 +45,48 @@ pub fn split(line: [u8]) -> List<Token> {
         :bad(not_utf8, written)
       else => token
     })
+  }
+
+  if tokens.last() is some(:bad(why, _)) and why == unclosed_quote {
+    tokens.truncate(find_unclosed(tokens))
+    var again = scan.new(text)
+    for _ in tokens { _ = next_token(edit again) }
+    tokens.append(unsplit(unclosed_quote, again.rest))
+  }
+
+  tokens
+}
+
+// Returns the index of the token whose quote isn't closed. That's the last one, unless an earlier
+// quote took the wrong partner, as in `a = "x, b = "y"`, which shows by its running into other
+// text.
+fn find_unclosed(tokens: [Token]) -> Size {
+  require not tokens.is_empty()
+
+  for index, token in tokens {
+    if token is not :quoted(_) { continue }
+    match (tokens[..index].last(), tokens.get(index + 1)) {
+      (_, some(:word(_) | :quoted(_) | :bad(_, _) | :open)) => return index
+      (some(:word(before)), _) if before is not "override" | "include" => return index
+      else => {}
+    }
+  }
+
+  tokens.size - 1
+}
+
+// Refuses the rest of a line. Its braces are kept, since they may be partners of others.
+fn unsplit(why: Str, text: Str) -> List<Token> {
+  var input = scan.new(text), tokens: List<Token> = [:bad(why, text)]
+  _ = input.eat_until_one_of(braces)
+  while input.next() is some(brace) {
+    decreases input.remaining()
+
+    following = input.eat_until_one_of(braces)
+    is_comment = following.trim_start_chars(separators).starts_with("#")
+    after: Text = if is_comment { "" } else { following }
+    tokens.push(if brace == '{' { :unsure_open(after) } else { :unsure_close(after) })
+    if is_comment { break }
   }
 
   tokens
@@ -95,7 +148,7 @@ fn rest_of_quoted(edit input: scan.Scanner) -> Token {
   loop {
     text.add(input.eat_until_one_of(quote_or_escape))
     if input.eat(`"`) { break }
-    if not input.eat(`\`) { return :bad("a quote isn't closed on its line", text) }
+    if not input.eat(`\`) { return :bad(unclosed_quote, text) }
     if escaped(edit input) is some(char) { text.push_char(char) } else { has_bad_escape = true }
   }
 

@@ -70,7 +70,12 @@ const slips: [(Str, Str); _] = [
 type Slip = Int where 0 <= it < slips.size
 
 fn places_of(slip: Slip, text: Str) -> List<Int> {
-  List.filled_by(text.size + 1, at => at).filter(at => text[at..].starts_with(slips[slip].0))
+  (removed, put) = slips[slip]
+
+  // A quote straight after a comma would be two mistakes, since the comma then has no space.
+  List.filled_by(text.size + 1, at => at).filter(at => {
+    text[at..].starts_with(removed) and not (text[..at].ends_with(",") and put.starts_with(`"`))
+  })
 }
 
 // A comma that's lost after a block is cited where that block starts.
@@ -177,4 +182,37 @@ test "the values before a slip are still checked, and so are those that have nam
 test "an include that fails after a slip is still reported" {
   Fs.write_file("lab/m", "1,2\ninclude gone\n\{ include lost }")
   expect table_helpers.summary<Whole>() == ["m:1  syntax", "m:2  include", "m:3  include"]
+}
+
+data Study { name: Text, adducts: List<Adduct>, level: Low }
+
+test "a brace in an unclosed quote may be text, or in a comment" {
+  name = each(`"A {`, `"A }`, `"{A}`, `"A } B {`)
+  expect summary<Study>("name = {name}\nadducts = \{}\nlevel = 7")
+    == ["1  syntax", "3 level unmet_rule"]
+}
+
+test "it may be either in a list's row" {
+  row = each(
+    `{ name = "A{, shift = 1 }`,
+    `{ name = "A}, shift = 1 }`,
+    `{ name = "A #1, shift = 1 }, # Not { name = B }}`,
+    "\{ name = \"A } B,\nshift = 1 }",
+  )
+  expect summary<Study>("name = X, level = 1, adducts = \{\n{row}\n\{ name = B } }")
+    == ["2  syntax", "{3 + row.count("\n")} adducts[2].shift missing_field"]
+}
+
+test "what comes before an unclosed quote is still checked, and so is what it doesn't name" {
+  expect summary<Study>(`adducts = { { shift = x, name = "A }, { name = "B" } }, level = 1`)
+    == ["1  syntax", "1 name missing_field", "1 adducts[1].shift wrong_type"]
+  expect summary<Study>(`adducts = { { name = "A } }, level = 1`)
+    == ["1  syntax", "1 name missing_field", "1 adducts[1].shift missing_field"]
+}
+
+test "an unclosed quote doesn't hide a brace that has no partner" {
+  start = "name = X\nadducts = \{ \{ name = \"A, shift = 1 }"
+  expect summary<Study>("{start} }\nlevel = 7 }")
+    == ["2  syntax", "3  syntax", "3 level unmet_rule"]
+  expect summary<Study>("{start}\nlevel = 7") == ["2  syntax", "2  syntax", "3 level unmet_rule"]
 }
