@@ -1,5 +1,6 @@
 import file_details
 import system { FakeDisk }
+import ../tests/helpers { in_utf16 }
 
 with Fs, Disk, FileInfo, FileControl = FakeDisk.new()
 
@@ -236,4 +237,32 @@ test "an unclosed quote doesn't get the braces on its line called never closed" 
       "syntax m:2: a quote isn't closed on its line",
       "unmet_rule m:3: max_charge: must be at least 1 and at most 6, but is 9",
     ]
+}
+
+const utf16 = "this file is UTF-16, and has to be saved as UTF-8"
+
+fn problems_of(name: Str) -> List<Text> {
+  _ = methodfile.load<Method>(grants.readable("lab"), name) catch :refused(found) {
+    return found.map(problem => "{problem.kind.name} {problem}")
+  }
+
+  []
+}
+
+test "a UTF-16 method is told what it is, and what includes it is still checked" {
+  saved = in_utf16(base.replace("\n", each("\r\n", "\n")), is_big_endian: each(false, true))
+  Fs.write_file("lab/base", saved)
+  Fs.write_file("lab/m", "include base\noverride max_charge = 9")
+  expect problems_of("base") == ["syntax base:1: {utf16}"]
+  expect problems_of("m") == [
+    "unmet_rule m:2: max_charge: must be at least 1 and at most 6, but is 9",
+    "syntax base:1: {utf16}",
+  ]
+}
+
+test "so is a UTF-16 table" {
+  rows = ["name\tshift (Da)", "[M+H]+\t1.007"].join(each("\r\n", "\n"))
+  Fs.write_file("lab/a.tsv", in_utf16(rows, is_big_endian: each(false, true)))
+  expect study_problems(["include base", `override adducts = { include a.tsv }`])
+    == ["syntax a.tsv:1: {utf16}"]
 }

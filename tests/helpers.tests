@@ -27,3 +27,11 @@ pub fn value<T: Field>(text: Str) -> T { loaded<One<T>>("x = {text}").x }
 pub fn refusal<T: Field>(text: Str) -> Text {
   problems<One<T>>("x = {text}").map(problem => problem.message).join("; ")
 }
+
+// Returns text as Windows saves "Unicode", with a byte order mark.
+pub fn in_utf16(text: Str, is_big_endian: Bool) -> List<u8> {
+  "\u{feff}{text}".to_utf16().flat_map(unit => {
+    (high, low) = (u8(unit / 256), u8(unit % 256))
+    if is_big_endian { [high, low].list() } else { [low, high].list() }
+  })
+}
