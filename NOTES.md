@@ -35,7 +35,7 @@
 - The blocks inside one that's taken as written are taken as written too.
 - In quotes, a backslash starts one of `\\`, `\"`, `\n`, `\t` or `\uXXXX`. An optional's text `"none"` needs quotes, and so does a list's item that starts with the word `include`.
 - The `=` before a `{` may be left out. An optional of an optional has its value in braces.
-- Files are UTF-8, with LF or CR LF but not CR alone, and may have a byte order mark. A comment may hold any bytes.
+- Files are UTF-8, with LF or CR LF but not CR alone, and may have a byte order mark. A comment may hold any bytes. A method, an included file or a table that starts with UTF-16's byte order mark is one syntax problem, at its line 1, and what it holds waits as for a failed include.
 - A method file that's empty or can't be read has no line to cite, so its failure names just the file.
 - An empty method file is refused even if every field has a default. An empty included file adds nothing.
 - `include` works in any block, and at the top of a file, unless it names a table. A file can't include itself, even through others, or name an absolute path.

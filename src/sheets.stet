@@ -42,6 +42,11 @@ pub data Sheet { line: Line, headings: List<Heading>?, rows: List<Row> = [] }
 pub fn parse(lines: [Line], separator: u8, edit problems: List<Problem>) -> Sheet? {
   claim terminates
 
+  if lines.first() is some(line) and source.is_utf16(line) {
+    problems.push(Place { line }.problem(:syntax, source.utf16))
+    return Sheet { line, headings: none }
+  }
+
   var written = split(lines, separator)
   if written.is_empty() { return none }
   first = written.remove(0)

@@ -15,6 +15,11 @@ fn store(bytes: [u8]) -> Stored {
 // Leaves out the byte order mark that some editors start a file with.
 pub fn without_mark(bytes: [u8]) -> [u8] { bytes.strip_prefix("\u{feff}") else bytes }
 
+pub const utf16 = "this file is UTF-16, and has to be saved as UTF-8"
+
+// Says whether a file's first line has UTF-16's byte order mark, in either order.
+pub fn is_utf16(first: Line) -> Bool { first.bytes() is [0xff, 0xfe, ..] | [0xfe, 0xff, ..] }
+
 // One line of a method file, or of a file that it includes. Lines are numbered from 1.
 pub type Line { source: Frozen<Source>, pub readonly number: Int }
   claim 1 <= @number <= @source.lines.size

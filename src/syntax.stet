@@ -126,6 +126,11 @@ pub fn parse(lines: [Line], edit problems: List<Problem>) -> List<Entry> {
   claim terminates
 
   first = lines.first() else return []
+  if source.is_utf16(first) {
+    problems.push(Place { line: first }.problem(:syntax, source.utf16))
+    return [gap(first)]
+  }
+
   rows = lines.map(line => tokens.split(source.without_mark(line.bytes())))
   unpaired = count_unpaired(rows)
   has_guesses = unpaired.opening > 0 or unpaired.closing > 0
