@@ -43,7 +43,7 @@
 - Blocks and includes together may nest 100 deep. Includes have no limit on their number or size, unless the caller passes `max_bytes`.
 - A missing field is cited at the line that opens its record, or at line 1. A record's own rule is cited at the first field that the file gives and that's in one of its false comparisons. If none is known to be false, it's cited by its named constants, as README.md says. A skipped field isn't a constant. If the rule isn't a plain comparison, any field that it mentions will do.
 - No field is called missing in a block where an include failed, or where an entry is empty or its name can't be read. Nor is that block's size judged. The same goes where a slip has the word `include` in it, or may hide a list's item or a Map's key.
-- A field's name is in a slip if it's a whole word there, or has run into the value before it, as in `1 minend = 2`. In a record, text with no `=`, such as `end 12 min`, is a slip too. The field's other entries are still checked.
+- A field's name is in a slip if it's a whole word there, is split by a stray quote or comma, or has run into the value before it, as in `1 minend = 2`. In a record, text with no `=`, such as `end 12 min`, is a slip too. The field's other entries are still checked.
 - A problem is printed on one line. A file's name or a number that has a control character in it is shown in quotes, with escapes.
 - Problems are sorted by line, with the method file's first, and then the other files' by name.
 - A mistake that's made twice on a line is listed twice. One in a file that's included twice is listed once, unless it's then about two different fields.

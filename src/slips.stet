@@ -50,7 +50,10 @@ fn may_hide_entries(text: Str, index: Int, shape: Shape) -> Bool {
 
 fn names_in(text: Str, members: [Member]) -> List<Text> {
   names = members.map(member => member.name).filter(name => not name.is_empty())
-  words = words_in(text)
+
+  // The slip may be in the middle of a name, as in `max_"charge`, whose pieces come with a space.
+  closed_up = text.replace(` "`, "").replace(",", "")
+  words = words_in(text) + words_in(closed_up)
 
   // A name may have run into the value before it, as in `start = 1 minend = 12 min`.
   run_on = text.split_inclusive('=')

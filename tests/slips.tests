@@ -139,6 +139,13 @@ test "a hidden field's other values are still checked, but no rule that mentions
   expect summary<Charges>("charge = 2\nnote = a,b") == ["1 charge unmet_rule", "2  syntax"]
 }
 
+test "a field waits if the slip is in the middle of its name" {
+  (at, slip) = (each(1..10), each(`"`, ","))
+  name = "max_charge"
+  expect summary<Charges>("charge = 2\nmax_charge = 1\noverride {name[..at]}{slip}{name[at..]} = 2")
+    == ["3  syntax"]
+}
+
 test "a slip in an included file hides a field of the block that includes it" {
   Fs.write_file("lab/m", "charge = 2\ninclude rest")
   Fs.write_file("lab/rest", "note = a,max_charge = 2")
