@@ -69,7 +69,7 @@ pub fn load<T: Field>(
   claim never uses files except [grants.Readable.read, grants.Readable.stat]
 
   contents = folder.read(name, max_bytes) catch error { fail :unreadable(error) }
-  var room = max_bytes - contents.size
+  var room = max_bytes - contents.size, kinds = Map<Text, FileKind?>()
   fill<T>(
     name,
     contents,
@@ -87,7 +87,12 @@ pub fn load<T: Field>(
       room -= more.size
       more
     },
-    asked => kind_in(folder, asked),
+    asked => {
+      if kinds.get(asked) is some(known) { return known }
+      kind = kind_in(folder, asked)
+      kinds[asked] = kind
+      kind
+    },
   )
 }
 

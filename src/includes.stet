@@ -116,11 +116,11 @@ pub fn parse(
 // What a slip hides is only known once a block has the entries of all its files. In a tuple, that
 // takes in the values after it.
 fn with_stand_ins(take entries: List<Entry>, shape: Shape) -> List<Entry> {
-  var whole = List<Entry>(), has_places = true
-  for entry in take entries {
-    is_placed = has_places or entry.key is not none
-    if shape is :tuple(_) and entry.is_slip() { has_places = false }
-    whole.push(if is_placed { entry } else { Entry { ..entry, value: :broken } })
+  var whole = entries
+  if shape is :tuple(_) and whole.find_where(entry => entry.is_slip()) is some(slip) {
+    for index in slip + 1..whole.size {
+      if whole[index].key is none { whole[index].value = :broken }
+    }
   }
 
   whole.append(slips.stand_ins(whole, shape))
