@@ -78,3 +78,12 @@ for filler in ' ' x 1; do
   { echo '{'; long "$filler"; echo x; many ' ,'; } | refuse_quickly 'this { is never closed'
   { echo '{'; long "$filler"; many '}' | tr -d '\n'; } | refuse_quickly 'this } has no { to close'
 done
+
+# Each of many rows has a slip, and is told of just that.
+for row in '{ name = A,shift = 1 Da }' '{ name = "A, shift = 1 Da }'; do
+  many "$row" | refuse_quickly '.*\(comma\|quote\).*'
+  test "$(wc -l < refusal.txt)" -eq 300000
+done
+
+{ printf '"'; million '{'; million '}'; echo; } | refuse_quickly "a quote isn't closed on its line"
+test "$(wc -l < refusal.txt)" -eq 1
