@@ -1,8 +1,6 @@
 # Notes
 
 ## Open questions about the spec
-- Is a value still checked once an override has replaced it? For now it is, in full and at its own line, since SPEC.md has every value checked, and rule 6 has nothing ignored. So a base that says `precursor_tolerance = 80 ppm` is refused even in a study that overrides it.
-- Should a rule between fields wait for a failed include, which might have held an override? For now it's judged on the values that could be read, since rule 3 doesn't let it wait.
 - What should `include cur/../base` do if the caller grants just a list of files? Such a grant won't say whether `cur` is a link. For now it reads the granted `base`, since every include that steps out of a plain folder has to load under any grant. Such a grant never reads a file through a link, so rule 14 still holds.
 
 ## Rules that must always hold
@@ -51,6 +49,8 @@
 ### Overrides
 - `override`, in lower case and outside quotes, may go before a field's name, which may be in quotes. It replaces the whole value that an earlier entry of the block gave, in any file, or else just gives the field.
 - A field ends up with its last override, or with its first entry if it has none. A rule between fields is judged on that entry, and cited at it if it's cited at that field. A duplicate is told where the field was first given.
+- A value is still checked once it's been replaced, in full and at its own line. So a base that says `precursor_tolerance = 80 ppm` is refused even in a study that overrides it.
+- A rule between fields doesn't wait for a failed include, though that might have held an override. It's judged on the values that could be read.
 - A case's block counts as a record's if all of its values have names, as in `between = { start = 1, end = 2 }`.
 - Nothing else has overrides. In a Map, `override a = 1` is a syntax problem, and so is `override "a" = 1` anywhere outside a record. Each counts as an entry that can't be parsed.
 - A field may be called `override`, and is then given as `override = 1`.
