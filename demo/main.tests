@@ -266,3 +266,97 @@ test "so is a UTF-16 table" {
   expect study_problems(["include base", `override adducts = { include a.tsv }`])
     == ["syntax a.tsv:1: {utf16}"]
 }
+
+test "a slip, an empty entry and two bad tables each hold back only what they may hide" {
+  Fs.write_file("lab/base", base)
+  Fs.write_file("lab/a.csv", "name,shift (ppm),charge\nA,x,9\nB,1")
+  Fs.write_file("lab/u.csv", in_utf16("name,shift", is_big_endian: false))
+  Fs.write_file(
+    "lab/m",
+    [
+      "include base",
+      "override min_charge = 3",
+      "override name = X,override max_charge = 4",
+      `override adducts = { include a.csv, include u.csv, , { name = D } }`,
+    ].join("\n"),
+  )
+  expect problems_of("m") == [
+    `syntax m:3: "X,override max_charge" has a comma with no space after it, so add a space, `
+      + "use a decimal point, or put the text in quotes",
+    "syntax m:4: there's nothing before this comma, so remove it or write `none`",
+    "missing_field m:4: adducts[5].shift: is missing",
+    "wrong_unit a.csv:1: shift: expected a column in mDa or Da, "
+      + `but found the column "shift (ppm)", and converting that needs a mass`,
+    "unmet_rule a.csv:2: adducts[1].charge: must be at least 1 and at most 6, but is 9",
+    "syntax a.csv:3: expected 3 cells, as in the row of headings, but found 2",
+    "syntax u.csv:1: this file is UTF-16, and has to be saved as UTF-8",
+  ]
+}
+
+test "an unclosed quote and an extra brace hide neither each other nor the values around them" {
+  expect study_problems([
+    "include base",
+    `override adducts = { { name = "A, shift = 1 Da },`,
+    `{ name = B, shift = 2 ppm } }`,
+    `override max_charge = 9 }`,
+  ])
+    == [
+      "syntax m:2: a quote isn't closed on its line",
+      "wrong_unit m:3: adducts[2].shift: expected a number and then mDa or Da, "
+        + `but found "2 ppm", and converting that needs a mass`,
+      "syntax m:4: {extra_brace}",
+      "unmet_rule m:4: max_charge: must be at least 1 and at most 6, but is 9",
+    ]
+}
+
+test "a record's rule isn't judged on a replaced field, but is in a replaced record" {
+  mended = base.replace("start = 1 min", "start = -5 min, override start = 1 min")
+  expect load_study([mended]).retention == Window { start: 1, end: 12 }
+
+  Fs.write_file("lab/m", "include base\noverride retention = \{ start = 1 min, end = 12 min }")
+  Fs.write_file("lab/base", base.replace("start = 1 min", "start = -5 min"))
+  expect problems_of("m")
+    == ["unmet_rule base:5: retention.start: must meet `0 <= start < end`, but start is -5 min"]
+}
+
+test "a base that's included twice makes each field a duplicate of itself" {
+  for name in ["a", "b"] { Fs.write_file("lab/{name}", "include base") }
+  var expected = List<Text>()
+  for index, line in base.lines() {
+    (field, _) = line.cut(' ')
+    expected.push("duplicate base:{index + 1}: {field}: is already given at base:{index + 1}")
+  }
+
+  expect study_problems(["include a", "include b"]) == expected
+}
+
+test "a # after a space starts a comment in a method, but doesn't comment out a table's row" {
+  Fs.write_file("lab/base", base)
+  Fs.write_file("lab/a.csv", "name,shift (Da)\n#[M+Na]+,22.9")
+  Fs.write_file(
+    "lab/m",
+    "include base\noverride name = Plate #3\noverride adducts = \{ include a.csv }",
+  )
+  method = methodfile.load<Method>(grants.readable("lab"), "m")
+  expect method.name == "Plate" and method.adducts == [Adduct { name: "#[M+Na]+", shift: 22.9 }]
+}
+
+test "a link to a table is only a table if its own name says so" {
+  Fs.write_file("lab/v2/a.csv", "name,shift (Da)\nA,1")
+  file_details.make_symlink("v2/a.csv", "lab/new.csv")
+  file_details.make_symlink("v2/a.csv", "lab/new")
+  expect load_study(["include base", `override adducts = { include new.csv }`]).adducts
+    == [Adduct { name: "A", shift: 1 }]
+  expect study_problems(["include base", `override adducts = { include new }`]) is [first, second]
+    and first.starts_with(`syntax new:1: "name,shift (Da)" has a comma`)
+    and second.starts_with(`syntax new:2: "A,1" has a comma`)
+}
+
+test "a grant of single files lets a .. undo a link, and reads nothing through one" {
+  put_linked_folder()
+  Fs.write_file("lab/m", "include cur/../base")
+  beside = grants.readable_files("lab", ["m", "base"], 1000)
+  expect methodfile.load<Method>(beside, "m").precursor_tolerance == 5
+  through = grants.readable_files("lab", ["cur/m", "base"], 1000)
+  expect methodfile.load<Method>(through, "cur/m") fails :unreadable(_)
+}
