@@ -78,7 +78,7 @@ pub fn read<T: Field>(value: Value, place: Place, edit problems: List<Problem>) 
     value.text() is some(text) and units.may_fill(text, unit)
   }
 
-  if value is :broken | :waiting(_) { return none }
+  if value is :broken { return none }
   unit = unit_of<T> else return T.read(value, place, edit problems)
   amount = amount_of(value, unit) catch mismatch {
     problems.push(place.problem(:wrong_unit, mismatch.explain(describe(value), unit)))
@@ -358,6 +358,9 @@ every record of Field is Field {
   fn build(entries: [Entry], place: Place, edit problems: List<Problem>) -> Self? fails Unmet {
     var parts = List<Part>()
     for part in Self { parts.push(Part { name: part.name, index: part.index }) }
+
+    // Cells that wait aren't strays, since their headings have been refused already.
+    if records.waiting_cells_in(entries) is some(cells) { parts.push(cells) }
     records.refuse_strays(parts, entries, place, edit problems)
 
     // Every field is read before any is unwrapped, so that one problem doesn't hide the next.
@@ -382,20 +385,19 @@ every record of Field is Field {
     // No entry is passed over, unless it's one whose problem has been reported already.
     claim if result is not none and problems.size == (old problems).size {
       value is :block(entries)
-        and every index, entry in entries { records.is_gap(entry) or has_place_for(entries, index) }
+        and every index, entry in entries { entry.is_gap() or has_place_for(entries, index) }
     }
 
     entries = try entries_of(value, place, edit problems)
-    checked = records.without_waiting(entries)
     var unmet: Int? = none
-    built = build(checked, place, edit problems) catch Unmet(failure) {
+    built = build(entries, place, edit problems) catch Unmet(failure) {
       unmet = failure.rule
       none
     }
 
     // A row that has cells still to be checked has no value, or it could be called a repeat.
     if built is not none {
-      return if checked.size == entries.size { built } else { none }
+      return if records.waiting_cells_in(entries) is none { built } else { none }
     }
 
     var names: List<Str> = copy Self.facts.skipped
@@ -472,11 +474,10 @@ fn read_part<T: Field>(
   var found = read<T>(first.value, part.place_in(record, first.line), edit problems)
   for done, again in given[1..] {
     invariant problems.size >= (old problems).size
-    invariant problems.size > (old problems).size
-      or every at in 1..=done { given[at].is_override() }
+    invariant problems.size > (old problems).size or every at in 1..=done { given[at].supersedes() }
 
     place = part.place_in(record, again.line)
-    if again.is_override() {
+    if again.supersedes() {
       found = read<T>(again.value, place, edit problems)
     } else {
       problems.push(place.problem(:duplicate, "is already given at {first.line}"))
@@ -507,7 +508,7 @@ every variant of Field is Field {
       if case.size <= 1 { return case.size == 1 }
       :block(entries) = chosen.value else return false
       return every index, entry in entries {
-        records.is_gap(entry) or case_has_place_for(case.index, entries, index)
+        entry.is_gap() or case_has_place_for(case.index, entries, index)
       }
     }
 

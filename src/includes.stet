@@ -117,7 +117,7 @@ pub fn parse(
 // takes in the values after it.
 fn with_stand_ins(take entries: List<Entry>, shape: Shape) -> List<Entry> {
   var whole = entries
-  if shape is :tuple(_) and whole.find_where(entry => entry.is_slip()) is some(slip) {
+  if shape is :tuple(_) and whole.find_where(entry => entry.may_be_several()) is some(slip) {
     for index in slip + 1..whole.size {
       if whole[index].key is none { whole[index].value = :broken }
     }
@@ -160,19 +160,19 @@ fn Expander.entries(
 
   var expanded = List<Entry>(), shape = copy whole, seen = 0
   for entry in take entries {
-    if shape is :tuple(_) and expanded[seen..].any(earlier => earlier.is_slip()) {
+    if shape is :tuple(_) and expanded[seen..].any(earlier => earlier.may_be_several()) {
       shape = shape.after_slip()
     }
 
     seen = expanded.size
-    Entry { line, key: written_key, value, unparsed } = take entry
+    Entry { line, key: written_key, value, role } = take entry
     if value is :include(name) {
       rest = shape.after(expanded.size)
       expanded.append(@included(line, name, rest, depth, read, kind_of) catch problem {
         @problems.push(
           Place { line }.problem(:include, "can't include {tokens.quote(name)}: {problem.why}")
         )
-        [syntax.gap(line)]
+        [syntax.stand_in(:lost_entries, line)]
       })
 
       continue
@@ -185,7 +185,7 @@ fn Expander.entries(
 
     if key is some(:override(_)) and shape is not :record(_) | :unknown {
       @problems.push(Place { line }.problem(:syntax, "only a record's field can be overridden"))
-      expanded.push(syntax.gap(line))
+      expanded.push(syntax.stand_in(:lost_entries, line))
       continue
     }
 
@@ -198,7 +198,7 @@ fn Expander.entries(
         none
       },
       value: @value(value, line, inner, depth, read, kind_of),
-      unparsed,
+      role,
     })
   }
 
@@ -258,7 +258,9 @@ fn Expander.included(
   lines = source.lines_of(file, read(file), @readings)
   entries = if separator is some(between) {
     sheet = sheets.parse(lines, between, edit @problems) else return []
-    members = row_members else return [syntax.gap(line)]  // The entry around it will be refused.
+
+    // The entry around it will be refused.
+    members = row_members else return [syntax.stand_in(:lost_entries, line)]
 
     // This holds the rows to the same limit on nesting as typed ones.
     @entries(tables.entries(sheet, members, edit @problems), :unknown, depth + 1, read, kind_of)

@@ -11,12 +11,16 @@ fn Part.is_given_by(self, entry: Entry, index: Int) -> Bool {
   if @name.is_empty() { entry.key is none and index == @index } else { entry.key?.text() == @name }
 }
 
-// Says that the entry at `index` gives this part, and is an override if an earlier one does too.
+// Only an override may give a field again, or the stand-in for one that a slip may hide.
+spec fn may_give_again(entry: Entry) -> Bool {
+  entry.key is some(:override(_)) or entry.role is :hidden_field
+}
+
+// Says that the entry at `index` gives this part, and isn't a duplicate.
 pub spec fn Part.is_rightly_given_by(self, entries: [Entry], index: Int) -> Bool {
   entry = entries.get(index) else return false
   @is_given_by(entry, index)
-    and (entry.key is some(:override(_))
-      or every at in 0..index { not @is_given_by(entries[at], at) })
+    and (may_give_again(entry) or every at in 0..index { not @is_given_by(entries[at], at) })
 }
 
 pub spec fn Part.has_duplicate(self, entries: [Entry]) -> Bool {
@@ -27,15 +31,15 @@ pub spec fn Part.has_duplicate(self, entries: [Entry]) -> Bool {
 
 spec fn Part.is_overridden_after(self, entries: [Entry], index: Int) -> Bool {
   any at, entry in entries {
-    at > index and @is_given_by(entry, at) and entry.key is some(:override(_))
+    at > index and @is_given_by(entry, at) and may_give_again(entry)
   }
 }
 
-// Returns the entries that give this part. Each after the first is an override or a mistake.
+// Returns the entries that give this part. Each after the first supersedes it, or is a mistake.
 pub fn Part.entries_in(self, entries: [Entry]) -> List<read Entry> {
   from entries
   claim if @has_duplicate(entries) {
-    any at in 1..result.size { not result[at].is_override() }
+    any at in 1..result.size { not result[at].supersedes() }
   }
 
   var found = List<read Entry>()
@@ -64,7 +68,7 @@ pub fn Part.final_entry_in(self, entries: [Entry]) -> read Entry? {
 
   var final: read Entry? = none
   for index, entry in entries {
-    if @is_given_by(entry, index) and (final is none or entry.is_override()) { final = entry }
+    if @is_given_by(entry, index) and (final is none or entry.supersedes()) { final = entry }
   }
 
   final
@@ -75,22 +79,17 @@ pub fn Part.place_in(self, record: Place, line: Line) -> Place {
 }
 
 // Says whether part of a block was too broken to read, so that nobody can tell what it lacks.
-pub fn has_gap(entries: [Entry]) -> Bool { entries.any(is_gap) }
-
-pub fn is_gap(entry: Entry) -> Bool {
-  entry.key is some(:broken) or (entry.key is none and entry.value is :broken)
-}
+pub fn has_gap(entries: [Entry]) -> Bool { entries.any(entry => entry.is_gap()) }
 
 // Returns a block of the entries that aren't gaps, or none if there aren't any.
 pub fn without_gaps(entries: [Entry]) -> Value? {
-  others = entries.filter(entry => not is_gap(entry))
+  others = entries.filter(entry => not entry.is_gap())
   if others.is_empty() { none } else { :block(others) }
 }
 
-// Leaves out the entry that stands for a row's cells under refused headings, if there is one.
-pub fn without_waiting(entries: [Entry]) -> [Entry] {
-  last = entries.last() else return entries
-  if last.key is none and last.value is :waiting(_) { entries[..entries.size - 1] } else { entries }
+// Returns the part that a row's waiting cells give, if it has any.
+pub fn waiting_cells_in(entries: [Entry]) -> Part? {
+  Part { name: "", index: try entries.find_where(entry => entry.role is :waiting_cells(_)) }
 }
 
 // Refuses each entry that isn't for one of the parts. A misspelled name mustn't be ignored, since
@@ -99,12 +98,12 @@ pub fn refuse_strays(parts: [Part], entries: [Entry], place: Place, edit problem
   claim problems.size >= (old problems).size
   claim if problems.size == (old problems).size {
     every index, entry in entries {
-      is_gap(entry) or any part in parts { part.is_given_by(entry, index) }
+      entry.is_gap() or any part in parts { part.is_given_by(entry, index) }
     }
   }
 
   for index, entry in entries {
-    if is_gap(entry) or parts.any(part => part.is_given_by(entry, index)) { continue }
+    if entry.is_gap() or parts.any(part => part.is_given_by(entry, index)) { continue }
     here = Place { ..place, line: entry.line }
     names = parts.map(part => part.name).filter(name => not name.is_empty())
     problems.push(

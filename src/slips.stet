@@ -6,16 +6,19 @@ import ./syntax { Entry }
 // end, where they move no value and make no field a duplicate.
 pub fn stand_ins(entries: [Entry], shape: Shape) -> List<Entry> {
   claim every entry in result {
-    entry.key is none | some(:override(_)) and entry.value is :broken | :waiting(_)
+    entry.key is none | some(:word(_)) and entry.value is :broken
   }
 
   var found = List<Entry>()
   for index, entry in entries {
-    text = slip_in(entry, index, shape) else continue
-    if may_hide_entries(text, index, shape) { found.push(syntax.gap(entry.line)) }
+    text = unread_text(entry, index, shape) else continue
+    if may_hide_entries(text, index, shape) {
+      found.push(syntax.stand_in(:lost_entries, entry.line))
+    }
+
     :record(members) | :tuple(members) = shape else continue
     for name in names_in(text, members) {
-      found.push(Entry { line: entry.line, key: :override(name), value: :waiting("") })
+      found.push(syntax.stand_in(:hidden_field, entry.line, key: :word(name)))
     }
   }
 
@@ -25,15 +28,16 @@ pub fn stand_ins(entries: [Entry], shape: Shape) -> List<Entry> {
 // Returns the names of the fields that stand-ins are for.
 pub fn hidden_fields(entries: [Entry]) -> List<Text> {
   entries.filter_map(entry => {
-    if entry.key is some(:override(name)) and entry.value is :waiting(_) { copy name } else { none }
+    if entry.role is :hidden_field and entry.key is some(:word(name)) { copy name } else { none }
   })
 }
 
-// Where a name is due, text that has none is a slip too, such as `end 12 min`.
-fn slip_in(entry: Entry, index: Int, shape: Shape) -> Str? {
+// Returns the text in an entry that nothing will read. That's a slip's, or a value that has no name
+// where one is due, such as `end 12 min`.
+fn unread_text(entry: Entry, index: Int, shape: Shape) -> Str? {
   from entry
 
-  if entry.unparsed is some(text) { return text }
+  if entry.role is :slip(text) { return text }
   :record(members) | :tuple(members) = shape else return none
   if entry.key is none and members.get(index)?.name != "" { entry.value.text() } else { none }
 }

@@ -22,21 +22,48 @@ pub type Value =
   | include(Text)
   // The key `override NAME`. Once includes are expanded, it's only read in a record's block.
   | override(Text)
-  // Its problem has been reported, so whatever reads it reports nothing more.
+  // There's no value, because of a problem that has been reported. Reading it reports nothing more.
   | broken
-  // What a table's row may hold under headings that were refused, of which nothing more is
-  // reported. With a key, it keeps that field from being missing or its default. With none, it ends
-  // the row, and has the spelling of those cells. As an override, it's a field that a slip hides.
-  | waiting(Text)
 
-// `key = value`, or a value alone. `unparsed` is the text of a slip in it, which may hide others.
-pub data Entry { line: Line, key: Value?, value: Value, unparsed: Text? = none }
+// `key = value`, or a value alone.
+pub data Entry { line: Line, key: Value?, value: Value, role: Role = :written }
 
-// Stands for entries that couldn't be parsed or included.
-pub fn gap(line: Line) -> Entry { Entry { line, key: none, value: :broken, unparsed: "" } }
+// What an entry stands for. All but the first two are stand-ins, which hold the place of something
+// that has to wait until a problem is mended. A stand-in's value is always `broken`.
+pub type Role =
+  // Just one entry of a file or a table, even if it's empty or has no value.
+  | written
+  // An entry with text in it that couldn't be parsed, and that may hide other entries.
+  | slip(unparsed: Text)
+  // Any number of entries that couldn't be read, such as those of a failed include.
+  | lost_entries
+  // The field that the key names, which a slip may give or override. The rules that mention it
+  // wait.
+  | hidden_field
+  // The field that the key names, in a table whose column for it is missing or was refused.
+  | waiting_field
+  // A row's cells under refused headings, which may be all that tells it from another row.
+  | waiting_cells(spelling: Text)
 
-// Says whether there's no telling how many entries this one stands for. An empty entry is just one.
-pub fn Entry.is_slip(self) -> Bool { @unparsed is not none }
+pub fn stand_in(take role: Role, line: Line, take key: Value? = none) -> Entry {
+  Entry { line, key, value: :broken, role }
+}
+
+// Says whether there's no telling how many entries this one stands for.
+pub fn Entry.may_be_several(self) -> Bool { @role is :slip(_) | :lost_entries }
+
+// Says whether there's no telling what this entry was meant for, since neither a name nor a
+// nameless value can be read in it. So `a = 1,5` isn't a gap, and an empty entry is.
+pub fn Entry.is_gap(self) -> Bool {
+  match @role {
+    :written | :slip(_) => @key is some(:broken) or (@key is none and @value is :broken)
+    :lost_entries => true
+    :hidden_field | :waiting_field | :waiting_cells(_) => false
+  }
+}
+
+// Says whether this takes the place of an earlier entry for its field, and so isn't a duplicate.
+pub fn Entry.supersedes(self) -> Bool { @is_override() or @role is :hidden_field }
 
 pub fn Entry.is_override(self) -> Bool { @key is some(:override(_)) }
 
@@ -51,7 +78,7 @@ pub fn overridden_name(key: Value?) -> Text? {
 pub fn Value.text(self) -> Str? {
   match self {
     :word(text) | :quoted(text) | :amount(text, _, _) | :override(text) => text
-    :block(_) | :include(_) | :broken | :waiting(_) => none
+    :block(_) | :include(_) | :broken => none
   }
 }
 
@@ -60,7 +87,6 @@ pub fn Value.text(self) -> Str? {
 // parsed.
 // allow(deep-input): once includes are expanded, no value nests over max_nesting deep.
 pub fn Value.spelling(self) -> Text? {
-  if self is :waiting(cells) { return cells }
   :block(entries) = self else {
     text = try @text()
     return if Unbounded.read(text) is some(number) { "{number}" } else { tokens.quote(text) }
@@ -68,9 +94,13 @@ pub fn Value.spelling(self) -> Text? {
 
   var parts = List<Text>(), overrides = Map<Text, List<Text>>()
   for index, entry in entries {
-    if entry.value is :waiting("") { continue }
+    value = match entry.role {
+      :written | :slip(_) | :lost_entries => try entry.value.spelling()
+      :waiting_cells(cells) if not cells.is_empty() => copy cells
+      :waiting_cells(_) | :hidden_field | :waiting_field => continue  // There's nothing to spell.
+    }
+
     name = if entry.key is some(key) { try key.spelling() } else { "#{index}" }
-    value = try entry.value.spelling()
     if entry.is_override() {
       overrides.get_or_insert(name, []).push(value)
     } else {
@@ -128,7 +158,7 @@ pub fn parse(lines: [Line], edit problems: List<Problem>) -> List<Entry> {
   first = lines.first() else return []
   if source.is_utf16(first) {
     problems.push(Place { line: first }.problem(:syntax, source.utf16))
-    return [gap(first)]
+    return [stand_in(:lost_entries, first)]
   }
 
   rows = lines.map(line => tokens.split(source.without_mark(line.bytes())))
@@ -329,7 +359,7 @@ fn Parser.end_entry(edit self) {
     line,
     key,
     value,
-    unparsed: if unparsed.is_empty() { none } else { unparsed },
+    role: if unparsed.is_empty() { :written } else { :slip(unparsed) },
   })
 }
 

@@ -7,7 +7,7 @@ fn outline(value: Value) -> Text {
     :block(entries) => "({entries.map(outline_entry).join(" ")})"
     :include(name) => "<{name}>"
     :override(name) => "!{name}"
-    :broken | :waiting(_) => "?"
+    :broken => "?"
   }
 }
 

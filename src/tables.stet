@@ -15,19 +15,17 @@ pub fn entries(sheet: Sheet, members: [Member], edit problems: List<Problem>) ->
     }
   }
 
-  written = sheet.headings else return [syntax.gap(sheet.line)]
+  written = sheet.headings else return [syntax.stand_in(:lost_entries, sheet.line)]
   plan = headings.plan(written, sheet.line, members, edit problems)
   sheet.rows.map(row => item(plan, row))
 }
 
 fn item(plan: Plan, row: Row) -> Entry {
-  if row.cells is none { return syntax.gap(row.line) }
+  if row.cells is none { return syntax.stand_in(:lost_entries, row.line) }
   var fields = block(plan.row, row)
-
-  // These may be all that tells the row from another.
   if row.has_any(plan.refused) {
     cells = plan.refused.map(column => row.cell(column)?.spelling() else "")
-    fields.push(Entry { line: row.line, key: none, value: :waiting(cells.join(", ")) })
+    fields.push(syntax.stand_in(:waiting_cells(cells.join(", ")), row.line))
   }
 
   Entry { line: row.line, key: none, value: :block(fields) }
@@ -41,14 +39,14 @@ fn block(outer: Slot, row: Row) -> List<Entry> {
 
   // A case that waits mustn't count as a second one.
   if outer.shape is not :record(_) {
-    inside.retain(entry => entry.value is not :waiting(_))
+    inside.retain(entry => entry.role is not :waiting_field)
     return inside
   }
 
   // A misspelled heading may have been meant for any field that has no column.
   if row.has_any(outer.strays) {
     for member in outer.shape.members() {
-      if not outer.has_slot_for(member) { inside.push(entry(member.name, :waiting(""), row)) }
+      if not outer.has_slot_for(member) { inside.push(waiting_field(member.name, row)) }
     }
   }
 
@@ -71,9 +69,7 @@ fn add_entries(edit entries: List<Entry>, slot: Slot, row: Row) {
     }
   }
 
-  if slot.is_waiting and entries.size == earlier {
-    entries.push(entry(slot.name, :waiting(""), row))
-  }
+  if slot.is_waiting and entries.size == earlier { entries.push(waiting_field(slot.name, row)) }
 }
 
 // Returns the row's cell in this column as it would be typed, or none if it's empty.
@@ -84,5 +80,14 @@ fn typed(column: Column, row: Row) -> Value? {
 }
 
 fn entry(name: Str, take value: Value, row: Row) -> Entry {
-  Entry { line: row.line, key: if name.is_empty() { none } else { Value.word(name) }, value }
+  Entry { line: row.line, key: key_for(name), value }
+}
+
+fn waiting_field(name: Str, row: Row) -> Entry {
+  syntax.stand_in(:waiting_field, row.line, key_for(name))
+}
+
+// The value in an optional's braces has no name.
+fn key_for(name: Str) -> Value? {
+  if name.is_empty() { none } else { Value.word(name) }
 }

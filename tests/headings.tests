@@ -97,3 +97,14 @@ test "rows that wait count once toward a Set's size if they're written alike" {
   put("low\n1", "\{ low = 1 }\ninclude a.csv")
   expect summary<Single>() == ["m:1 [1].high missing_field", "a.csv:1 high missing_field"]
 }
+
+test "a lone cell that waits and isn't UTF-8 doesn't tell its row from another" {
+  put("", "include a.csv")
+  Fs.write_file("lab/a.csv", concat(["high,lwo\nx,\nx,", [0xb5]]))
+  expect summary<Single>() == [
+    "a.csv:1  unknown_field",
+    "a.csv:2 [1].high wrong_type",
+    "a.csv:3  syntax",
+    "a.csv:3 [2].high wrong_type",
+  ]
+}
