@@ -7,9 +7,10 @@ must only panic explicitly
 
 import grants
 import io
-import system { FileKind }
+import system
 import ./src/fields
-import ./src/includes { Unavailable }
+import ./src/folders { Folder }
+import ./src/includes
 import ./src/printer
 import ./src/problems
 import ./src/source
@@ -69,52 +70,12 @@ pub fn load<T: Field>(
   claim never uses files except [grants.Readable.read, grants.Readable.stat]
 
   contents = folder.read(name, max_bytes) catch error { fail :unreadable(error) }
-  var room = max_bytes - contents.size, kinds = Map<Text, FileKind?>()
-  fill<T>(
-    name,
-    contents,
-    included => {
-      more = folder.read(included, room) catch error {
-        fail Unavailable {
-          why: if error.reason is :too_large {
-            "it's over max_bytes, or the folder's size limit"
-          } else {
-            error.unquoted()
-          },
-        }
-      }
-
-      room -= more.size
-      more
-    },
-    asked => {
-      if kinds.get(asked) is some(known) { return known }
-      kind = kind_in(folder, asked)
-      kinds[asked] = kind
-      kind
-    },
-  )
-}
-
-// Returns none if there's nothing of that name, or the grant doesn't cover it. A grant of single
-// files covers no folder, and itself refuses to read through a link.
-fn kind_in(folder: grants.Readable, name: Str) -> FileKind? fails Unavailable uses files.read {
-  found = folder.stat(name) catch error {
-    if error.reason is :denied | :not_folder | :invalid { return none }
-    fail Unavailable { why: error.unquoted() }
-  }
-
-  found?.kind
+  fill<T>(name, contents, folders.Granted { grant: folder, room: max_bytes - contents.size })
 }
 
 // Reads a method that's already in memory, and so can't include files. Problems cite it as `name`.
 pub fn from_text<T: Field>(name: Str, contents: [u8]) -> T fails Error {
-  fill<T>(
-    name,
-    contents,
-    _ => fail Unavailable { why: "this method wasn't loaded from a folder" },
-    _ => none,
-  )
+  fill<T>(name, contents, folders.Absent {})
 }
 
 // Writes a method file that loads as an equal record. It has every field, and includes nothing.
@@ -123,19 +84,14 @@ pub fn to_text<T: Field>(record: T) -> Text fails WriteError {
   printer.print(fields.write(record, 0))
 }
 
-fn fill<T: Field>(
-  name: Str,
-  contents: [u8],
-  read: fn(Str) -> List<u8> fails Unavailable,
-  kind_of: fn(Str) -> FileKind? fails Unavailable,
-) -> T fails Error {
+fn fill<T: Field>(name: Str, contents: [u8], take folder: any Folder) -> T fails Error {
   claim if fails :refused(report) { not report.is_empty() }
 
   _ = fields.is_whole_file<T>
   lines = source.lines_of(name, contents)
   first = lines.first() else fail :empty(name)
   var found = List<Problem>()
-  entries = includes.parse(lines, fields.shape<T>(), edit found, read, kind_of)
+  entries = includes.parse(lines, fields.shape<T>(), folder, edit found)
   record = fields.read<T>(:block(entries), problems.Place { line: first }, edit found)
   verdict(name, record, found)
 }

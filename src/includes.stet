@@ -1,6 +1,7 @@
 // Replaces each `include` with the entries of the file that it names, and marks the overrides in
 // each record's block.
-import system { FileKind }
+import ./folders { Folder, Unavailable }
+import ./paths
 import ./problems { Place, Problem }
 import ./shapes { Shape }
 import ./sheets
@@ -10,58 +11,13 @@ import ./syntax { Depth, Entry, Value }
 import ./tables
 import ./tokens
 
-// Why an included file's contents can't be had.
-pub data Unavailable { why: Text }
-
-// The grant would refuse such a name too, but less clearly.
-const outside = Unavailable { why: "it's outside the method folder" }
-
-// Returns the name, in the granted folder, of what the file `including` calls `name`. That's worked
-// out from the names alone, so it fails wherever a link would lead the disk somewhere else.
-fn resolve(including: Str, name: Str, kind_of: fn(Str) -> FileKind? fails Unavailable) -> Text
-    fails Unavailable {
-  if kind_of(including) is some(:link) {
-    fail Unavailable {
-      why: "{tokens.quote(including)} is a link, so use the file that it leads to by its own name",
-    }
-  }
-
-  if name.starts_with("/") { fail outside }
-  may_step_back = name.contains("..")
-  var path = including.split('/').list()
-  _ = path.pop()
-
-  // How many steps come before one that leads to nothing. There's no link past that, and asking
-  // about each of a long name's steps would be slow.
-  var dead_end: Int? = none
-  for step in name.split('/') {
-    match step {
-      "" | "." => {}
-      ".." => {
-        if path.is_empty() { fail outside }
-        if dead_end is none and kind_of(path.join("/")) is some(:link) {
-          fail Unavailable {
-            why: "its .. steps back out of {tokens.quote(path.join("/"))}, which is a link",
-          }
-        }
-
-        _ = path.pop()
-        if dead_end == path.size { dead_end = none }
-      }
-      else => {
-        path.push(step)
-        if may_step_back and dead_end is none and kind_of(path.join("/")) is none {
-          dead_end = path.size - 1
-        }
-      }
-    }
-  }
-
-  path.join("/")
-}
-
 // `open_files` are those that are being read, from the method file inward.
-type Expander { open_files: List<Text> = [], readings: Int = 0, problems: List<Problem> = [] }
+type Expander<F: Folder> {
+  folder: F,
+  open_files: List<Text> = [],
+  readings: Int = 0,
+  problems: List<Problem> = [],
+}
 
 // Says that no entry is an include, in these or in any block of their keys and values, and that
 // those blocks nest at most `room` deep.
@@ -101,14 +57,13 @@ proof fn more_room_is_enough(entries: [Entry], room: Int) {
 pub fn parse(
   lines: [Line],
   shape: Shape,
+  take folder: any Folder,
   edit problems: List<Problem>,
-  read: fn(Str) -> List<u8> fails Unavailable,
-  kind_of: fn(Str) -> FileKind? fails Unavailable,
 ) -> List<Entry> {
   claim are_expanded(result, syntax.max_nesting)
 
-  var expander = Expander {}
-  entries = expander.file(lines, shape.written(), 0, read, kind_of)
+  var expander = Expander { folder }
+  entries = expander.file(lines, shape.written(), 0)
   problems.append(expander.problems)
   with_stand_ins(entries, shape.written())
 }
@@ -128,21 +83,14 @@ fn with_stand_ins(take entries: List<Entry>, shape: Shape) -> List<Entry> {
 }
 
 // allow(deep-input): `depth` never passes max_nesting.
-fn Expander.file(
-  edit self,
-  lines: [Line],
-  shape: Shape,
-  depth: Depth,
-  read: fn(Str) -> List<u8> fails Unavailable,
-  kind_of: fn(Str) -> FileKind? fails Unavailable,
-) -> List<Entry> {
+fn Expander.file(edit self, lines: [Line], shape: Shape, depth: Depth) -> List<Entry> {
   decreases 3 * (syntax.max_nesting - depth) + 3
   claim are_expanded(result, syntax.max_nesting - depth)
 
   first = lines.first() else return []
   @open_files.push(copy first.file())
 
-  entries = @entries(syntax.parse(lines, edit @problems), shape, depth, read, kind_of)
+  entries = @entries(syntax.parse(lines, edit @problems), shape, depth)
   _ = @open_files.pop()
   entries
 }
@@ -152,8 +100,6 @@ fn Expander.entries(
   take entries: List<Entry>,
   whole: Shape,
   depth: Depth,
-  read: fn(Str) -> List<u8> fails Unavailable,
-  kind_of: fn(Str) -> FileKind? fails Unavailable,
 ) -> List<Entry> {
   decreases 3 * (syntax.max_nesting - depth) + 2
   claim are_expanded(result, syntax.max_nesting - depth)
@@ -168,7 +114,7 @@ fn Expander.entries(
     Entry { line, key: written_key, value, role } = take entry
     if value is :include(name) {
       rest = shape.after(expanded.size)
-      expanded.append(@included(line, name, rest, depth, read, kind_of) catch problem {
+      expanded.append(@included(line, name, rest, depth) catch problem {
         @problems.push(
           Place { line }.problem(:include, "can't include {tokens.quote(name)}: {problem.why}")
         )
@@ -193,11 +139,11 @@ fn Expander.entries(
     expanded.push(Entry {
       line,
       key: if take key is some(written) {
-        @value(written, line, shape.of_key(), depth, read, kind_of)
+        @value(written, line, shape.of_key(), depth)
       } else {
         none
       },
-      value: @value(value, line, inner, depth, read, kind_of),
+      value: @value(value, line, inner, depth),
       role,
     })
   }
@@ -207,15 +153,7 @@ fn Expander.entries(
 
 const too_deep = "blocks and includes can only be nested {syntax.max_nesting} deep"
 
-fn Expander.value(
-  edit self,
-  take value: Value,
-  line: Line,
-  shape: Shape,
-  depth: Depth,
-  read: fn(Str) -> List<u8> fails Unavailable,
-  kind_of: fn(Str) -> FileKind? fails Unavailable,
-) -> Value {
+fn Expander.value(edit self, take value: Value, line: Line, shape: Shape, depth: Depth) -> Value {
   decreases 3 * (syntax.max_nesting - depth) + 1
   claim is_expanded(result, syntax.max_nesting - depth)
   claim if result is :include(_) { (old value) is :include(_) }
@@ -227,25 +165,18 @@ fn Expander.value(
     }
     :block(entries) => {
       written = shape.written()
-      :block(with_stand_ins(@entries(entries, written, depth + 1, read, kind_of), written))
+      :block(with_stand_ins(@entries(entries, written, depth + 1), written))
     }
     other => other
   }
 }
 
-fn Expander.included(
-  edit self,
-  line: Line,
-  name: Str,
-  shape: Shape,
-  depth: Depth,
-  read: fn(Str) -> List<u8> fails Unavailable,
-  kind_of: fn(Str) -> FileKind? fails Unavailable,
-) -> List<Entry> fails Unavailable {
+fn Expander.included(edit self, line: Line, name: Str, shape: Shape, depth: Depth) -> List<Entry>
+    fails Unavailable {
   decreases 3 * (syntax.max_nesting - depth) + 1
   claim if succeeds { are_expanded(result, syntax.max_nesting - depth) }
 
-  file = resolve(line.file(), name, kind_of)
+  file = paths.resolve(line.file(), name, edit @folder)
   separator = sheets.separator_of(file)
   row_members = shape.row_members()
   if separator is not none and row_members is none and shape is not :unknown {
@@ -255,7 +186,7 @@ fn Expander.included(
   if @open_files.has(file) { fail Unavailable { why: "it would include itself" } }
   if depth >= syntax.max_nesting { fail Unavailable { why: too_deep } }
   @readings += 1
-  lines = source.lines_of(file, read(file), @readings)
+  lines = source.lines_of(file, @folder.read(file), @readings)
   entries = if separator is some(between) {
     sheet = sheets.parse(lines, between, edit @problems) else return []
 
@@ -263,9 +194,9 @@ fn Expander.included(
     members = row_members else return [syntax.stand_in(:lost_entries, line)]
 
     // This holds the rows to the same limit on nesting as typed ones.
-    @entries(tables.entries(sheet, members, edit @problems), :unknown, depth + 1, read, kind_of)
+    @entries(tables.entries(sheet, members, edit @problems), :unknown, depth + 1)
   } else {
-    @file(lines, shape, depth + 1, read, kind_of)
+    @file(lines, shape, depth + 1)
   }
 
   proof more_room_is_enough(entries, syntax.max_nesting - depth - 1)

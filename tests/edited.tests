@@ -1,5 +1,4 @@
 // Drawn files with overrides, against the one file that editing each setting in place would give.
-import grants
 import methodfile { Millidaltons }
 import system { FakeDisk }
 import ./helpers { loaded }
