@@ -10,6 +10,7 @@ import ./source { Line }
 import ./syntax { Depth, Entry, Value }
 import ./tables
 import ./tokens
+import ./overrides
 
 // `open_files` are those that are being read, from the method file inward.
 type Expander<F: Folder> {
@@ -124,12 +125,7 @@ fn Expander.entries(
       continue
     }
 
-    var key = written_key
-    if shape is :record(_) | :map(_, _) and syntax.overridden_name(key) is some(name) {
-      key = :override(name)
-    }
-
-    if key is some(:override(_)) and shape is not :record(_) | :unknown {
+    key = overrides.key_in(shape, written_key) catch _ {
       @problems.push(Place { line }.problem(:syntax, "only a record's field can be overridden"))
       expanded.push(syntax.stand_in(:lost_entries, line))
       continue

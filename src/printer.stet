@@ -77,7 +77,7 @@ fn key_of(row: Row) -> Text {
   key = one_line(row.key else return "")
 
   // A Map's key mustn't look like an override.
-  "{if syntax.overridden_name(Value.word(key)) is none { key } else { tokens.quote(key) }} = "
+  "{if syntax.overridden_name(key) is none { key } else { tokens.quote(key) }} = "
 }
 
 fn one_line(value: Written) -> Text {

@@ -13,7 +13,7 @@ fn Part.is_given_by(self, entry: Entry, index: Int) -> Bool {
 
 // Only an override may give a field again, or the stand-in for one that a slip may hide.
 spec fn may_give_again(entry: Entry) -> Bool {
-  entry.key is some(:override(_)) or entry.role is :hidden_field
+  entry.key is some(:override(_, _)) or entry.role is :hidden_field
 }
 
 // Says that the entry at `index` gives this part, and isn't a duplicate.

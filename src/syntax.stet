@@ -20,8 +20,9 @@ pub type Value =
   | amount(number: Text, unit: Unit, written: Text)
   // `include NAME`, which is replaced before any value is read.
   | include(Text)
-  // The key `override NAME`. Once includes are expanded, it's only read in a record's block.
-  | override(Text)
+  // The key `override NAME`, which is only read in a record's block. If the name has no quotes, the
+  // key could also be one plain word.
+  | override(name: Text, as_word: Text?)
   // There's no value, because of a problem that has been reported. Reading it reports nothing more.
   | broken
 
@@ -65,19 +66,11 @@ pub fn Entry.is_gap(self) -> Bool {
 // Says whether this takes the place of an earlier entry for its field, and so isn't a duplicate.
 pub fn Entry.supersedes(self) -> Bool { @is_override() or @role is :hidden_field }
 
-pub fn Entry.is_override(self) -> Bool { @key is some(:override(_)) }
-
-// Returns the name in a key such as `override a`. The parser leaves that as one word, since it
-// only means an override in a record or a Map.
-pub fn overridden_name(key: Value?) -> Text? {
-  some(:word(text)) = key else return none
-  name = try after_keyword("override", text)
-  if name.is_empty() { none } else { copy name }
-}
+pub fn Entry.is_override(self) -> Bool { @key is some(:override(_, _)) }
 
 pub fn Value.text(self) -> Str? {
   match self {
-    :word(text) | :quoted(text) | :amount(text, _, _) | :override(text) => text
+    :word(text) | :quoted(text) | :amount(text, _, _) | :override(text, _) => text
     :block(_) | :include(_) | :broken => none
   }
 }
@@ -335,14 +328,10 @@ fn Parser.end_entry(edit self) {
     return
   }
 
-  if pieces is [:value(:word("override")), :value(:quoted(name)), :equals | :value(:block(_)), ..] {
-    pieces[1] = :value(:override(name))
-    _ = pieces.remove(0)
-  }
-
+  mark_override(edit pieces)
   has_key = match pieces {
     [:value(_) | :bad(_), :equals, ..] => true
-    [:value(:word(_) | :quoted(_) | :override(_)), :value(:block(_))] => true
+    [:value(:word(_) | :quoted(_) | :override(_, _)), :value(:block(_))] => true
     else => false
   }
 
@@ -369,6 +358,26 @@ fn included_name(pieces: [Piece]) -> Str? {
     [:value(:word(text))] => after_keyword("include", text)
     else => none
   }
+}
+
+fn mark_override(edit pieces: List<Piece>) {
+  match pieces {
+    [:value(:word("override")), :value(:quoted(name)), :equals | :value(:block(_)), ..] => {
+      pieces[1] = :value(:override(name, as_word: none))
+      _ = pieces.remove(0)
+    }
+    [:value(:word(word)), :equals, ..] | [:value(:word(word)), :value(:block(_))] => {
+      name = overridden_name(word) else return
+      pieces[0] = :value(:override(name, as_word: word))
+    }
+    else => {}
+  }
+}
+
+// Returns the name in a word such as `override a`.
+pub fn overridden_name(word: Str) -> Str? {
+  name = try after_keyword("override", word)
+  if name.is_empty() { none } else { name }
 }
 
 // Returns the rest of the text, if the keyword is its first word.

@@ -6,7 +6,8 @@ fn outline(value: Value) -> Text {
     :quoted(text) => "'{text}'"
     :block(entries) => "({entries.map(outline_entry).join(" ")})"
     :include(name) => "<{name}>"
-    :override(name) => "!{name}"
+    :override(name, none) => "!{name}"
+    :override(name, some(word)) => "!{name}/{word}"
     :broken => "?"
   }
 }
@@ -65,7 +66,7 @@ test "include is only a keyword at the start of an entry that has no name" {
 
 test "override is only joined to a name in quotes if a value follows" {
   expect parsed(`override "a" = 1, override "b" { 2 }, override c = 3, override { 4 }`)
-    == ("1:!a=1 1:!b=(1:2) 1:override c=3 1:override=(1:4)", [])
+    == ("1:!a=1 1:!b=(1:2) 1:!c/override c=3 1:override=(1:4)", [])
   bad = each(`override "a"`, `override "a" 1`, `override "a" {} 1`, `"override" "a" = 1`)
   expect parsed(bad) == ("1:?", [1])
 }
