@@ -1,8 +1,8 @@
-// Replaces each `include` with the entries of the file that it names, and marks the overrides in
-// each record's block.
+// Replaces each `include` with the entries of the file that it names, and limits how deep they
+// nest.
 import ./folders { Folder, Unavailable }
 import ./paths
-import ./problems { Place, Problem }
+import ./problems { Kind, Place, Problem }
 import ./shapes { Shape }
 import ./sheets
 import ./slips
@@ -52,9 +52,8 @@ proof fn more_room_is_enough(entries: [Entry], room: Int) {
   }
 }
 
-// Parses a method file, and all that it includes. `read` returns a file's contents, and `kind_of`
-// says what a name is, if it's anything that the caller granted. Here and below, `shape` is that of
-// the block that the entries go in, which matters to a table or an override.
+// Parses a method file, and all that it includes. Here and below, `shape` is that of the block that
+// the entries go in, which matters to a table, an override or a slip.
 pub fn parse(
   lines: [Line],
   shape: Shape,
@@ -69,23 +68,16 @@ pub fn parse(
   with_stand_ins(entries, shape.written())
 }
 
-// What a slip hides is only known once a block has the entries of all its files. In a tuple, that
-// takes in the values after it.
+// What a slip hides is only known once a block has the entries of all its files.
 fn with_stand_ins(take entries: List<Entry>, shape: Shape) -> List<Entry> {
   var whole = entries
-  if shape is :tuple(_) and whole.find_where(entry => entry.may_be_several()) is some(slip) {
-    for index in slip + 1..whole.size {
-      if whole[index].key is none { whole[index].value = :broken }
-    }
-  }
-
   whole.append(slips.stand_ins(whole, shape))
   whole
 }
 
 // allow(deep-input): `depth` never passes max_nesting.
 fn Expander.file(edit self, lines: [Line], shape: Shape, depth: Depth) -> List<Entry> {
-  decreases 3 * (syntax.max_nesting - depth) + 3
+  decreases 4 * (syntax.max_nesting - depth) + 4
   claim are_expanded(result, syntax.max_nesting - depth)
 
   first = lines.first() else return []
@@ -99,58 +91,62 @@ fn Expander.file(edit self, lines: [Line], shape: Shape, depth: Depth) -> List<E
 fn Expander.entries(
   edit self,
   take entries: List<Entry>,
-  whole: Shape,
+  shape: Shape,
   depth: Depth,
 ) -> List<Entry> {
-  decreases 3 * (syntax.max_nesting - depth) + 2
+  decreases 4 * (syntax.max_nesting - depth) + 3
   claim are_expanded(result, syntax.max_nesting - depth)
 
-  var expanded = List<Entry>(), shape = copy whole, seen = 0
+  var block = slips.Block(shape)
   for entry in take entries {
-    if shape is :tuple(_) and expanded[seen..].any(earlier => earlier.may_be_several()) {
-      shape = shape.after_slip()
-    }
-
-    seen = expanded.size
-    Entry { line, key: written_key, value, role } = take entry
-    if value is :include(name) {
-      rest = shape.after(expanded.size)
-      expanded.append(@included(line, name, rest, depth) catch problem {
-        @problems.push(
-          Place { line }.problem(:include, "can't include {tokens.quote(name)}: {problem.why}")
-        )
-        [syntax.stand_in(:lost_entries, line)]
+    if entry.value is :include(name) {
+      rest = block.shape.after(block.entries.size)
+      block.add_all(@included(entry.line, name, rest, depth) catch problem {
+        [@refuse(entry.line, :include, "can't include {tokens.quote(name)}: {problem.why}")]
       })
-
-      continue
+    } else {
+      block.add(@entry(entry, block.entries.size, block.shape, depth))
     }
-
-    key = overrides.key_in(shape, written_key) catch _ {
-      @problems.push(Place { line }.problem(:syntax, "only a record's field can be overridden"))
-      expanded.push(syntax.stand_in(:lost_entries, line))
-      continue
-    }
-
-    inner = if value is :block(_) { shape.of_value(key, expanded.size) } else { Shape.unknown }
-    expanded.push(Entry {
-      line,
-      key: if take key is some(written) {
-        @value(written, line, shape.of_key(), depth)
-      } else {
-        none
-      },
-      value: @value(value, line, inner, depth),
-      role,
-    })
   }
 
-  expanded
+  block.entries
+}
+
+// Reports a problem, and returns the stand-in for what's lost by it.
+fn Expander.refuse(edit self, line: Line, kind: Kind, take message: Text) -> Entry {
+  @problems.push(Place { line }.problem(kind, message))
+  syntax.stand_in(:lost_entries, line)
+}
+
+// Expands the key and the value of the entry that goes at `index`.
+fn Expander.entry(edit self, take entry: Entry, index: Size, shape: Shape, depth: Depth) -> Entry {
+  decreases 4 * (syntax.max_nesting - depth) + 2
+  claim if (old entry).value is not :include(_) {
+    are_expanded([result], syntax.max_nesting - depth)
+  }
+
+  Entry { line, key: written_key, value, role } = take entry
+  key = overrides.key_in(shape, written_key) catch _ {
+    return @refuse(line, :syntax, "only a record's field can be overridden")
+  }
+
+  inner = if value is :block(_) { shape.of_value(key, index) } else { Shape.unknown }
+  Entry {
+    line,
+    key: if take key is some(written) {
+      @value(written, line, shape.of_key(), depth)
+    } else {
+      none
+    },
+    value: @value(value, line, inner, depth),
+    role,
+  }
 }
 
 const too_deep = "blocks and includes can only be nested {syntax.max_nesting} deep"
 
 fn Expander.value(edit self, take value: Value, line: Line, shape: Shape, depth: Depth) -> Value {
-  decreases 3 * (syntax.max_nesting - depth) + 1
+  decreases 4 * (syntax.max_nesting - depth) + 1
   claim is_expanded(result, syntax.max_nesting - depth)
   claim if result is :include(_) { (old value) is :include(_) }
 
@@ -169,7 +165,7 @@ fn Expander.value(edit self, take value: Value, line: Line, shape: Shape, depth:
 
 fn Expander.included(edit self, line: Line, name: Str, shape: Shape, depth: Depth) -> List<Entry>
     fails Unavailable {
-  decreases 3 * (syntax.max_nesting - depth) + 1
+  decreases 4 * (syntax.max_nesting - depth) + 1
   claim if succeeds { are_expanded(result, syntax.max_nesting - depth) }
 
   file = paths.resolve(line.file(), name, edit @folder)

@@ -2,6 +2,35 @@
 import ./shapes { Member, Shape }
 import ./syntax { Entry }
 
+// Collects a block's entries in order. Once a tuple has a slip or has lost some entries, nobody can
+// tell which places its later values have. So those get no shape, and are never read.
+pub type Block {
+  pub readonly shape: Shape,
+  pub readonly entries: List<Entry> = [],
+  has_lost_count: Bool = false,
+}
+
+pub fn Block.new(take shape: Shape) -> Block { Block { shape } }
+
+pub fn Block.add(edit self, take entry: Entry) {
+  if @has_lost_count and entry.key is none {
+    @entries.push(Entry { ..entry, value: :broken })
+    return
+  }
+
+  if @shape is :tuple(_) and entry.may_be_several() {
+    @has_lost_count = true
+    @shape = @shape.after_slip()
+  }
+
+  @entries.push(entry)
+}
+
+pub fn Block.add_all(edit self, take entries: List<Entry>) {
+  if @shape is not :tuple(_) { return @entries.append(entries) }
+  for entry in take entries { @add(entry) }
+}
+
 // Returns the entries that stand for whatever is hidden in a block of this shape. They go at its
 // end, where they move no value and make no field a duplicate.
 pub fn stand_ins(entries: [Entry], shape: Shape) -> List<Entry> {
