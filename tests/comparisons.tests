@@ -44,10 +44,10 @@ data Compared { a: Int, b: Int, other: Int }
 
 test "a comparison is reported exactly when it's false, and no other rule is guessed at" {
   (a, b) = (each(-2..=2), each(-2..=2))
-  var expected: List<Text> = ["1 other missing_field"]
-  if not (a <= b) { expected.push("1 a unmet_rule") }
+  var expected: List<Text> = ["m:1 other missing_field"]
+  if not (a <= b) { expected.push("m:1 a unmet_rule") }
   if not (a != 1 and b > -1) {
-    expected.push("1 {if a == 1 { "a" } else { "b" }} unmet_rule")
+    expected.push("m:1 {if a == 1 { "a" } else { "b" }} unmet_rule")
   }
 
   expect summary<Compared>("a = {a}, b = {b}") == expected
@@ -102,7 +102,7 @@ test "a float is judged by the value that it would have" {
   expect messages<Floats>("low = -inf, high = inf")
     == ["m:1: other: is missing", "m:1: low: must be at least 0, but is -Infinity"]
   expect summary<Floats>("low = 1, high = 1.00000000000000000001")
-    == ["1 other missing_field", "1 low unmet_rule"]
+    == ["m:1 other missing_field", "m:1 low unmet_rule"]
 }
 
 data Times { a: Duration, b: Duration, c: Duration, d: Duration, e: Duration, other: Int }
@@ -112,7 +112,7 @@ test "a Duration's bound is exact, however it's spelled" {
   expect summary<Times>("a = 0.000002 s, b = 0.002 s, c = 2 s, d = 120 s, e = 7200 s").size == 1
   expect summary<Times>(
     "a = 0.000003 s, b = 0.002001 s, c = 2.000001 s, d = 121 s, e = 7201 s"
-  )[1..] == "abcde".char_list().map(field => "1 {field} unmet_rule")
+  )[1..] == "abcde".char_list().map(field => "m:1 {field} unmet_rule")
 }
 
 data Gradient { start: Minutes, end: Minutes } where 0 <= start < end <= 60
@@ -126,7 +126,7 @@ data Washed { window: Window = Window { end: 10 }, end: Minutes, limit: Minutes 
   where window.end <= limit, window.end * 2 <= limit
 
 test "nor is it cited at a field that only shares its name with one that it mentions" {
-  expect summary<Washed>("end = 1 min\nlimit = {each(9, 19)} min") == ["2 limit unmet_rule"]
+  expect summary<Washed>("end = 1 min\nlimit = {each(9, 19)} min") == ["m:2 limit unmet_rule"]
 }
 
 type Small = Int where -1 <= it <= 4
@@ -152,6 +152,6 @@ data Doubled { n: Int } where @n * 2 <= 3
 data Stepped { n: Int } where every step in 0..n { step < 1 }
 
 test "any other rule is cited at a field that it mentions, however it does" {
-  expect summary<Doubled>("\nn = 2") == ["2 n unmet_rule"]
-  expect summary<Stepped>("\nn = 2") == ["2 n unmet_rule"]
+  expect summary<Doubled>("\nn = 2") == ["m:2 n unmet_rule"]
+  expect summary<Stepped>("\nn = 2") == ["m:2 n unmet_rule"]
 }

@@ -8,20 +8,21 @@ data Limited { limits: (Int, Int?, Int?), other: Int = 0 }
 data Charged { charges: List<Charge> }
 
 test "an empty entry in a tuple is refused, and doesn't move the value after it" {
-  expect summary<Limited>("limits = \{ 1, , 3 }\nother = x") == ["1  syntax", "2 other wrong_type"]
+  expect summary<Limited>("limits = \{ 1, , 3 }\nother = x")
+    == ["m:1  syntax", "m:2 other wrong_type"]
   expect loaded<Limited>(`limits = { 1, none, 3 }`).limits == (1, none, 3)
 }
 
 test "each empty entry is one problem, and keeps its place" {
   expect summary<Charged>(each(`charges = { 1, , 9 }`, `charges = { 1,, 9 }`))
-    == ["1  syntax", "1 charges[3] unmet_rule"]
-  expect summary<Charged>(each(`charges = { , 2 }`, `charges = { , }`)) == ["1  syntax"]
-  expect summary<Charged>(`charges = { 1, , , 2 }`) == ["1  syntax", "1  syntax"]
+    == ["m:1  syntax", "m:1 charges[3] unmet_rule"]
+  expect summary<Charged>(each(`charges = { , 2 }`, `charges = { , }`)) == ["m:1  syntax"]
+  expect summary<Charged>(`charges = { 1, , , 2 }`) == ["m:1  syntax", "m:1  syntax"]
 }
 
 test "a comma may end a line or a block, but not start a line" {
   expect loaded<Charged>(each(`charges = { 1, 2, }`, "charges = \{\n1,\n2,\n}")).charges == [1, 2]
-  expect summary<Charged>("charges = \{\n1\n, 2\n}") == ["3  syntax"]
+  expect summary<Charged>("charges = \{\n1\n, 2\n}") == ["m:3  syntax"]
 }
 
 test "an empty entry is refused at the top of a file too, with what to do about it" {
@@ -37,10 +38,10 @@ test "a comma isn't said to have nothing before it if a mistake is there" {
 type Gate = everything | after(Charge)
 
 test "a case or an optional's value is still checked beside an empty entry" {
-  expect summary<One<Gate>>(`x = { after = 1, , }`) == ["1  syntax"]
-  expect summary<One<Gate>>(`x = { , after = 9 }`) == ["1  syntax", "1 x.after unmet_rule"]
-  expect summary<One<Charge??>>(`x = { 1, , }`) == ["1  syntax"]
-  expect summary<One<Charge??>>(`x = { , 9 }`) == ["1  syntax", "1 x unmet_rule"]
+  expect summary<One<Gate>>(`x = { after = 1, , }`) == ["m:1  syntax"]
+  expect summary<One<Gate>>(`x = { , after = 9 }`) == ["m:1  syntax", "m:1 x.after unmet_rule"]
+  expect summary<One<Charge??>>(`x = { 1, , }`) == ["m:1  syntax"]
+  expect summary<One<Charge??>>(`x = { , 9 }`) == ["m:1  syntax", "m:1 x unmet_rule"]
 }
 
 // What's written in one place of a block, and what comes after it.
@@ -59,12 +60,12 @@ fn draft(slots: [Slot; 5], field: Str) -> Draft {
     place = index + 1
     written.values.push(if slot.filling is :good { Charge.of(place) } else { none })
     match slot.filling {
-      :empty => written.problems.push("{line}  syntax")
+      :empty => written.problems.push("m:{line}  syntax")
       :left_out => written.text.add("none")
       :good => written.text.add("{place}")
       :bad => {
         written.text.add("9")
-        written.problems.push("{line} {field}[{place}] unmet_rule")
+        written.problems.push("m:{line} {field}[{place}] unmet_rule")
       }
     }
 

@@ -14,9 +14,9 @@ pub fn problems<T: Field>(text: Str) -> List<Problem> {
 // Returns each problem as a chemist would see it.
 pub fn messages<T: Field>(text: Str) -> List<Text> { problems<T>(text).map(problem => "{problem}") }
 
-// Returns each problem's line, field and kind.
+// Returns each problem's file, line, field and kind.
 pub fn summary<T: Field>(text: Str) -> List<Text> {
-  problems<T>(text).map(problem => "{problem.line.number} {problem.field} {problem.kind.name}")
+  problems<T>(text).map(problem => "{problem.line} {problem.field} {problem.kind.name}")
 }
 
 // A record with one field, for trying one type.

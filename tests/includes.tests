@@ -91,7 +91,7 @@ test "nesting that's too deep is refused, and doesn't overflow the stack" {
 }
 
 test "text from memory can't include anything" {
-  expect helpers.summary<Method>(`adducts = { include a }`) == ["1  include"]
+  expect helpers.summary<Method>(`adducts = { include a }`) == ["m:1  include"]
 }
 
 test "a failing disk never gives part of a list" {

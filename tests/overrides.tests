@@ -40,11 +40,11 @@ test "a case whose values all have names is like a record" {
 }
 
 test "a variant, a tuple or a list refuses one" {
-  expect summary<One<Gate>>(`x = { override after = 1 }`) == ["1 x wrong_type"]
+  expect summary<One<Gate>>(`x = { override after = 1 }`) == ["m:1 x wrong_type"]
   expect summary<One<Gate>>(`x = { mixed = { 1, end = 2, override end = 3 } }`)
-    == ["1 x.mixed unknown_field"]
-  expect summary<(Int, Int)>("1, 2, override 0 = 3") == ["1  unknown_field"]
-  expect summary<List<Int>>("1, override a = 3") == ["1 [2] syntax"]
+    == ["m:1 x.mixed unknown_field"]
+  expect summary<(Int, Int)>("1, 2, override 0 = 3") == ["m:1  unknown_field"]
+  expect summary<List<Int>>("1, override a = 3") == ["m:1 [2] syntax"]
 }
 
 test "the word is plain text in an item or a value, and is written in quotes in a Map's key" {
@@ -72,14 +72,14 @@ test "a Map's key may be the word alone, or start with it in quotes" {
 
 test "it has to be one whole word, in lower case and outside quotes" {
   key = each("Override end", "OVERRIDE end", "overrideend", `"override end"`, "override")
-  expect summary<Span>("end = 1\n{key} = 2") == ["2  unknown_field"]
-  expect summary<Span>("end = 1\noverride override end = 2") == ["2  unknown_field"]
+  expect summary<Span>("end = 1\n{key} = 2") == ["m:2  unknown_field"]
+  expect summary<Span>("end = 1\noverride override end = 2") == ["m:2  unknown_field"]
 }
 
 test "the field's name may be in quotes, as it may without the word" {
   expect loaded<Span>(`end = 1, override "end" = 2`) == Span { end: 2 }
   expect loaded<One<Span>>(`x { end = 1 }, override "x" { end = 2 }`).x == Span { end: 2 }
-  expect summary<Span>(`end = 1, override "override end" = 2`) == ["1  unknown_field"]
+  expect summary<Span>(`end = 1, override "override end" = 2`) == ["m:1  unknown_field"]
 }
 
 test "outside a record that's one syntax problem, and isn't taken for the name alone" {
@@ -92,12 +92,12 @@ test "outside a record that's one syntax problem, and isn't taken for the name a
 }
 
 test "under a misspelled field, it isn't called misplaced" {
-  expect summary<One<Span?>>(`y = { override "end" = 1 }`) == ["1  unknown_field"]
+  expect summary<One<Span?>>(`y = { override "end" = 1 }`) == ["m:1  unknown_field"]
 }
 
 test "it needs a name and a value" {
   line = each("override", "override end", "override end =", "override include a")
-  expect summary<Span>("end = 1\n{line}") == ["2  syntax"]
+  expect summary<Span>("end = 1\n{line}") == ["m:2  syntax"]
 }
 
 data Switches { override: Span, overrides: Int = 0 }
@@ -112,14 +112,14 @@ test "a field may be called override" {
 
 test "a value that's replaced is still checked" {
   expect summary<Span>("end = 10\noverride end = x\noverride end = 2")
-    == ["1 end unmet_rule", "2 end wrong_type"]
-  expect summary<One<Millidaltons>>("x = 5 ppm\noverride x = 5 mDa") == ["1 x wrong_unit"]
+    == ["m:1 end unmet_rule", "m:2 end wrong_type"]
+  expect summary<One<Millidaltons>>("x = 5 ppm\noverride x = 5 mDa") == ["m:1 x wrong_unit"]
   expect summary<One<Span>>("x = \{ end = 1, strat = 0 }\noverride x = \{ end = 1 }")
-    == ["1 x unknown_field"]
+    == ["m:1 x unknown_field"]
 }
 
 test "an override doesn't excuse a duplicate, and a duplicate doesn't replace an override" {
-  expect summary<Span>("end = 1\nend = 2\noverride end = 3") == ["2 end duplicate"]
+  expect summary<Span>("end = 1\nend = 2\noverride end = 3") == ["m:2 end duplicate"]
   expect messages<Span>("end = 5\noverride end = 0\nend = 3") == [
     "m:2: end: must meet `start < end`, but start is 0 and end is 0",
     "m:3: end: is already given at m:1",
@@ -127,7 +127,7 @@ test "an override doesn't excuse a duplicate, and a duplicate doesn't replace an
 }
 
 test "a rule between fields doesn't fall back on a replaced value" {
-  (bad, problem) = each(("x", "3 end wrong_type"), ("1,5", "3  syntax"))
+  (bad, problem) = each(("x", "m:3 end wrong_type"), ("1,5", "m:3  syntax"))
   expect summary<Span>("start = 5\nend = 1\noverride end = {bad}") == [problem]
 }
 
@@ -136,7 +136,7 @@ data Doubled { low: Int, high: Int } where low * 2 <= high
 test "a rule that isn't a plain comparison goes by the last override too" {
   expect loaded<Doubled>("low = 3, high = 4, override low = 2") == Doubled { low: 2, high: 4 }
   expect summary<Doubled>("low = x, high = 4\noverride low = 1\noverride low = 3")
-    == ["1 low wrong_type", "3 low unmet_rule"]
+    == ["m:1 low wrong_type", "m:3 low unmet_rule"]
 }
 
 test "a table has no overrides" {

@@ -39,7 +39,7 @@ type Pair = List<Charge> where it.size <= 2
 test "sizes have ranges too, which don't wait for the items to be right" {
   expect refusal<Code>("µµµ")
     == "its number of characters must be at most 2, but is 3; its number of bytes must be at most 3, but is 6"
-  expect summary<One<Pair>>("x = \{\n1\n0\n1\n}") == ["1 x unmet_rule", "3 x[2] unmet_rule"]
+  expect summary<One<Pair>>("x = \{\n1\n0\n1\n}") == ["m:1 x unmet_rule", "m:3 x[2] unmet_rule"]
 }
 
 data Limits { low: Int, high: Int, end: Minutes, names: List<Text> = ["a"] }
@@ -56,15 +56,15 @@ test "a record's own ranges are all reported, each at its field's line" {
 
 test "they're reported even if another field is wrong or missing" {
   expect summary<Limits>("\nhigh = 6\nend = 5 ppm")
-    == ["1 low missing_field", "2 high unmet_rule", "3 end wrong_unit"]
+    == ["m:1 low missing_field", "m:2 high unmet_rule", "m:3 end wrong_unit"]
 }
 
 test "a record loads exactly when it's in range" (low: i8, high: i8, end: i8) {
   text = "low = {low}\nhigh = {high}\nend = {end} min"
   var expected = List<Text>()
-  if low < 1 { expected.push("1 low unmet_rule") }
-  if high > 5 { expected.push("2 high unmet_rule") }
-  if end >= 60 { expected.push("3 end unmet_rule") }
+  if low < 1 { expected.push("m:1 low unmet_rule") }
+  if high > 5 { expected.push("m:2 high unmet_rule") }
+  if end >= 60 { expected.push("m:3 end unmet_rule") }
   expect summary<Limits>(text) == expected
   if expected.is_empty() {
     expect loaded<Limits>(text) == Limits { low, high, end: Minutes(F64(end)) }
@@ -88,7 +88,7 @@ type Claimed { n: Int } where n >= 0
 
 Claimed is methodfile.Field { may read, build }
 
-test "a type's claims are tested too" { expect summary<Claimed>("n = 7") == ["1 n unmet_rule"] }
+test "a type's claims are tested too" { expect summary<Claimed>("n = 7") == ["m:1 n unmet_rule"] }
 
 data Proton { mass: F32, other: Int } where mass >= 1.007276467
 

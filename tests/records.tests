@@ -33,12 +33,12 @@ test "every problem is reported at once, in the order of the lines" {
 }
 
 test "a line that can't be parsed is one problem, and hides no other" {
-  expect summary<Method>("name = \"open\ncharges = 2") == ["1  syntax", "2 charges wrong_type"]
+  expect summary<Method>("name = \"open\ncharges = 2") == ["m:1  syntax", "m:2 charges wrong_type"]
 }
 
 test "an empty file has no line to cite" {
   expect loaded<Method>("") fails :empty("m")
-  expect summary<Charges>("\n") == ["1 low missing_field"]
+  expect summary<Charges>("\n") == ["m:1 low missing_field"]
 }
 
 test "a file saved on Windows loads" {
@@ -105,7 +105,7 @@ test "a field that its type's line skips is neither read nor written" {
   cached = loaded<Cached>("name = a, mode = negative")
   expect cached.hits == 7 and cached.mode.sign == -1
   expect methodfile.to_text(cached) == "mode = negative\nname = a\n"
-  expect summary<Cached>("name = a, mode = negative, hits = 1") == ["1  unknown_field"]
+  expect summary<Cached>("name = a, mode = negative, hits = 1") == ["m:1  unknown_field"]
 }
 
 test "a Char takes one character, and doesn't drop the rest" {

@@ -6,7 +6,7 @@ data Named { names: Set<Text>, other: Int = 0 } where names.size <= 2
 
 test "a repeat isn't counted when another field is wrong" {
   expect summary<Named>("names = \{ a, b, a }\nother = x")
-    == ["1 names[3] duplicate", "2 other wrong_type"]
+    == ["m:1 names[3] duplicate", "m:2 other wrong_type"]
 }
 
 test "nor when the set is too large without it" {
@@ -21,9 +21,9 @@ data Keyed { names: Map<Text, Int>, other: Int = 0 } where names.size <= 1
 
 test "nor if it's spelled another way, or is a Map's key" {
   expect summary<Charged>("charges = \{ 1, 2, 2.0 }\nother = x")
-    == ["1 charges[3] duplicate", "2 other wrong_type"]
+    == ["m:1 charges[3] duplicate", "m:2 other wrong_type"]
   expect summary<Keyed>("names = \{ a = 1, a = 2 }\nother = x")
-    == ["1 names[2] duplicate", "2 other wrong_type"]
+    == ["m:1 names[2] duplicate", "m:2 other wrong_type"]
 }
 
 type Charge = Int where 1 <= it <= 3
@@ -124,9 +124,9 @@ test "a refused item may nest as deep as a file may, and what's deeper can't be 
 test "items aren't called repeats because what tells them apart is misspelled" {
   (first, second) = (`{ charge = 1, nmae = b }`, `{ charge = 1, nmae = c }`)
   expect summary<OnRecord<Ion>>("x = \{ {first}, {second} }, other = 1")
-    == ["1 x[1] unknown_field", "1 x[2] unknown_field"]
+    == ["m:1 x[1] unknown_field", "m:1 x[2] unknown_field"]
   expect summary<OnKeys<Ion>>("x = \{ {first} = 1, {second} = 1 }, other = 1")
-    == ["1 x[1] unknown_field", "1 x[2] unknown_field"]
+    == ["m:1 x[1] unknown_field", "m:1 x[2] unknown_field"]
 }
 
 // The refused items here all have something left over, and would be the first without it.

@@ -128,22 +128,22 @@ data Charges { charge: Int, max_charge: Int = 1, note: Text = "" } where 0 < cha
 
 test "a field isn't hidden by a longer word, or by a block's own field" {
   slip = each("max_charge = 2", "charges", "charge2", `x = { charge = 1 }`)
-  expect summary<Charges>("note = a,{slip}") == ["1  syntax", "1 charge missing_field"]
+  expect summary<Charges>("note = a,{slip}") == ["m:1  syntax", "m:1 charge missing_field"]
 }
 
 test "a hidden field's other values are still checked, but no rule that mentions it is" {
   slip = "note = a,override max_charge = 2"
   expect summary<Charges>("charge = 0\nmax_charge = x\n{slip}")
-    == ["2 max_charge wrong_type", "3  syntax"]
-  expect summary<Charges>("{slip}\ncharge = 2\nmax_charge = 1") == ["1  syntax"]
-  expect summary<Charges>("charge = 2\nnote = a,b") == ["1 charge unmet_rule", "2  syntax"]
+    == ["m:2 max_charge wrong_type", "m:3  syntax"]
+  expect summary<Charges>("{slip}\ncharge = 2\nmax_charge = 1") == ["m:1  syntax"]
+  expect summary<Charges>("charge = 2\nnote = a,b") == ["m:1 charge unmet_rule", "m:2  syntax"]
 }
 
 test "a field waits if the slip is in the middle of its name" {
   (at, slip) = (each(1..10), each(`"`, ","))
   name = "max_charge"
   expect summary<Charges>("charge = 2\nmax_charge = 1\noverride {name[..at]}{slip}{name[at..]} = 2")
-    == ["3  syntax"]
+    == ["m:3  syntax"]
 }
 
 test "a slip in an included file hides a field of the block that includes it" {
@@ -155,14 +155,15 @@ test "a slip in an included file hides a field of the block that includes it" {
 type Pair = Map<Text, Int> where it.size >= 2
 
 test "a Map's size is still judged if a slip can't hide a key" {
-  expect summary<One<Pair>>(`x = { a = 1,5 }`) == ["1  syntax", "1 x unmet_rule"]
-  expect summary<One<Pair>>(each(`x = { a = 1,b = 2 }`, `x = { a = 1,include b }`)) == ["1  syntax"]
+  expect summary<One<Pair>>(`x = { a = 1,5 }`) == ["m:1  syntax", "m:1 x unmet_rule"]
+  expect summary<One<Pair>>(each(`x = { a = 1,b = 2 }`, `x = { a = 1,include b }`))
+    == ["m:1  syntax"]
 }
 
 type Limits = (Int, Int, Ppm)
 
 test "a tuple's values after a slip aren't checked in the wrong places" {
-  expect summary<One<Limits>>(`x = { 1,2, 5 ppm }`) == ["1  syntax"]
+  expect summary<One<Limits>>(`x = { 1,2, 5 ppm }`) == ["m:1  syntax"]
 }
 
 type Whole = (Text, Int, Ppm, List<Adduct>)
@@ -181,9 +182,9 @@ type Stage = ramp(Ppm, Ppm, to: Low, by: Int)
 
 test "the values before a slip are still checked, and so are those that have names" {
   expect summary<One<Stage>>(`x = { ramp = { 1, 2,3, 4, to = 7, by = 1 } }`)
-    == ["1  syntax", "1 x.ramp[1] wrong_unit", "1 x.ramp.to unmet_rule"]
+    == ["m:1  syntax", "m:1 x.ramp[1] wrong_unit", "m:1 x.ramp.to unmet_rule"]
   expect summary<One<Stage>>(`x = { ramp = { 1 ppm, 2 ppm, to = 1,5 } }`)
-    == ["1  syntax", "1 x.ramp.by missing_field"]
+    == ["m:1  syntax", "m:1 x.ramp.by missing_field"]
 }
 
 test "an include that fails after a slip is still reported" {
@@ -196,7 +197,7 @@ data Study { name: Text, adducts: List<Adduct>, level: Low }
 test "a brace in an unclosed quote may be text, or in a comment" {
   name = each(`"A {`, `"A }`, `"{A}`, `"A } B {`)
   expect summary<Study>("name = {name}\nadducts = \{}\nlevel = 7")
-    == ["1  syntax", "3 level unmet_rule"]
+    == ["m:1  syntax", "m:3 level unmet_rule"]
 }
 
 test "it may be either in a list's row" {
@@ -207,19 +208,20 @@ test "it may be either in a list's row" {
     "\{ name = \"A } B,\nshift = 1 }",
   )
   expect summary<Study>("name = X, level = 1, adducts = \{\n{row}\n\{ name = B } }")
-    == ["2  syntax", "{3 + row.count("\n")} adducts[2].shift missing_field"]
+    == ["m:2  syntax", "m:{3 + row.count("\n")} adducts[2].shift missing_field"]
 }
 
 test "what comes before an unclosed quote is still checked, and so is what it doesn't name" {
   expect summary<Study>(`adducts = { { shift = x, name = "A }, { name = "B" } }, level = 1`)
-    == ["1  syntax", "1 name missing_field", "1 adducts[1].shift wrong_type"]
+    == ["m:1  syntax", "m:1 name missing_field", "m:1 adducts[1].shift wrong_type"]
   expect summary<Study>(`adducts = { { name = "A } }, level = 1`)
-    == ["1  syntax", "1 name missing_field", "1 adducts[1].shift missing_field"]
+    == ["m:1  syntax", "m:1 name missing_field", "m:1 adducts[1].shift missing_field"]
 }
 
 test "an unclosed quote doesn't hide a brace that has no partner" {
   start = "name = X\nadducts = \{ \{ name = \"A, shift = 1 }"
   expect summary<Study>("{start} }\nlevel = 7 }")
-    == ["2  syntax", "3  syntax", "3 level unmet_rule"]
-  expect summary<Study>("{start}\nlevel = 7") == ["2  syntax", "2  syntax", "3 level unmet_rule"]
+    == ["m:2  syntax", "m:3  syntax", "m:3 level unmet_rule"]
+  expect summary<Study>("{start}\nlevel = 7")
+    == ["m:2  syntax", "m:2  syntax", "m:3 level unmet_rule"]
 }

@@ -11,36 +11,36 @@ fn block_summary<T: Field>(entries: [Str]) -> List<Text> {
 
 test "a case that holds several values refuses any other entry" {
   expect block_summary<Gate>([`between = { start = 1, end = 2`, "ned = 3 }"])
-    == ["3 x.between unknown_field"]
-  expect block_summary<Gate>([`between = { start = 1, end = 2`, "3 }"]) == ["3 x.between syntax"]
+    == ["m:3 x.between unknown_field"]
+  expect block_summary<Gate>([`between = { start = 1, end = 2`, "3 }"]) == ["m:3 x.between syntax"]
   expect block_summary<Gate>([`between = { start = 1, end = 2`, "end = 3 }"])
-    == ["3 x.between.end duplicate"]
+    == ["m:3 x.between.end duplicate"]
   expect block_summary<Gate>([`pair = { 1, true`, each("2 }", "start = 2 }")])
-    == ["3 x.pair unknown_field"]
+    == ["m:3 x.pair unknown_field"]
 }
 
 test "a variant refuses a second case, and a value for a case that holds none" {
   expect block_summary<Gate>(["after = 1", each("after = 1", "everything", "2")])
-    == ["1 x wrong_type"]
-  expect block_summary<Gate>([each("everything", "everything = 1")]) == ["1 x wrong_type"]
+    == ["m:1 x wrong_type"]
+  expect block_summary<Gate>([each("everything", "everything = 1")]) == ["m:1 x wrong_type"]
 }
 
 test "an optional of an optional takes just one entry, with no name" {
   expect block_summary<Int??>([each("1", "none"), each("1", "2", "none", "a = 2")])
-    == ["1 x wrong_type"]
-  expect block_summary<Int??>([each("a = 1", "")]) == ["1 x wrong_type"]
+    == ["m:1 x wrong_type"]
+  expect block_summary<Int??>([each("a = 1", "")]) == ["m:1 x wrong_type"]
 }
 
 test "an array refuses an extra item, and a list or a set refuses an item's name" {
-  expect block_summary<[Int; 2]>(["1", "2", "3"]) == ["1 x wrong_type"]
-  expect block_summary<[Int; 2]>(["1", "a = 2"]) == ["3 x[2] syntax"]
-  expect block_summary<Set<Int>>(["1", "a = 2"]) == ["3 x[2] syntax"]
+  expect block_summary<[Int; 2]>(["1", "2", "3"]) == ["m:1 x wrong_type"]
+  expect block_summary<[Int; 2]>(["1", "a = 2"]) == ["m:3 x[2] syntax"]
+  expect block_summary<Set<Int>>(["1", "a = 2"]) == ["m:3 x[2] syntax"]
 }
 
 data Blank {}
 
 test "a record with no fields refuses every entry" {
-  expect block_summary<Blank>([each("1", "a = 1", `{}`)]) == ["2 x unknown_field"]
+  expect block_summary<Blank>([each("1", "a = 1", `{}`)]) == ["m:2 x unknown_field"]
 }
 
 // It has no text, so that each brace in its file starts or ends a block.
@@ -104,5 +104,5 @@ test "so is one that's added to any record's file" (stray: Stray, record: Blocks
 
 test "what follows an include's name is refused" {
   text = each(`include "a" "b"`, `include "a" b`, `include a "b"`, `include "a" {}`)
-  expect block_summary<List<Int>>([text]).has("2  syntax")
+  expect block_summary<List<Int>>([text]).has("m:2  syntax")
 }

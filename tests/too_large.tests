@@ -11,7 +11,7 @@ test "a number that's too large is told that, and not about its form" {
     == "\"{sign}10000000000000\" is too large for this field"
   expect refusal<Int>("{sign}1e20") == "\"{sign}1e20\" is too large for this field"
   expect refusal<Ppm>("{sign}1e999 ppm") == "\"{sign}1e999 ppm\" is too large for this field"
-  expect summary<One<Int>>("x = {sign}1e20") == ["1 x wrong_type"]
+  expect summary<One<Int>>("x = {sign}1e20") == ["m:1 x wrong_type"]
 }
 
 test "a number that's too fine is still told about its form" {

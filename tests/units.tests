@@ -17,16 +17,16 @@ type Window = Millidaltons where it > 0
 type Tolerance = relative(Ppm) | absolute(Window)
 
 test "nor are they mixed inside another type" {
-  expect summary<One<Window?>>("x = 5 ppm") == ["1 x wrong_unit"]
-  expect summary<One<List<Ppm>>>(`x = { 5 ppm, 0 mDa }`) == ["1 x[2] wrong_unit"]
-  expect summary<One<Tolerance>>(`x = { absolute = 5 ppm }`) == ["1 x.absolute wrong_unit"]
+  expect summary<One<Window?>>("x = 5 ppm") == ["m:1 x wrong_unit"]
+  expect summary<One<List<Ppm>>>(`x = { 5 ppm, 0 mDa }`) == ["m:1 x[2] wrong_unit"]
+  expect summary<One<Tolerance>>(`x = { absolute = 5 ppm }`) == ["m:1 x.absolute wrong_unit"]
 }
 
 test "a unit is never assumed, guessed at or dropped" {
   written = each("5", "mDa", "5 MDa", "5 kDa", "5 ppm mDa", "5 min", `{ 5 mDa }`)
-  expect summary<One<Millidaltons>>("x = {written}") == ["1 x wrong_unit"]
-  expect summary<One<F64>>("x = 5 ppm") == ["1 x wrong_type"]
-  expect summary<One<Seconds>>("x = 5 ms") == ["1 x wrong_unit"]
+  expect summary<One<Millidaltons>>("x = {written}") == ["m:1 x wrong_unit"]
+  expect summary<One<F64>>("x = 5 ppm") == ["m:1 x wrong_type"]
+  expect summary<One<Seconds>>("x = 5 ms") == ["m:1 x wrong_unit"]
 }
 
 test "units that need no mass are converted, and rounded only once" {
@@ -51,7 +51,7 @@ RunTime is methodfile.Field { unit = :minutes }
 
 test "a lab's own number types can have units" {
   expect value<Shift>("1007.276 mDa") == 1.007276 and value<RunTime>("120 s") == 2
-  expect summary<One<Shift>>("x = 5 ppm") == ["1 x wrong_unit"]
+  expect summary<One<Shift>>("x = 5 ppm") == ["m:1 x wrong_unit"]
   expect refusal<RunTime>("90 s") == `expected a whole number (in min), but found "90 s"`
 }
 

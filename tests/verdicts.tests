@@ -6,7 +6,7 @@ import ./helpers { problems, summary }
 fn expect_same_verdict<T: Field>(text: Str) {
   by_stet = summary<T>("{text}\nother = 1")
   expect problems<T>("{text}\nother = 1").all(problem => problem.kind is :unmet_rule)
-  expect summary<T>(text) == ["1 other missing_field"] + by_stet
+  expect summary<T>(text) == ["m:1 other missing_field"] + by_stet
 }
 
 // No float is exactly this number.
@@ -136,9 +136,9 @@ data SecondOfArray { a: [Int; 2], other: Int } where a[1] > 0
 
 test "no position is judged if entries before it may have been lost" {
   text = `a = { include gone, -1 }, other = 1`
-  expect summary<Pair>(text) == ["1  include"] and summary<Array>(text) == ["1  include"]
-  expect summary<SecondOfPair>(text) == ["1  include"]
-  expect summary<SecondOfArray>(text) == ["1  include"]
+  expect summary<Pair>(text) == ["m:1  include"] and summary<Array>(text) == ["m:1  include"]
+  expect summary<SecondOfPair>(text) == ["m:1  include"]
+  expect summary<SecondOfArray>(text) == ["m:1  include"]
 }
 
 data Opened { a: Int, b: Bool, other: Int } where (b and a < 3 and b) == b
