@@ -2,6 +2,7 @@
 import grants
 import methodfile { Millidaltons, Ppm }
 import system { FakeDisk }
+import ./helpers { loaded, on_disk, put }
 
 with Fs, Disk, FileInfo, FileControl = FakeDisk.new()
 
@@ -45,8 +46,8 @@ const file_names = ["m", "a", "b"]
 
 // Loads the first of the three texts, and checks what has to hold whether or not it's refused.
 fn load_checked(texts: [Text]) -> Method? {
-  for index, text in texts { Fs.write_file("lab/{file_names[index]}", text) }
-  method = methodfile.load<Method>(grants.readable("lab"), "m") catch error {
+  for index, text in texts { put(file_names[index], text) }
+  method = loaded<Method>(on_disk) catch error {
     :refused(found) = error else {
       expect error is :empty("m") and texts[0].is_empty()
       return none

@@ -1,8 +1,7 @@
 // Drawn files with overrides, against the one file that editing each setting in place would give.
 import methodfile { Millidaltons }
 import system { FakeDisk }
-import ./helpers { loaded }
-import ./table_helpers { load, summary }
+import ./helpers { loaded, on_disk, put, summary }
 
 with Fs, Disk, FileInfo, FileControl = FakeDisk.new()
 
@@ -43,7 +42,7 @@ fn Setting.name(self) -> Str { fields[@field].0 }
 fn Setting.written(self) -> Str { fields[@field].1[@value] }
 
 // Writes the files, and returns the file and line of each setting.
-fn put(settings: [Setting]) -> List<Text> {
+fn put_settings(settings: [Setting]) -> List<Text> {
   var files: List<List<Text>> = [["# A study"]], open: List<Int> = [0], cited = List<Text>()
   for setting in settings {
     if setting.move is :go_back and open.size > 1 { _ = open.pop() }
@@ -60,7 +59,7 @@ fn put(settings: [Setting]) -> List<Text> {
     cited.push("{file_name(file)}:{files[file].size}")
   }
 
-  for file, lines in files { Fs.write_file("lab/{file_name(file)}", lines.join("\n")) }
+  for file, lines in files { put(file_name(file), lines.join("\n")) }
   cited
 }
 
@@ -69,7 +68,7 @@ fn file_name(file: Int) -> Text {
 }
 
 fn expect_as_edited(settings: [Setting]) {
-  cited = put(settings)
+  cited = put_settings(settings)
 
   // This has the index of the setting whose value each field is left with.
   var edited = Map<Str, Int>(), expected = List<Text>()
@@ -88,10 +87,10 @@ fn expect_as_edited(settings: [Setting]) {
     expected.push("{cited[edited.get("low") else panic("no high is below 1")]} low unmet_rule")
   }
 
-  expect summary<Run>().sorted() == expected.sorted()
+  expect summary<Run>(on_disk).sorted() == expected.sorted()
   if not expected.is_empty() { return }
   lines = edited.map((name, index) => "{name} = {settings[index].written()}")
-  expect load<Run>() == loaded<Run>(lines.join("\n") + "\n")
+  expect loaded<Run>(on_disk) == loaded<Run>(lines.join("\n") + "\n")
 }
 
 test "whatever is overridden or given twice, exactly the mistakes are reported" (

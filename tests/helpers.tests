@@ -1,9 +1,39 @@
+// Ways to load a method, from memory or from a test's fake disk, and to list its problems.
+import grants
 import methodfile { Field, Problem }
+import system { FakeDisk }
 
-pub fn loaded<T: Field>(text: Str) -> T { methodfile.from_text<T>("m", text) }
+with Fs, Disk, FileInfo, FileControl = FakeDisk.new()
 
-pub fn problems<T: Field>(text: Str) -> List<Problem> {
-  _ = loaded<T>(text) catch error {
+// A method's own text, which problems cite as `m`, or else a File.
+pub trait Source { load<T: Field>(self) -> T fails methodfile.Error }
+
+Str is Source {
+  fn load<T: Field>(self) -> T { methodfile.from_text<T>("m", self) }
+}
+
+Text is Source {
+  fn load<T: Field>(self) -> T { methodfile.from_text<T>("m", self) }
+}
+
+// A method file in the folder `lab`.
+pub data File { name: Text = "m", max_bytes: Size = system.no_limit }
+
+pub File is Source {
+  fn load<T: Field>(self) -> T {
+    methodfile.load<T>(grants.readable("lab"), @name, @max_bytes)
+  }
+}
+
+pub const on_disk = File {}
+
+// Writes a file in that folder.
+pub fn put(name: Str, contents: [u8]) { Fs.write_file("lab/{name}", contents) }
+
+pub fn loaded<T: Field>(source: any Source) -> T { source.load<T>() }
+
+pub fn problems<T: Field>(source: any Source) -> List<Problem> {
+  _ = loaded<T>(source) catch error {
     :refused(found) = error else panic("not a refusal: {error}")
     return found
   }
@@ -11,12 +41,25 @@ pub fn problems<T: Field>(text: Str) -> List<Problem> {
   []
 }
 
+// Returns any failure as it's printed, even one that has no problems.
+pub fn report<T: Field>(source: any Source) -> Text {
+  _ = loaded<T>(source) catch error { return "{error}" }
+  ""
+}
+
 // Returns each problem as a chemist would see it.
-pub fn messages<T: Field>(text: Str) -> List<Text> { problems<T>(text).map(problem => "{problem}") }
+pub fn messages<T: Field>(source: any Source) -> List<Text> {
+  problems<T>(source).map(problem => "{problem}")
+}
 
 // Returns each problem's file, line, field and kind.
-pub fn summary<T: Field>(text: Str) -> List<Text> {
-  problems<T>(text).map(problem => "{problem.line} {problem.field} {problem.kind.name}")
+pub fn summary<T: Field>(source: any Source) -> List<Text> {
+  problems<T>(source).map(problem => "{problem.line} {problem.field} {problem.kind.name}")
+}
+
+// Returns each problem's file, line and kind.
+pub fn cited<T: Field>(source: any Source) -> List<Text> {
+  problems<T>(source).map(problem => "{problem.line} {problem.kind.name}")
 }
 
 // A record with one field, for trying one type.

@@ -5,6 +5,7 @@ import grants
 import io
 import methodfile
 import system { FakeDisk }
+import ./helpers { File, loaded, on_disk, put, report }
 
 with Fs, Disk, FileInfo, FileControl = FakeDisk.new()
 
@@ -30,8 +31,8 @@ const routes = [
 // Every method has this one include.
 fn put_folders(included: Str) {
   for folder in folders {
-    Fs.write_file("lab/{folder}/base", "folder = {folder}")
-    Fs.write_file("lab/{folder}/m", "include {included}")
+    put("{folder}/base", "folder = {folder}")
+    put("{folder}/m", "include {included}")
   }
 
   file_details.make_symlink("a", "lab/to_a")
@@ -45,11 +46,11 @@ fn put_folders(included: Str) {
 }
 
 fn load(name: Str) -> Method? {
-  methodfile.load<Method>(grants.readable("lab"), name) catch :refused(_) { none }
+  loaded<Method>(File { name }) catch :refused(_) { none }
 }
 
 // Returns the base that the disk itself finds from a method's folder.
-fn on_disk(method: Str, included: Str) -> Method? {
+fn base_on_disk(method: Str, included: Str) -> Method? {
   path = try Path.read("lab/{method.trim_suffix("m")}{included}")
   text = io.read_text(path) catch _ { return none }
   methodfile.from_text<Method>("base", text)
@@ -67,7 +68,7 @@ test "a method that's reached through a link loads as by its own name, or is ref
 ) {
   put_folders(name_of(drawn))
   for (route, own_name) in routes {
-    Fs.write_file("lab/outer", "include {route}")
+    put("outer", "include {route}")
     for name in [route, "outer"] {
       if load(name) is some(method) { expect load(own_name) == method }
     }
@@ -80,22 +81,17 @@ test "an include reads the file that the disk has by that name, and only a link 
   included = name_of(drawn)
   put_folders(included)
   for (_, own_name) in routes {
-    expected = on_disk(own_name, included) else continue
+    expected = base_on_disk(own_name, included) else continue
     found = load(own_name)
     expect found == expected or (found is none and included.contains("to_"))
   }
 }
 
-fn report(name: Str) -> Text {
-  _ = methodfile.load<Method>(grants.readable("lab"), name) catch error { return "{error}" }
-  ""
-}
-
 test "a link is named, even where the include's name alone would leave the folder" {
   put_folders("../../base")
-  expect report("to_b/m")
+  expect report<Method>(File { name: "to_b/m" })
     == `to_b/m:1: can't include "../../base": its .. steps back out of "to_b", which is a link`
-  expect report("to_m")
+  expect report<Method>(File { name: "to_m" })
     == `to_m:1: can't include "../../base": "to_m" is a link, `
       + "so use the file that it leads to by its own name"
 }
@@ -110,13 +106,11 @@ test "a .. may undo any step that isn't a link, under any grant" {
 
 test "a link is still found after a step that leads to nothing" {
   put_folders("gone/a/../../to_b/../base")
-  expect report("m").ends_with(`"to_b", which is a link`)
+  expect report<Method>(on_disk).ends_with(`"to_b", which is a link`)
 }
 
 test "a failing disk never hides a link" {
   put_folders("../base")
   name = each("to_b/m", "a/to_m")
-  simulate(() => {
-    expect methodfile.load<Method>(grants.readable("lab"), name) fails _
-  })
+  simulate(() => { expect loaded<Method>(File { name }) fails _ })
 }

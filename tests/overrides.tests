@@ -2,8 +2,7 @@
 // demo/main.tests.
 import methodfile { Field, Millidaltons, Ppm }
 import system { FakeDisk }
-import ./helpers { One, loaded, messages, summary, value }
-import ./table_helpers
+import ./helpers { One, loaded, messages, on_disk, put, summary, value }
 
 with Fs, Disk, FileInfo, FileControl = FakeDisk.new()
 
@@ -28,10 +27,10 @@ test "a record may have overrides wherever it is" {
 type Stage = ramp(Int, first: Span, last: Span)
 
 test "so may one in a case that only names some of its values" {
-  Fs.write_file("lab/m", "x = \{ ramp = \{ 1, last = {span}, include rest } }")
-  Fs.write_file("lab/rest", "first = {span}")
+  put("m", "x = \{ ramp = \{ 1, last = {span}, include rest } }")
+  put("rest", "first = {span}")
   final = Span { end: 2 }
-  expect table_helpers.load<One<Stage>>().x == :ramp(1, first: final, last: final)
+  expect loaded<One<Stage>>(on_disk).x == :ramp(1, first: final, last: final)
 }
 
 test "a case whose values all have names is like a record" {
@@ -140,11 +139,11 @@ test "a rule that isn't a plain comparison goes by the last override too" {
 }
 
 test "a table has no overrides" {
-  Fs.write_file("lab/m", "include a.csv")
-  Fs.write_file("lab/a.csv", "end,override end\n1,2")
-  expect table_helpers.summary<List<Span>>() == ["a.csv:1  unknown_field"]
-  Fs.write_file("lab/a.csv", "x\noverride x")
-  expect table_helpers.load<List<One<Text>>>() == [One { x: copy "override x" }]
+  put("m", "include a.csv")
+  put("a.csv", "end,override end\n1,2")
+  expect summary<List<Span>>(on_disk) == ["a.csv:1  unknown_field"]
+  put("a.csv", "x\noverride x")
+  expect loaded<List<One<Text>>>(on_disk) == [One { x: copy "override x" }]
 }
 
 // How an override is spelled, and whether it comes from an included file.
@@ -155,11 +154,11 @@ fn expect_edited_or_refused<T: Field + Equal>(around: Str, name: Str, how: Spell
   key = if how.is_quoted { "\"{name}\"" } else { copy name }
   line =
     "override{[" ", "\t", "  "][how.blank]}{key} {if how.has_equals { "=" } else { "" }} \{ 2 }"
-  Fs.write_file("lab/more", line)
+  put("more", line)
   last = if how.is_included { "include more" } else { line }
-  Fs.write_file("lab/m", around.replace("%", "{name} = \{ 1 }\n{last}"))
+  put("m", around.replace("%", "{name} = \{ 1 }\n{last}"))
   edited = loaded<T>(around.replace("%", "{name} = \{ 2 }"))
-  found = table_helpers.load<T>() catch :refused(_) { return }
+  found = loaded<T>(on_disk) catch :refused(_) { return }
   expect found == edited
 }
 

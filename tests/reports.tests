@@ -2,25 +2,20 @@
 import grants
 import methodfile { Ppm }
 import system { FakeDisk }
-import ./helpers { refusal }
+import ./helpers { File, on_disk, problems, put, refusal, report }
 
 with Fs, Disk, FileInfo, FileControl = FakeDisk.new()
 
 type Tolerance = Ppm where it <= 50
-
-fn report<T: methodfile.Field>(name: Str) -> Text {
-  _ = methodfile.load<T>(grants.readable("lab"), name) catch error { return "{error}" }
-  ""
-}
 
 test "a line break before a unit doesn't split its problem" {
   expect refusal<Tolerance>(`"80\n\u000d ppm"`) == `must be at most 50 ppm, but is "80\n\u000d ppm"`
 }
 
 test "an included file's name can't pass for another problem" {
-  Fs.write_file("lab/m", `include "a\nm:9"`)
-  Fs.write_file("lab/a\nm:9", "x")
-  expect report<List<Int>>("m") == `"a\nm:9":1: [1]: expected a whole number, but found "x"`
+  put("m", `include "a\nm:9"`)
+  put("a\nm:9", "x")
+  expect report<List<Int>>(on_disk) == `"a\nm:9":1: [1]: expected a whole number, but found "x"`
 }
 
 type Case = plain | valued(Int)
@@ -51,31 +46,28 @@ const templates: [Str; _] = [
 ]
 
 fn expect_safe_report(char: Char) {
-  expect_safe(report<Method>("gone{char}"), lines: 1)
+  expect_safe(report<Method>(File { name: "gone{char}" }), lines: 1)
   if char is not '\u{0}' | '/' {
-    Fs.write_file("lab/part{char}", "count = 1, stray = 1")
-    Fs.write_file("lab/empty{char}", "")
-    expect_safe(report<Method>("empty{char}"), lines: 1)
+    put("part{char}", "count = 1, stray = 1")
+    put("empty{char}", "")
+    expect_safe(report<Method>(File { name: "empty{char}" }), lines: 1)
   }
 
   for template in templates {
     for spelling in ["{char}", `\u` + Int(char).hex(4)] {
-      Fs.write_file("lab/m", template.replace("_", spelling))
-      _ = methodfile.load<Method>(grants.readable("lab"), "m") catch :refused(found) {
-        expect_safe(report<Method>("m"), lines: found.size)
-        continue
-      }
-
-      panic("fields are missing, so the file is refused")
+      put("m", template.replace("_", spelling))
+      found = problems<Method>(on_disk)
+      expect not found.is_empty()  // Some fields are always missing.
+      expect_safe(report<Method>(on_disk), lines: found.size)
     }
   }
 }
 
-fn expect_safe(report: Str, lines: Int) {
-  expect report.lines().size == lines
+fn expect_safe(printed: Str, lines: Int) {
+  expect printed.lines().size == lines
 
   // Those past U+FFFF only stand for a file name's bytes, and do nothing to a terminal.
-  expect report.chars.all(
+  expect printed.chars.all(
     char => char == '\n' or not char.is_unsafe_to_print() or Int(char) > 0xffff
   )
 }

@@ -2,8 +2,7 @@
 // demo/main.tests.
 import methodfile { Ppm }
 import system { FakeDisk }
-import ./helpers { One, summary }
-import ./table_helpers
+import ./helpers { One, on_disk, problems, put, summary }
 
 with Fs, Disk, FileInfo, FileControl = FakeDisk.new()
 
@@ -93,9 +92,9 @@ fn without_last_block(text: Str) -> Str {
 // The file's first line has a real mistake, which no slip may hide.
 fn expect_just_the_slip(text: Str, slip: Slip, at: Int) {
   (before, after) = (text[..at], text[at..].trim_prefix(slips[slip].0))
-  Fs.write_file("lab/rest", "column = C18")
-  Fs.write_file("lab/m", "level = 7\n{before}{slips[slip].1}{after}")
-  found = table_helpers.problems<Method>().map(problem => "{problem.line} {problem.kind.name}")
+  put("rest", "column = C18")
+  put("m", "level = 7\n{before}{slips[slip].1}{after}")
+  found = problems<Method>(on_disk).map(problem => "{problem.line} {problem.kind.name}")
 
   // Some slips just make other text, as `title = A include rest` does.
   if found.any(problem => problem.ends_with("syntax")) {
@@ -147,9 +146,9 @@ test "a field waits if the slip is in the middle of its name" {
 }
 
 test "a slip in an included file hides a field of the block that includes it" {
-  Fs.write_file("lab/m", "charge = 2\ninclude rest")
-  Fs.write_file("lab/rest", "note = a,max_charge = 2")
-  expect table_helpers.summary<Charges>() == ["rest:1  syntax"]
+  put("m", "charge = 2\ninclude rest")
+  put("rest", "note = a,max_charge = 2")
+  expect summary<Charges>(on_disk) == ["rest:1  syntax"]
 }
 
 type Pair = Map<Text, Int> where it.size >= 2
@@ -169,12 +168,12 @@ test "a tuple's values after a slip aren't checked in the wrong places" {
 type Whole = (Text, Int, Ppm, List<Adduct>)
 
 test "whichever of a tuple's values a lost include holds, nothing else is blamed" {
-  Fs.write_file("lab/a.csv", "name,shift\nH,1")
+  put("a.csv", "name,shift\nH,1")
   values = ["a", "2", "5 ppm", `{ include a.csv }`]
   (from, to) = (each(0..=4), each(0..=4))
   if from > to { return }
-  Fs.write_file("lab/m", (values[..from] + ["include gone"] + values[to..]).join(", "))
-  expect table_helpers.summary<Whole>() == ["m:1  include"]
+  put("m", (values[..from] + ["include gone"] + values[to..]).join(", "))
+  expect summary<Whole>(on_disk) == ["m:1  include"]
 }
 
 type Low = Int where it <= 6
@@ -188,8 +187,8 @@ test "the values before a slip are still checked, and so are those that have nam
 }
 
 test "an include that fails after a slip is still reported" {
-  Fs.write_file("lab/m", "1,2\ninclude gone\n\{ include lost }")
-  expect table_helpers.summary<Whole>() == ["m:1  syntax", "m:2  include", "m:3  include"]
+  put("m", "1,2\ninclude gone\n\{ include lost }")
+  expect summary<Whole>(on_disk) == ["m:1  syntax", "m:2  include", "m:3  include"]
 }
 
 data Study { name: Text, adducts: List<Adduct>, level: Low }

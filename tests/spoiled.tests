@@ -2,6 +2,7 @@
 import grants
 import methodfile { Millidaltons, Minutes, Ppm }
 import system { FakeDisk }
+import ./helpers { on_disk, problems, put }
 
 with Fs, Disk, FileInfo, FileControl = FakeDisk.new()
 
@@ -91,21 +92,11 @@ fn Draft.add(edit self, spellings: [Spelling], choice: Choice, row: Int = 0) {
   if choice.has_comment { @lines.push("# A comment") }
 
   // The good one is chosen more often, so that some files have few mistakes.
-  (text, problems) = spellings.get(Int(choice.spelling) % 7) else spellings[0]
+  (text, expected) = spellings.get(Int(choice.spelling) % 7) else spellings[0]
   @lines.push(text)
-  for problem in problems {
+  for problem in expected {
     @problems.push("{@name}:{@lines.size} {problem.replace("#", "{row}")} in {text}")
   }
-}
-
-fn reported() -> List<Text> {
-  _ = methodfile.load<Run>(grants.readable("lab"), "m") catch :refused(found) {
-    return found.map(problem => {
-      "{problem.line} {problem.field} {problem.kind.name} in {problem.line.bytes().utf8_lossy()}"
-    })
-  }
-
-  []
 }
 
 fn expect_exact_report(field_choices: [Choice; 5], opening: Choice, row_choices: [Choice]) {
@@ -132,8 +123,12 @@ fn expect_exact_report(field_choices: [Choice; 5], opening: Choice, row_choices:
   method.lines.push(`}`)
 
   drafts = [method, adducts, limits, more]
-  for draft in drafts { Fs.write_file("lab/{draft.name}", draft.lines.join("\n")) }
-  expect reported() == drafts.flat_map(draft => draft.problems)
+  for draft in drafts { put(draft.name, draft.lines.join("\n")) }
+  found = problems<Run>(on_disk).map(problem => {
+    "{problem.line} {problem.field} {problem.kind.name} in {problem.line.bytes().utf8_lossy()}"
+  })
+
+  expect found == drafts.flat_map(draft => draft.problems)
 }
 
 test "whichever lines are spoiled, exactly their problems are reported" (

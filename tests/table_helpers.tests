@@ -1,6 +1,6 @@
-// The ticket's record, and ways to load it from the files that a test has put on its fake disk.
-import grants
-import methodfile { Daltons, Field, Millidaltons, Minutes, Ppm, Problem }
+// A record whose rows have nested values, and a way to write a table for it.
+import methodfile { Daltons, Millidaltons, Minutes, Ppm }
+import ./helpers { put }
 
 pub type Tolerance = relative(Ppm) | absolute(Millidaltons)
 pub data Window { start: Minutes, end: Minutes } where 0 <= start < end
@@ -17,20 +17,8 @@ pub data Method { adducts: List<Adduct> where not it.is_empty() }
 
 pub const just_the_table = "adducts = \{\ninclude a.csv\n}"
 
-pub fn load<T: Field>() -> T { methodfile.load<T>(grants.readable("lab"), "m") }
-
-pub fn problems<T: Field>() -> List<Problem> {
-  _ = load<T>() catch error {
-    :refused(found) = error else panic("not a refusal: {error}")
-    return found
-  }
-
-  []
-}
-
-pub fn messages<T: Field>() -> List<Text> { problems<T>().map(problem => "{problem}") }
-
-// Returns each problem's file, line, field and kind.
-pub fn summary<T: Field>() -> List<Text> {
-  problems<T>().map(problem => "{problem.line} {problem.field} {problem.kind.name}")
+// Writes the table as a.csv, and the method that includes it as m.
+pub fn put_table(table: [u8], method: Str = just_the_table) {
+  put("a.csv", table)
+  put("m", method)
 }

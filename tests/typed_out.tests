@@ -1,7 +1,7 @@
 // Drawn tables get the same answer as their rows do when they're typed out.
 import methodfile { Field, Problem }
 import system { FakeDisk }
-import ./table_helpers { load, problems }
+import ./helpers { loaded, on_disk, problems, put }
 
 with Fs, Disk, FileInfo, FileControl = FakeDisk.new()
 
@@ -86,8 +86,8 @@ fn Table.save(self, spoil: fn(Int, Text) -> Text) {
   }
 
   name = if @is_tsv { "a.tsv" } else { "a.csv" }
-  Fs.write_file("lab/{name}", text)
-  Fs.write_file("lab/m", "\{ shift = 1 Da, most = 6 }\ninclude {name}")
+  put(name, text)
+  put("m", "\{ shift = 1 Da, most = 6 }\ninclude {name}")
 }
 
 fn typed_value(cell: Str, unit: Str) -> Text {
@@ -118,8 +118,8 @@ fn Table.type_out(self) {
     text.add("\n".repeat(1 + given.sum(column => @cell(row, column).count("\n"))))
   }
 
-  Fs.write_file("lab/typed", text)
-  Fs.write_file("lab/m", "\{ shift = 1 Da, most = 6 }\ninclude typed")
+  put("typed", text)
+  put("m", "\{ shift = 1 Da, most = 6 }\ninclude typed")
 }
 
 fn outline(problem: Problem) -> Text {
@@ -129,8 +129,8 @@ fn outline(problem: Problem) -> Text {
 
 // Returns the record's text, or else its problems.
 fn answer<T: Field>() -> List<Text> {
-  found = problems<T>()
-  if found.is_empty() { [methodfile.to_text(load<T>())] } else { found.map(outline) }
+  found = problems<T>(on_disk)
+  if found.is_empty() { [methodfile.to_text(loaded<T>(on_disk))] } else { found.map(outline) }
 }
 
 fn answers() -> List<List<Text>> {
@@ -150,7 +150,7 @@ test "a refused heading is one problem, and the others that come with it are rea
 ) {
   spoiled = Int(drawn) % table.width
   table.save((_, heading) => heading)
-  real = problems<Few>().map(outline)
+  real = problems<Few>(on_disk).map(outline)
 
   is_misspelled = each(false, true)
   table.save((column, heading) => {
@@ -158,7 +158,7 @@ test "a refused heading is one problem, and the others that come with it are rea
     if column != spoiled { heading } else if is_misspelled { "{name}x" } else { "{name} (kDa)" }
   })
 
-  found = problems<Few>()
+  found = problems<Few>(on_disk)
   at_headings = found.map(outline).filter(problem => problem.starts_with("list:1 "))
   expect at_headings.size == if is_misspelled and spoiled == 0 { 2 } else { 1 }
 
@@ -211,11 +211,11 @@ type Fragments = List<Fragment> where it.size <= 24
 
 test "any table loads in range, or is refused at lines that it has" (drawn: Fragments) {
   text = each("", "shift (Da),most\n") + drawn.map(index => fragments[index]).join("")
-  Fs.write_file("lab/a.csv", text)
-  Fs.write_file("lab/m", "include a.csv")
-  found = problems<List<Adduct>>()
+  put("a.csv", text)
+  put("m", "include a.csv")
+  found = problems<List<Adduct>>(on_disk)
   if found.is_empty() {
-    expect load<List<Adduct>>().all(row => row.charge <= row.most)
+    expect loaded<List<Adduct>>(on_disk).all(row => row.charge <= row.most)
   }
 
   for problem in found {

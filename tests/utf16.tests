@@ -1,8 +1,7 @@
 // A UTF-16 file gets one problem, whatever it holds and wherever it's read. The ticket's own cases
 // are in demo/main.tests.
 import system { FakeDisk }
-import ./helpers { in_utf16 }
-import ./table_helpers
+import ./helpers { in_utf16, messages, on_disk, problems, put, summary }
 
 with Fs, Disk, FileInfo, FileControl = FakeDisk.new()
 
@@ -19,9 +18,8 @@ fn Saved.bytes(self) -> List<u8> {
 }
 
 test "a UTF-16 method has one problem" (saved: Saved) {
-  Fs.write_file("lab/m", saved.bytes())
-  expect table_helpers.messages<Method>()
-    == ["m:1: this file is UTF-16, and has to be saved as UTF-8"]
+  put("m", saved.bytes())
+  expect messages<Method>(on_disk) == ["m:1: this file is UTF-16, and has to be saved as UTF-8"]
 }
 
 // An included file's name, and a method that has a mistake of its own.
@@ -36,9 +34,9 @@ const uses = [
 
 test "around an included one, the report is as if the file were lost" (saved: Saved, choice: u8) {
   (name, method) = uses[Int(choice) % uses.size]
-  Fs.write_file("lab/m", method)
-  others = table_helpers.summary<Method>().filter(problem => not problem.ends_with("include"))
-  Fs.write_file("lab/{name}", saved.bytes())
-  expect table_helpers.summary<Method>() == others + ["{name}:1  syntax"]
-  expect table_helpers.problems<Method>().last()?.message.contains("UTF-16") == true
+  put("m", method)
+  others = summary<Method>(on_disk).filter(problem => not problem.ends_with("include"))
+  put(name, saved.bytes())
+  expect summary<Method>(on_disk) == others + ["{name}:1  syntax"]
+  expect problems<Method>(on_disk).last()?.message.contains("UTF-16") == true
 }
