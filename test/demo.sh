@@ -1,25 +1,14 @@
 #!/bin/sh
 # Runs the demo on real files: its samples, a link out of the folder, a very long list, very deep
 # nesting and very long lines.
-set -e
-work=$(mktemp -d)
-trap 'rm -rf "$work"' EXIT
-stet build demo/main.stet -o "$work/demo"
-cp -r demo/methods "$work/methods"
-cd "$work"
+. test/common.sh
+set_up_demo
 
-# Expects the method file $1 to be refused, and leaves the problems in refusal.txt.
-refuse() {
-  status=0
-  ./demo methods "$1" > refusal.txt || status=$?
-  test "$status" = 1
-}
-
-./demo methods lipids.method > methods/copy.method
+load lipids.method > methods/copy.method
 grep -qx 'fragment_tolerance = 10 mDa' methods/copy.method
-./demo methods copy.method | cmp - methods/copy.method
+load copy.method | cmp - methods/copy.method
 
-refuse mistakes.method
+expect_refusal mistakes.method
 cut -d: -f1,2 refusal.txt > cited.txt
 diff - cited.txt <<'END'
 mistakes.method:3
@@ -34,20 +23,19 @@ END
 list=methods/lists/positive.adducts
 mv "$list" outside.adducts
 ln -s ../../outside.adducts "$list"
-refuse lipids.method
+expect_refusal lipids.method
 grep -q "^lipids.method:10: can't include" refusal.txt
 rm "$list"
 
 seq 200000 | sed 's/.*/{ name = [M+&]+, shift = & mDa }/' > "$list"
-test "$(./demo methods lipids.method | grep -c shift)" = 200001
+test "$(load lipids.method | grep -c shift)" = 200001
 
 seq 200000 | sed 's/.*/{ name = [M+&]+, shift = & ppm, charge = 7 }/' > "$list"
-refuse lipids.method
-test "$(wc -l < refusal.txt)" -eq 400000
+expect_refusal lipids.method 400000
 
 yes , | head -n 200000 | tr '\n' ' ' > "$list"
-refuse lipids.method
-test "$(grep -c 'nothing before this comma' refusal.txt)" -eq 200000
+expect_refusal lipids.method
+expect_problems 200000 'nothing before this comma'
 
 # Prints the character $1 a million times.
 million() { head -c 1000000 /dev/zero | tr '\0' "$1"; }
@@ -55,17 +43,15 @@ million() { head -c 1000000 /dev/zero | tr '\0' "$1"; }
 # The nesting is in a value, and then in a key.
 for after in '' ' = 1'; do
   { million '{'; million '}'; echo "$after"; } > "$list"
-  refuse lipids.method
+  expect_refusal lipids.method
   grep -qx 'lists/positive.adducts:1: blocks and includes can only be nested 100 deep' refusal.txt
 done
 
-# Expects what's piped in to be refused for the reason $1. That takes about a second, unless a long
-# line is gone through again for each token after it.
+# Expects the list that's piped in to be refused within 15 seconds, for the reason $1.
+time_limit=15
 refuse_quickly() {
   cat > "$list"
-  status=0
-  timeout 15 ./demo methods lipids.method > refusal.txt || status=$?
-  test "$status" = 1 || { echo "exit code $status: $1"; exit 1; }
+  expect_refusal lipids.method
   grep -q "^lists/positive.adducts:[12]: $1\$" refusal.txt
 }
 
@@ -82,8 +68,8 @@ done
 # Each of many rows has a slip, and is told of just that.
 for row in '{ name = A,shift = 1 Da }' '{ name = "A, shift = 1 Da }'; do
   many "$row" | refuse_quickly '.*\(comma\|quote\).*'
-  test "$(wc -l < refusal.txt)" -eq 300000
+  expect_problems 300000
 done
 
 { printf '"'; million '{'; million '}'; echo; } | refuse_quickly "a quote isn't closed on its line"
-test "$(wc -l < refusal.txt)" -eq 1
+expect_problems 1

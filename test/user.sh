@@ -1,10 +1,6 @@
 #!/bin/sh
 # Adds the package to another project, which sees only what a user would.
-set -e
-package=$PWD
-work=$(mktemp -d)
-trap 'rm -rf "$work"' EXIT
-cd "$work"
+. test/common.sh
 head -n 1 "$package/package.stet" > package.stet
 stet add "$package" lab/methodfile > added.txt 2>&1
 
@@ -16,10 +12,9 @@ echo '  may use files.read' >> package.stet
 mkdir src
 
 # README.md's program builds, and loads its method file.
-fenced() { sed -n "/^\`\`\`$1\$/,/^\`\`\`\$/p" "$package/README.md" | grep -v '^```'; }
-fenced stet > src/main.stet
+readme_block stet > src/main.stet
 cp -r "$package/demo/methods" methods
-fenced method > methods/lipids.method
+readme_block method > methods/lipids.method
 stet build -o program
 test "$(./program)" = "Plasma lipids: 4 adducts"
 
