@@ -1,6 +1,9 @@
 // Optionals, and the types that hold any number of values.
 part of fields
 
+import ./tree { Entry, Value }
+import ./spelling
+
 // Each `read` here claims that what it returns has a place for every entry of its block.
 spec fn have_no_keys(entries: [Entry]) -> Bool {
   every entry in entries { entry.key is none }
@@ -125,8 +128,8 @@ fn measure_distinct<K: Field + Key + Copy>(
     written = key_of(entry) else Value.broken
     if read_key<K>(written, Place { line: entry.line }, edit problems) is some(key) {
       keys.add(key)
-    } else if spelling_of<K>(written) is some(spelling) {
-      refused.add(spelling)
+    } else if spelling_of<K>(written) is some(spelled) {
+      refused.add(spelled)
     } else {
       unknown += 1
     }
@@ -137,7 +140,7 @@ fn measure_distinct<K: Field + Key + Copy>(
 
 // What's refused has no value to compare, so it goes by what's written, in the type's own unit.
 fn spelling_of<K: Field>(value: Value) -> Text? {
-  found = measure<K>(value, []) else return value.spelling()
+  found = measure<K>(value, []) else return spelling.of(value)
   if found.amount is some(:exact(number)) { "{number}" } else { found.written }
 }
 

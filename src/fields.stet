@@ -14,9 +14,10 @@ import ./shapes { Member, Shape }
 import ./sheets
 import ./slips
 import ./source
-import ./syntax { Entry, Value }
+import ./syntax
 import ./tokens
 import ./units { Unit }
+import ./tree { Entry, Value }
 
 // How a type's values are written, where that matters to what holds them. A `number` has no unit
 // yet.

@@ -3,8 +3,8 @@ import ./problems { Kind, Place, Problem }
 import ./shapes { Member, Shape }
 import ./sheets { Heading }
 import ./source { Line }
-import ./syntax { Depth }
 import ./units { Unit }
+import ./tree { Depth }
 
 // `unit` is that of each bare number in the column.
 pub data Column { index: Size, unit: Unit? = none }
@@ -84,7 +84,7 @@ fn Slot.add(
   place: Place,
   depth: Depth,
 ) -> List<Problem> {
-  decreases 2 * (syntax.max_nesting - depth) + 1
+  decreases 2 * (tree.max_nesting - depth) + 1
 
   @columns.push(heading.column)
   mistakes = if steps.is_empty() and @shape is not :braces(_) {
@@ -104,11 +104,11 @@ fn Slot.add_inside(
   place: Place,
   depth: Depth,
 ) -> List<Problem> {
-  decreases 2 * (syntax.max_nesting - depth)
+  decreases 2 * (tree.max_nesting - depth)
 
   no_field = Place { line: place.line }
-  if depth >= syntax.max_nesting {
-    message = "{heading.described()} leads more than {syntax.max_nesting} deep"
+  if depth >= tree.max_nesting {
+    message = "{heading.described()} leads more than {tree.max_nesting} deep"
     return [no_field.problem(:syntax, message)]
   }
 

@@ -7,10 +7,11 @@ import ./shapes { Shape }
 import ./sheets
 import ./slips
 import ./source { Line }
-import ./syntax { Depth, Entry, Value }
+import ./syntax
 import ./tables
 import ./tokens
 import ./overrides
+import ./tree { Depth, Entry, Value }
 
 // `open_files` are those that are being read, from the method file inward.
 type Expander<F: Folder> {
@@ -60,7 +61,7 @@ pub fn parse(
   take folder: any Folder,
   edit problems: List<Problem>,
 ) -> List<Entry> {
-  claim are_expanded(result, syntax.max_nesting)
+  claim are_expanded(result, tree.max_nesting)
 
   var expander = Expander { folder }
   entries = expander.file(lines, shape.written(), 0)
@@ -77,8 +78,8 @@ fn with_stand_ins(take entries: List<Entry>, shape: Shape) -> List<Entry> {
 
 // allow(deep-input): `depth` never passes max_nesting.
 fn Expander.file(edit self, lines: [Line], shape: Shape, depth: Depth) -> List<Entry> {
-  decreases 4 * (syntax.max_nesting - depth) + 4
-  claim are_expanded(result, syntax.max_nesting - depth)
+  decreases 4 * (tree.max_nesting - depth) + 4
+  claim are_expanded(result, tree.max_nesting - depth)
 
   first = lines.first() else return []
   @open_files.push(copy first.file())
@@ -94,8 +95,8 @@ fn Expander.entries(
   shape: Shape,
   depth: Depth,
 ) -> List<Entry> {
-  decreases 4 * (syntax.max_nesting - depth) + 3
-  claim are_expanded(result, syntax.max_nesting - depth)
+  decreases 4 * (tree.max_nesting - depth) + 3
+  claim are_expanded(result, tree.max_nesting - depth)
 
   var block = slips.Block(shape)
   for entry in take entries {
@@ -115,15 +116,13 @@ fn Expander.entries(
 // Reports a problem, and returns the stand-in for what's lost by it.
 fn Expander.refuse(edit self, line: Line, kind: Kind, take message: Text) -> Entry {
   @problems.push(Place { line }.problem(kind, message))
-  syntax.stand_in(:lost_entries, line)
+  tree.stand_in(:lost_entries, line)
 }
 
 // Expands the key and the value of the entry that goes at `index`.
 fn Expander.entry(edit self, take entry: Entry, index: Size, shape: Shape, depth: Depth) -> Entry {
-  decreases 4 * (syntax.max_nesting - depth) + 2
-  claim if (old entry).value is not :include(_) {
-    are_expanded([result], syntax.max_nesting - depth)
-  }
+  decreases 4 * (tree.max_nesting - depth) + 2
+  claim if (old entry).value is not :include(_) { are_expanded([result], tree.max_nesting - depth) }
 
   Entry { line, key: written_key, value, role } = take entry
   key = overrides.key_in(shape, written_key) catch _ {
@@ -143,15 +142,15 @@ fn Expander.entry(edit self, take entry: Entry, index: Size, shape: Shape, depth
   }
 }
 
-const too_deep = "blocks and includes can only be nested {syntax.max_nesting} deep"
+const too_deep = "blocks and includes can only be nested {tree.max_nesting} deep"
 
 fn Expander.value(edit self, take value: Value, line: Line, shape: Shape, depth: Depth) -> Value {
-  decreases 4 * (syntax.max_nesting - depth) + 1
-  claim is_expanded(result, syntax.max_nesting - depth)
+  decreases 4 * (tree.max_nesting - depth) + 1
+  claim is_expanded(result, tree.max_nesting - depth)
   claim if result is :include(_) { (old value) is :include(_) }
 
   match take value {
-    :block(_) if depth >= syntax.max_nesting => {
+    :block(_) if depth >= tree.max_nesting => {
       @problems.push(Place { line }.problem(:syntax, too_deep))
       :broken
     }
@@ -165,8 +164,8 @@ fn Expander.value(edit self, take value: Value, line: Line, shape: Shape, depth:
 
 fn Expander.included(edit self, line: Line, name: Str, shape: Shape, depth: Depth) -> List<Entry>
     fails Unavailable {
-  decreases 4 * (syntax.max_nesting - depth) + 1
-  claim if succeeds { are_expanded(result, syntax.max_nesting - depth) }
+  decreases 4 * (tree.max_nesting - depth) + 1
+  claim if succeeds { are_expanded(result, tree.max_nesting - depth) }
 
   file = paths.resolve(line.file(), name, edit @folder)
   separator = sheets.separator_of(file)
@@ -176,14 +175,14 @@ fn Expander.included(edit self, line: Line, name: Str, shape: Shape, depth: Dept
   }
 
   if @open_files.has(file) { fail Unavailable { why: "it would include itself" } }
-  if depth >= syntax.max_nesting { fail Unavailable { why: too_deep } }
+  if depth >= tree.max_nesting { fail Unavailable { why: too_deep } }
   @readings += 1
   lines = source.lines_of(file, @folder.read(file), @readings)
   entries = if separator is some(between) {
     sheet = sheets.parse(lines, between, edit @problems) else return []
 
     // The entry around it will be refused.
-    members = row_members else return [syntax.stand_in(:lost_entries, line)]
+    members = row_members else return [tree.stand_in(:lost_entries, line)]
 
     // This holds the rows to the same limit on nesting as typed ones.
     @entries(tables.entries(sheet, members, edit @problems), :unknown, depth + 1)
@@ -191,6 +190,6 @@ fn Expander.included(edit self, line: Line, name: Str, shape: Shape, depth: Dept
     @file(lines, shape, depth + 1)
   }
 
-  proof more_room_is_enough(entries, syntax.max_nesting - depth - 1)
+  proof more_room_is_enough(entries, tree.max_nesting - depth - 1)
   entries
 }

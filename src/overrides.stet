@@ -1,6 +1,6 @@
 // Says what a key that's written as an override means in each kind of block.
 import ./shapes { Shape }
-import ./syntax { Value }
+import ./tree { Value }
 
 pub data Misplaced {}
 

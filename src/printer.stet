@@ -1,6 +1,7 @@
 // Lays out a tree of values as a method file.
-import ./syntax { Value }
+import ./syntax
 import ./tokens
+import ./tree
 
 pub type Written = word(Text) | block(List<Row>)
 pub data Row { key: Written? = none, value: Written }
@@ -18,7 +19,7 @@ pub WriteError is Shown {
   fn text(self) -> Text {
     match self {
       :not_a_number => "a method file can't hold a NaN"
-      :too_deep => "a method file's values can only be nested {syntax.max_nesting} deep"
+      :too_deep => "a method file's values can only be nested {tree.max_nesting} deep"
       :not_read_back(name) =>
         "a method file can't hold a {name} that doesn't read back from its text"
     }
@@ -27,7 +28,7 @@ pub WriteError is Shown {
 
 // Returns the depth of the values in a block that's at `depth`, where the record itself is at 0.
 pub fn inside(depth: Int) -> Int fails WriteError {
-  if depth > syntax.max_nesting { fail :too_deep }
+  if depth > tree.max_nesting { fail :too_deep }
   depth + 1
 }
 

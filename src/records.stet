@@ -1,8 +1,8 @@
 // Pairs a block's entries with a record's fields.
 import ./problems { Place, Problem }
 import ./source { Line }
-import ./syntax { Entry, Value }
 import ./tokens
+import ./tree { Entry, Value }
 
 // A record's field, or one of the values of a tuple or a case. One with no name goes by its index.
 pub data Part { name: Str, index: Size }

@@ -3,8 +3,8 @@
 // in another encoding.
 import ./problems { Place, Problem }
 import ./source { Line }
-import ./syntax { Value }
 import ./tokens
+import ./tree { Value }
 
 // Returns what's between the cells of the included file with this name, if it's a table.
 pub fn separator_of(name: Str) -> u8? {

@@ -1,6 +1,6 @@
 // Finds what a block's slips may hide, so that it waits, and isn't blamed for them.
 import ./shapes { Member, Shape }
-import ./syntax { Entry }
+import ./tree { Entry }
 
 // Collects a block's entries in order. Once a tuple has a slip or has lost some entries, nobody can
 // tell which places its later values have. So those get no shape, and are never read.
@@ -41,13 +41,11 @@ pub fn stand_ins(entries: [Entry], shape: Shape) -> List<Entry> {
   var found = List<Entry>()
   for index, entry in entries {
     text = unread_text(entry, index, shape) else continue
-    if may_hide_entries(text, index, shape) {
-      found.push(syntax.stand_in(:lost_entries, entry.line))
-    }
+    if may_hide_entries(text, index, shape) { found.push(tree.stand_in(:lost_entries, entry.line)) }
 
     :record(members) | :tuple(members) = shape else continue
     for name in names_in(text, members) {
-      found.push(syntax.stand_in(:hidden_field, entry.line, key: :word(name)))
+      found.push(tree.stand_in(:hidden_field, entry.line, key: :word(name)))
     }
   }
 

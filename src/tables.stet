@@ -3,8 +3,9 @@ import ./headings { Column, Plan, Slot }
 import ./problems { Problem }
 import ./shapes { Member }
 import ./sheets { Row, Sheet }
-import ./syntax { Entry, Value }
 import ./units
+import ./tree { Entry, Value }
+import ./spelling
 
 // `members` are the fields of each row's record.
 pub fn entries(sheet: Sheet, members: [Member], edit problems: List<Problem>) -> List<Entry> {
@@ -15,21 +16,23 @@ pub fn entries(sheet: Sheet, members: [Member], edit problems: List<Problem>) ->
     }
   }
 
-  written = sheet.headings else return [syntax.stand_in(:lost_entries, sheet.line)]
+  written = sheet.headings else return [tree.stand_in(:lost_entries, sheet.line)]
   plan = headings.plan(written, sheet.line, members, edit problems)
   sheet.rows.map(row => item(plan, row))
 }
 
 fn item(plan: Plan, row: Row) -> Entry {
-  if row.cells is none { return syntax.stand_in(:lost_entries, row.line) }
+  if row.cells is none { return tree.stand_in(:lost_entries, row.line) }
   var fields = block(plan.row, row)
   if row.has_any(plan.refused) {
-    cells = plan.refused.map(column => row.cell(column)?.spelling() else "")
-    fields.push(syntax.stand_in(:waiting_cells(cells.join(", ")), row.line))
+    cells = plan.refused.map(column => spelling_in(row, column) else "")
+    fields.push(tree.stand_in(:waiting_cells(cells.join(", ")), row.line))
   }
 
   Entry { line: row.line, key: none, value: :block(fields) }
 }
+
+fn spelling_in(row: Row, column: Size) -> Text? { spelling.of(try row.cell(column)) }
 
 // Returns the entries in the block that a row has for this slot.
 // allow(deep-input): slots nest at most max_nesting deep.
@@ -84,7 +87,7 @@ fn entry(name: Str, take value: Value, row: Row) -> Entry {
 }
 
 fn waiting_field(name: Str, row: Row) -> Entry {
-  syntax.stand_in(:waiting_field, row.line, key_for(name))
+  tree.stand_in(:waiting_field, row.line, key_for(name))
 }
 
 // The value in an optional's braces has no name.

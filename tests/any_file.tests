@@ -1,5 +1,4 @@
 // The rules that have to hold for any file at all.
-import grants
 import methodfile { Millidaltons, Ppm }
 import system { FakeDisk }
 import ./helpers { loaded, on_disk, put }

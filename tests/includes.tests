@@ -1,5 +1,3 @@
-import grants
-import methodfile
 import system { FakeDisk }
 import ./helpers { File, One, cited, loaded, messages, on_disk, put, report, summary }
 

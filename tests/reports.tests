@@ -1,5 +1,4 @@
 // A report has one line for each problem, and no file can put a control character in it.
-import grants
 import methodfile { Ppm }
 import system { FakeDisk }
 import ./helpers { File, on_disk, problems, put, refusal, report }

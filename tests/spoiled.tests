@@ -1,5 +1,4 @@
 // Every mistake is reported once, at its own file and line, whatever other mistakes there are.
-import grants
 import methodfile { Millidaltons, Minutes, Ppm }
 import system { FakeDisk }
 import ./helpers { on_disk, problems, put }
