@@ -5,6 +5,7 @@ import ./problems { Place, Problem }
 import ./source { Line }
 import ./tokens
 import ./tree { Value }
+import ./encoding
 
 // Returns what's between the cells of the included file with this name, if it's a table.
 pub fn separator_of(name: Str) -> u8? {
@@ -42,8 +43,8 @@ pub data Sheet { line: Line, headings: List<Heading>?, rows: List<Row> = [] }
 pub fn parse(lines: [Line], separator: u8, edit problems: List<Problem>) -> Sheet? {
   claim terminates
 
-  if lines.first() is some(line) and source.is_utf16(line) {
-    problems.push(Place { line }.problem(:syntax, source.utf16))
+  if lines.first() is some(line) and encoding.is_utf16(line.bytes()) {
+    problems.push(Place { line }.problem(:syntax, encoding.utf16))
     return Sheet { line, headings: none }
   }
 
@@ -52,7 +53,7 @@ pub fn parse(lines: [Line], separator: u8, edit problems: List<Problem>) -> Shee
   first = written.remove(0)
   are_notes = first.cells.map(heading => heading.starts_with("#"))
   names = first.cells.map(heading => if heading.starts_with("#") { "" } else { heading.utf8() })
-  if (first.mistake else if names.has(none) { tokens.not_utf8 } else { none }) is some(why) {
+  if (first.mistake else if names.has(none) { encoding.not_utf8 } else { none }) is some(why) {
     problems.push(Place { line: first.line }.problem(:syntax, why))
     return Sheet { line: first.line, headings: none }
   }
@@ -102,7 +103,7 @@ fn cells_of(take row: Written, are_notes: [Bool], edit problems: List<Problem>) 
     } else if bytes.into_text() is some(text) {
       cells.push(Value.word(text))
     } else {
-      problems.push(place.problem(:syntax, tokens.not_utf8))
+      problems.push(place.problem(:syntax, encoding.not_utf8))
       cells.push(Value.broken)
     }
   }
@@ -130,10 +131,10 @@ const stray_quote =
 fn split(lines: [Line], separator: u8) -> List<Written> {
   var rows = List<Written>(), unfinished: Written? = none
   for line in lines {
-    bytes = if unfinished is none { source.without_mark(line.bytes()) } else { line.bytes() }
+    bytes = if unfinished is none { encoding.without_mark(line.bytes()) } else { line.bytes() }
     var row = unfinished.take() else Written { line }
     for byte in bytes { row.add_byte(byte, separator) }
-    if tokens.has_lone_cr(bytes) { row.mistake = tokens.lone_cr }
+    if encoding.has_lone_cr(bytes) { row.mistake = encoding.lone_cr }
     if row.position is :quoted {
       row.cell.push('\n')
       unfinished = row
@@ -154,7 +155,7 @@ fn split(lines: [Line], separator: u8) -> List<Written> {
 fn Written.add_byte(edit self, byte: u8, separator: u8) {
   match (@position, byte) {
     (:quoted, '"') => @position = :closed
-    (:quoted, '\r') => @mistake = tokens.lone_cr
+    (:quoted, '\r') => @mistake = encoding.lone_cr
     (:quoted, _) | (:closed, '"') => @keep(byte, :quoted)
     _ if byte == separator => @end_cell()
     (:before, '"') => @position = :quoted

@@ -1,6 +1,7 @@
 // The lines of a file. A Line can only be made here, and only for a line that its file has, so
 // whatever cites one can't point past the end.
 import ./tokens
+import ./encoding
 
 type Source { name: Text, reading: Int, lines: List<Stored> }
 
@@ -9,16 +10,8 @@ type Source { name: Text, reading: Int, lines: List<Stored> }
 type Stored { bytes: List<u8>, indent: Int }
 
 fn store(bytes: [u8]) -> Stored {
-  Stored { bytes, indent: without_mark(bytes).skip(0, tokens.blanks) }
+  Stored { bytes, indent: encoding.without_mark(bytes).skip(0, tokens.blanks) }
 }
-
-// Leaves out the byte order mark that some editors start a file with.
-pub fn without_mark(bytes: [u8]) -> [u8] { bytes.strip_prefix("\u{feff}") else bytes }
-
-pub const utf16 = "this file is UTF-16, and has to be saved as UTF-8"
-
-// Says whether a file's first line has UTF-16's byte order mark, in either order.
-pub fn is_utf16(first: Line) -> Bool { first.bytes() is [0xff, 0xfe, ..] | [0xfe, 0xff, ..] }
 
 // One line of a method file, or of a file that it includes. Lines are numbered from 1.
 pub type Line { source: Frozen<Source>, pub readonly number: Int }

@@ -4,6 +4,7 @@ import ./problems { Place, Problem }
 import ./source { Line, indent }
 import ./tokens { Token }
 import ./tree { Entry, Value }
+import ./encoding
 
 // What an entry is made of.
 type Piece = value(Value) | equals | bad(Text)
@@ -48,12 +49,12 @@ pub fn parse(lines: [Line], edit problems: List<Problem>) -> List<Entry> {
   claim terminates
 
   first = lines.first() else return []
-  if source.is_utf16(first) {
-    problems.push(Place { line: first }.problem(:syntax, source.utf16))
+  if encoding.is_utf16(first.bytes()) {
+    problems.push(Place { line: first }.problem(:syntax, encoding.utf16))
     return [tree.stand_in(:lost_entries, first)]
   }
 
-  rows = lines.map(line => tokens.split(source.without_mark(line.bytes())))
+  rows = lines.map(line => tokens.split(encoding.without_mark(line.bytes())))
   unpaired = count_unpaired(rows)
   has_guesses = unpaired.opening > 0 or unpaired.closing > 0
   var parser = Parser {
@@ -129,7 +130,8 @@ fn Parser.add_line(edit self, line: Line, index: Int, take row: List<Token>) {
   for at, token in take row {
     // Skipping an empty entry would move the values after it.
     if is_entry_due and token is :comma {
-      @add_token(line, :bad("there's nothing before this comma, so remove it or write `none`", ""))
+      @refuse(line, "there's nothing before this comma, so remove it or write `none`")
+      @add_piece(line, :bad(""))
     }
 
     is_entry_due = token is :comma | :open
@@ -160,8 +162,8 @@ fn Parser.add_token(edit self, line: Line, take token: Token, is_as_written: Boo
       @refuse(line, `this } has no { to close`)
     }
     :close => @close_block()
-    :bad(why, text) => {
-      @refuse(line, why)
+    :bad(flaw, text) => {
+      @refuse(line, flaw.explain(text))
       @add_piece(line, :bad(text))
     }
 

@@ -89,7 +89,8 @@ test "unless a problem is reported, the tree has every word and nothing broken" 
   var problems = List<Problem>()
   entries = parse(lines, edit problems)
   written = lines.flat_map(line => tokens.split(line.bytes())).filter_map(token => match token {
-    :word(text) | :quoted(text) | :bad(text, _) => copy text
+    :word(text) | :quoted(text) => copy text
+    :bad(flaw, text) => flaw.explain(text)
     else => none
   })
 

@@ -1,5 +1,6 @@
 // Splits one line into tokens. No token goes on to the next line, so a mistake can't either.
 import scan
+import ./encoding
 
 pub type Token =
   | open
@@ -8,11 +9,26 @@ pub type Token =
   | equals
   | word(Text)  // Text without quotes, which may have spaces inside it.
   | quoted(Text)
-  | bad(why: Text, text: Text)  // What can't be a token.
+  | bad(flaw: Flaw, text: Text)  // What can't be a token.
   // A brace in a bad token that takes in the rest of its line, so that it may just be text. Each
   // has what follows it, up to the next.
   | unsure_open(Text)
   | unsure_close(Text)
+
+pub type Flaw = lone_cr | not_utf8 | unclosed_quote | bad_escape | joining_comma
+
+// Says what's wrong with a bad token that has this text.
+pub fn Flaw.explain(self, text: Str) -> Text {
+  match self {
+    :lone_cr => encoding.lone_cr
+    :not_utf8 => encoding.not_utf8
+    :unclosed_quote => "a quote isn't closed on its line"
+    :bad_escape => `in quotes, a \ has to start one of \\ \" \n \t or \uXXXX`
+    :joining_comma =>
+      "{quote(text.trim_end())} has a comma with no space after it, so add a space, "
+        + "use a decimal point, or put the text in quotes"
+  }
+}
 
 pub fn Token.opens(self) -> Bool { self is :open | :unsure_open(_) }
 
@@ -24,34 +40,27 @@ const braces = ascii_set(`{}`)
 pub const separators = ascii_set(", \t\r\u{b}\u{c}")
 const quote_or_escape = ascii_set(`"\`)
 
-const unclosed_quote = "a quote isn't closed on its line"
-pub const lone_cr = "lines have to end with LF or CR LF, and not CR alone"
-pub const not_utf8 = "this isn't UTF-8, so save the file in that encoding"
-
-// A file whose lines end with CR alone is one line here, which a comment could swallow whole.
-pub fn has_lone_cr(line: [u8]) -> Bool { line.trim_end().has('\r') }
-
 pub fn split(line: [u8]) -> List<Token> {
   text = line.utf8_lossy()
-  if has_lone_cr(line) { return unsplit(lone_cr, text) }
+  if encoding.has_lone_cr(line) { return unsplit(:lone_cr, text) }
 
-  is_damaged = line.utf8() is none
+  is_damaged = not encoding.is_utf8(line)
   var input = scan.new(text), tokens = List<Token>()
   while next_token(edit input) is some(token) {
     decreases input.remaining()
 
     tokens.push(match token {
-      :word(written) | :quoted(written) if is_damaged and written.contains("\u{fffd}") =>
-        :bad(not_utf8, written)
+      :word(written) | :quoted(written) if is_damaged and encoding.has_replacement(written) =>
+        :bad(:not_utf8, written)
       else => token
     })
   }
 
-  if tokens.last() is some(:bad(why, _)) and why == unclosed_quote {
+  if tokens.last() is some(:bad(:unclosed_quote, _)) {
     tokens.truncate(find_unclosed(tokens))
     var again = scan.new(text)
     for _ in tokens { _ = next_token(edit again) }
-    tokens.append(unsplit(unclosed_quote, again.rest))
+    tokens.append(unsplit(:unclosed_quote, again.rest))
   }
 
   tokens
@@ -76,8 +85,8 @@ fn find_unclosed(tokens: [Token]) -> Size {
 }
 
 // Refuses the rest of a line. Its braces are kept, since they may be partners of others.
-fn unsplit(why: Str, text: Str) -> List<Token> {
-  var input = scan.new(text), tokens: List<Token> = [:bad(why, text)]
+fn unsplit(flaw: Flaw, text: Str) -> List<Token> {
+  var input = scan.new(text), tokens: List<Token> = [:bad(flaw, text)]
   _ = input.eat_until_one_of(braces)
   while input.next() is some(brace) {
     decreases input.remaining()
@@ -123,14 +132,7 @@ fn word(edit input: scan.Scanner) -> Token {
   }
 
   // "1,5" could be one number or two, and "N,N-dimethyl" one name or two.
-  if text.has(',') {
-    return :bad(
-      "{quote(text.trim_end())} has a comma with no space after it, so add a space, "
-        + "use a decimal point, or put the text in quotes",
-      text,
-    )
-  }
-
+  if text.has(',') { return :bad(:joining_comma, text) }
   :word(copy text.trim_end())
 }
 
@@ -148,14 +150,11 @@ fn rest_of_quoted(edit input: scan.Scanner) -> Token {
   loop {
     text.add(input.eat_until_one_of(quote_or_escape))
     if input.eat(`"`) { break }
-    if not input.eat(`\`) { return :bad(unclosed_quote, text) }
+    if not input.eat(`\`) { return :bad(:unclosed_quote, text) }
     if escaped(edit input) is some(char) { text.push_char(char) } else { has_bad_escape = true }
   }
 
-  if has_bad_escape {
-    return :bad(`in quotes, a \ has to start one of \\ \" \n \t or \uXXXX`, text)
-  }
-
+  if has_bad_escape { return :bad(:bad_escape, text) }
   :quoted(text)
 }
 
