@@ -1,10 +1,11 @@
 // Turns a file's lines into a tree of entries, knowing nothing of the caller's record. It carries
 // on after a mistake, so that the rest of the file is still checked.
 import ./problems { Place, Problem }
-import ./source { Line, indent }
+import ./source { Line }
 import ./tokens { Token }
 import ./tree { Entry, Value }
 import ./encoding
+import ./braces
 
 // What an entry is made of.
 type Piece = value(Value) | equals | bad(Text)
@@ -21,11 +22,10 @@ fn text_of(pieces: [Piece]) -> Text {
 }
 
 // The file, or a block in it that's still open. `pieces` belong to an entry that starts at `start`,
-// and so does `unparsed`, which came after an unsure brace. If it `is_as_written`, there's no
-// guessing at its braces, or at any inside it. If it `is_unsure`, its { is in unparsed text.
+// and so does `unparsed`, which came after an unsure brace. If it `is_unsure`, its { is in unparsed
+// text.
 type Level {
   opened: Line,
-  is_as_written: Bool = false,
   is_unsure: Bool = false,
   entries: List<Entry> = [],
   start: Line? = none,
@@ -33,15 +33,10 @@ type Level {
   unparsed: Text = "",
 }
 
-// How many braces have no partner. Indentation means nothing unless some don't. It's then used to
-// find which, since blaming the wrong one would put good lines in the wrong block.
-type Unpaired { opening: Int = 0, closing: Int = 0 }
-
 type Parser {
   current: Level,
   outer: List<Level> = [],
-  unpaired: Unpaired,
-  as_written: Set<Position>,
+  guess: braces.Guess,
   problems: List<Problem> = [],
 }
 
@@ -55,74 +50,18 @@ pub fn parse(lines: [Line], edit problems: List<Problem>) -> List<Entry> {
   }
 
   rows = lines.map(line => tokens.split(encoding.without_mark(line.bytes())))
-  unpaired = count_unpaired(rows)
-  has_guesses = unpaired.opening > 0 or unpaired.closing > 0
-  var parser = Parser {
-    current: Level { opened: first },
-    unpaired,
-    as_written: if has_guesses { blocks_as_written(rows) } else { Set() },
-  }
-
+  var parser = Parser { current: Level { opened: first }, guess: braces.Guess(rows) }
   for index, row in take rows { parser.add_line(lines[index], index, row) }
   while not parser.outer.is_empty() { parser.abandon_block() }
   problems.append(parser.problems)
   parser.current.entries
 }
 
-fn count_unpaired(rows: [List<Token>]) -> Unpaired {
-  var unpaired = Unpaired {}
-  for row in rows {
-    for token in row {
-      match token {
-        _ if token.opens() => unpaired.opening += 1
-        _ if not token.closes() => {}
-        _ if unpaired.opening > 0 => unpaired.opening -= 1
-        else => unpaired.closing += 1
-      }
-    }
-  }
-
-  unpaired
-}
-
-// A row's index, and a token's in that row.
-type Position = (Int, Int)
-
-// Returns the { of each block that has an entry after it on its line, and one before its matching }
-// on that one. That's how a block is wrapped, so its indentation shows nothing.
-fn blocks_as_written(rows: [List<Token>]) -> Set<Position> {
-  var found = Set<Position>(), open = List<(Position, Bool)>()
-  for index, row in rows {
-    first = row.find_where(token => token is not :comma) else continue
-    last = row.find_last_where(token => token is not :comma) else continue
-    for at, token in row {
-      if token.opens() { open.push(((index, at), at < last)) }
-      if token.closes() and open.pop() is some((position, true)) and at > first {
-        found.add(position)
-      }
-    }
-  }
-
-  found
-}
-
-// Says whether the indentation shows that this block should have ended before `line`.
-fn Level.has_ended_before(self, line: Line, first: Token) -> Bool {
-  if @is_as_written { return false }
-  last = @entries.last() else return false
-  is_indented = last.line.number == @opened.number or indent(last.line) > indent(@opened)
-  is_indented
-    and if first is :close {
-      indent(line) < indent(@opened)
-    } else {
-      indent(line) <= indent(@opened)
-    }
-}
-
 fn Parser.add_line(edit self, line: Line, index: Int, take row: List<Token>) {
   first = row.first() else return
-  while @unpaired.opening > 0 and not @outer.is_empty() and @current.has_ended_before(line, first) {
-    @unpaired.opening -= 1
+  while not @outer.is_empty()
+      and @current.entries.last() is some(last)
+      and @guess.abandon_before(line, first, last.line) {
     @abandon_block()
   }
 
@@ -135,62 +74,55 @@ fn Parser.add_line(edit self, line: Line, index: Int, take row: List<Token>) {
     }
 
     is_entry_due = token is :comma | :open
-    @add_token(line, token, is_as_written: @as_written.has((index, at)))
+    if (token.opens() or token.closes()) and not @guess.accept(token, line, (index, at)) {
+      @add_unpaired(line, token)
+    } else {
+      @add_token(line, token)
+    }
   }
 
   @end_entry()
-}
-
-fn Parser.is_stray_close(self, line: Line) -> Bool {
-  if @current.is_as_written { return false }
-  @outer.is_empty() or (@unpaired.closing > 0 and indent(line) > indent(@current.opened))
 }
 
 fn Parser.refuse(edit self, line: Line, take message: Text) {
   @problems.push(Place { line }.problem(:syntax, message))
 }
 
-fn Parser.add_token(edit self, line: Line, take token: Token, is_as_written: Bool = false) {
+fn Parser.add_token(edit self, line: Line, take token: Token) {
   match token {
     :word(text) => @add_piece(line, :value(:word(text)))
     :quoted(text) => @add_piece(line, :value(:quoted(text)))
     :equals => @add_piece(line, :equals)
     :comma => @end_entry()
-    :open => @open_block(line, is_as_written)
-    :close if @is_stray_close(line) => {
-      @unpaired.closing -= 1
-      @refuse(line, `this } has no { to close`)
-    }
+    :open => @open_block(Level { opened: line })
     :close => @close_block()
     :bad(flaw, text) => {
       @refuse(line, flaw.explain(text))
       @add_piece(line, :bad(text))
     }
-
-    // An unsure brace is never blamed. It's taken for text if the file has one too many.
-    :unsure_open(after) if @unpaired.opening > 0 => {
-      @unpaired.opening -= 1
-      @current.unparsed.add("\{{after}")
-    }
     :unsure_open(_) => {
       @current.unparsed.add(`{`)
-      @open_block(line, is_as_written)
-      @current.is_unsure = true
+      @open_block(Level { opened: line, is_unsure: true })
     }
-    :unsure_close(after) => @add_unsure_close(line, after)
+    :unsure_close(after) => {
+      @close_block()
+      if not tokens.ends_entry(after) { @add_piece(line, :bad("")) }
+      @add_text_after_close(after)
+    }
   }
 }
 
-fn Parser.add_unsure_close(edit self, line: Line, after: Str) {
-  more = after.trim_chars(tokens.separators)
-  ends_entry = more.is_empty() or after.trim_start().starts_with(",")
-  if @unpaired.closing > 0 and not (@current.is_as_written and ends_entry) {
-    @unpaired.closing -= 1
-  } else if not @outer.is_empty() {
-    @close_block()
-    if not ends_entry { @add_piece(line, :bad("")) }
+// An unsure brace is never blamed, and is taken for text instead.
+fn Parser.add_unpaired(edit self, line: Line, brace: Token) {
+  match brace {
+    :unsure_open(after) => @current.unparsed.add("\{{after}")
+    :unsure_close(after) => @add_text_after_close(after)
+    else => @refuse(line, `this } has no { to close`)
   }
+}
 
+fn Parser.add_text_after_close(edit self, after: Str) {
+  more = after.trim_chars(tokens.separators)
   if not more.is_empty() { @current.unparsed.add(" {more} ") }
 }
 
@@ -199,10 +131,7 @@ fn Parser.add_piece(edit self, line: Line, take piece: Piece) {
   @current.pieces.push(piece)
 }
 
-fn Parser.open_block(edit self, line: Line, is_as_written: Bool) {
-  inner = Level { opened: line, is_as_written: is_as_written or @current.is_as_written }
-  @outer.push(replace(edit @current, inner))
-}
+fn Parser.open_block(edit self, take inner: Level) { @outer.push(replace(edit @current, inner)) }
 
 fn Parser.close_block(edit self) {
   claim @outer.size < (old @outer).size

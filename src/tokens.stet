@@ -34,6 +34,11 @@ pub fn Token.opens(self) -> Bool { self is :open | :unsure_open(_) }
 
 pub fn Token.closes(self) -> Bool { self is :close | :unsure_close(_) }
 
+// Says whether the text after an unsure } would end the entry that its block is in.
+pub fn ends_entry(after: Str) -> Bool {
+  after.trim_chars(separators).is_empty() or after.trim_start().starts_with(",")
+}
+
 pub const blanks = ascii_set(" \t\r\u{b}\u{c}")
 const word_ends = ascii_set(`{},="#`)
 const braces = ascii_set(`{}`)
