@@ -1,8 +1,8 @@
 // Optionals, and the types that hold any number of values.
 part of fields
 
-import ./tree { Entry, Value }
 import ./spelling
+import ./tree { Entry, Value }
 
 // Each `read` here claims that what it returns has a place for every entry of its block.
 spec fn have_no_keys(entries: [Entry]) -> Bool {

@@ -16,8 +16,8 @@ import ./slips
 import ./source
 import ./syntax
 import ./tokens
-import ./units { Unit }
 import ./tree { Entry, Value }
+import ./units { Unit }
 
 // How a type's values are written, where that matters to what holds them. A `number` has no unit
 // yet.

@@ -3,8 +3,8 @@ import ./problems { Kind, Place, Problem }
 import ./shapes { Member, Shape }
 import ./sheets { Heading }
 import ./source { Line }
-import ./units { Unit }
 import ./tree { Depth }
+import ./units { Unit }
 
 // `unit` is that of each bare number in the column.
 pub data Column { index: Size, unit: Unit? = none }

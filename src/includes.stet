@@ -1,6 +1,7 @@
 // Replaces each `include` with the entries of the file that it names, and limits how deep they
 // nest.
 import ./folders { Folder, Unavailable }
+import ./overrides
 import ./paths
 import ./problems { Kind, Place, Problem }
 import ./shapes { Shape }
@@ -10,7 +11,6 @@ import ./source { Line }
 import ./syntax
 import ./tables
 import ./tokens
-import ./overrides
 import ./tree { Depth, Entry, Value }
 
 // `open_files` are those that are being read, from the method file inward.

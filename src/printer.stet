@@ -1,5 +1,5 @@
 // Lays out a tree of values as a method file.
-import ./syntax
+import ./grammar
 import ./tokens
 import ./tree
 
@@ -78,7 +78,7 @@ fn key_of(row: Row) -> Text {
   key = one_line(row.key else return "")
 
   // A Map's key mustn't look like an override.
-  "{if syntax.overridden_name(key) is none { key } else { tokens.quote(key) }} = "
+  "{if grammar.overridden_name(key) is none { key } else { tokens.quote(key) }} = "
 }
 
 fn one_line(value: Written) -> Text {

@@ -1,7 +1,7 @@
 // What a type's values are made of. A table needs that before any value is read, since its place
 // and its headings are checked even if it has no rows.
-import ./units { Unit }
 import ./tree { Value }
+import ./units { Unit }
 
 pub type Shape =
   | word(Unit?)

@@ -1,11 +1,11 @@
 // Splits a saved spreadsheet into headings, rows and cells, knowing nothing of the caller's record.
 // The csv library doesn't fit, since it can't carry on after a bad row, or pass over a note that's
 // in another encoding.
+import ./encoding
 import ./problems { Place, Problem }
 import ./source { Line }
 import ./tokens
 import ./tree { Value }
-import ./encoding
 
 // Returns what's between the cells of the included file with this name, if it's a table.
 pub fn separator_of(name: Str) -> u8? {

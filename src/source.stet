@@ -1,7 +1,7 @@
 // The lines of a file. A Line can only be made here, and only for a line that its file has, so
 // whatever cites one can't point past the end.
-import ./tokens
 import ./encoding
+import ./tokens
 
 type Source { name: Text, reading: Int, lines: List<Stored> }
 

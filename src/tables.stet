@@ -3,9 +3,9 @@ import ./headings { Column, Plan, Slot }
 import ./problems { Problem }
 import ./shapes { Member }
 import ./sheets { Row, Sheet }
-import ./units
-import ./tree { Entry, Value }
 import ./spelling
+import ./tree { Entry, Value }
+import ./units
 
 // `members` are the fields of each row's record.
 pub fn entries(sheet: Sheet, members: [Member], edit problems: List<Problem>) -> List<Entry> {
