@@ -15,11 +15,11 @@ import ./records { Part }
 import ./rules { Measure }
 import ./scalars { Scalar }
 import ./shapes { Member, Shape }
-import ./sheets
 import ./slips
 import ./source
 import ./spelling
 import ./syntax
+import ./tables
 import ./tokens
 import ./tree { Entry, Value }
 import ./units { Unit }
@@ -173,4 +173,16 @@ fn entries_of(value: Value, place: Place, edit problems: List<Problem>) -> [Entr
   if value is :block(entries) { return entries }
   problems.push(wrong_type(`a { } block`, value, place))
   none
+}
+
+// Reads a value that has just one entry if it's a block. A gap there may be that entry or an extra
+// one, so the value is refused, and only what's around the gap is checked.
+fn read_around_gaps<T>(value: Value, read_whole: fn(Value) -> T?) -> T? {
+  if value is :block(entries) and records.has_gap(entries) {
+    others = entries.filter(entry => not entry.is_gap())
+    if not others.is_empty() { _ = read_whole(:block(others)) }
+    return none
+  }
+
+  read_whole(value)
 }

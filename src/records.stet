@@ -81,12 +81,6 @@ pub fn Part.place_in(self, record: Place, line: Line) -> Place {
 // Says whether part of a block was too broken to read, so that nobody can tell what it lacks.
 pub fn has_gap(entries: [Entry]) -> Bool { entries.any(entry => entry.is_gap()) }
 
-// Returns a block of the entries that aren't gaps, or none if there aren't any.
-pub fn without_gaps(entries: [Entry]) -> Value? {
-  others = entries.filter(entry => not entry.is_gap())
-  if others.is_empty() { none } else { :block(others) }
-}
-
 // Returns the part that a row's waiting cells give, if it has any.
 pub fn waiting_cells_in(entries: [Entry]) -> Part? {
   Part { name: "", index: try entries.find_where(entry => entry.role is :waiting_cells(_)) }

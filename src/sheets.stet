@@ -13,10 +13,6 @@ pub fn separator_of(name: Str) -> u8? {
   if lower.ends_with(".csv") { ',' } else if lower.ends_with(".tsv") { '\t' } else { none }
 }
 
-pub fn is_in_table(line: Line) -> Bool {
-  source.reading_of(line) > 0 and separator_of(line.file()) is not none
-}
-
 // Columns are counted from 0.
 pub data Heading { column: Size, text: Text }
 

@@ -1,8 +1,9 @@
 // Turns a table's rows into the entries that typing them out would give.
 import ./headings { Column, Plan, Slot }
-import ./problems { Problem }
+import ./problems { Place, Problem }
 import ./shapes { Member }
 import ./sheets { Row, Sheet }
+import ./source
 import ./spelling
 import ./tree { Entry, Value }
 import ./units
@@ -93,4 +94,14 @@ fn waiting_field(name: Str, row: Row) -> Entry {
 // The value in an optional's braces has no name.
 fn key_for(name: Str) -> Value? {
   if name.is_empty() { none } else { Value.word(name) }
+}
+
+// Returns the problem with a block that's no case of its variant, if a row made that block. A table
+// has no braces to speak of, and only makes a wrong block from the cells of several cases.
+pub fn several_cases(value: Value, place: Place) -> Problem? {
+  :block(cases) = value else return none
+  is_included = source.reading_of(place.line) > 0
+  if not is_included or sheets.separator_of(place.line.file()) is none { return none }
+  names = cases.filter_map(case => case.key?.text()).join(" and ")
+  place.problem(:wrong_type, "can only be one case, but this row has cells for {names}")
 }

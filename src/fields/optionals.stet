@@ -10,14 +10,8 @@ Optional<T: Field> is Field {
 
     if value is :word("none") { return some(none) }
     if T.form() is not :optional { return some(some(try read<T>(value, place, edit problems))) }
-
-    // A gap may be the value or an extra entry, so only what's around it can be checked.
-    if value is :block(entries) and records.has_gap(entries) {
-      _ = read_in_braces<T>(try records.without_gaps(entries), place, edit problems)
-      return none
-    }
-
-    some(some(try read_in_braces<T>(value, place, edit problems)))
+    inner = read_around_gaps(value, whole => read_in_braces<T>(whole, place, edit problems))
+    some(some(try inner))
   }
 
   fn form() -> Form { :optional }

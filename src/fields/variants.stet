@@ -2,15 +2,7 @@
 // values go in a block, as a record's do.
 part of fields
 
-fn no_case(choices: [Text], value: Value, place: Place) -> Problem {
-  // A table has no blocks to speak of, and only makes a wrong one from the cells of several cases.
-  if value is :block(entries) and sheets.is_in_table(place.line) {
-    cases = entries.filter_map(entry => entry.key?.text()).join(" and ")
-    return place.problem(:wrong_type, "can only be one case, but this row has cells for {cases}")
-  }
-
-  wrong_type(choices.join(" or "), value, place)
-}
+type BadValue { index: Int }
 
 every variant of Field is Field {
   // Says that the entry names a case, which has a place for all that the entry holds.
@@ -44,59 +36,89 @@ every variant of Field is Field {
       if value is :block(entries) { entries is [chosen] and has_place_for(chosen) }
     }
 
-    // A gap may be the case or an extra entry, so only what's around it can be checked.
-    if value is :block(entries) and records.has_gap(entries) {
-      _ = build(try records.without_gaps(entries), place, edit problems)
-      return none
-    }
-
-    build(value, place, edit problems)
+    read_around_gaps(value, whole => read_case(whole, place, edit problems))
   }
 
-  fn build(value: Value, place: Place, edit problems: List<Problem>) -> Self? {
+  // Finds the case that the value names, and reads what it holds.
+  fn read_case(value: Value, place: Place, edit problems: List<Problem>) -> Self? {
     claim problems.size >= (old problems).size
     claim if result is not none and problems.size == (old problems).size {
       if value is :block(entries) { entries is [chosen] and has_place_for(chosen) }
     }
 
-    var choices = List<Text>()
     for case in Self {
       if case.size == 0 {
         if value.text() == case.name { return case { for _ => panic("the case holds nothing") } }
-        choices.push(copy case.name)
-        continue
-      }
-
-      choices.push("\{ {case.name} = … }")
-      :block([entry]) = value else continue
-      if entry.key?.text() != case.name { continue }
-      here = place.of_field(case.name, entry.line)
-      if case.size == 1 {
-        return case { for _<F> => try read<F>(entry.value, here, edit problems) }
-      }
-
-      if entry.value is :broken { return none }
-
-      entries = try entries_of(entry.value, here, edit problems)
-      var parts = List<Part>()
-      for part in case { parts.push(Part { name: part.name, index: part.index }) }
-      records.refuse_strays(parts, entries, here, edit problems)
-      return case {
-        for part<F> => read_part<F>(parts[part.index], none, entries, here, edit problems) else {
-          // The case can't be built now, but its other values may have problems too.
-          for later<G> in case {
-            if later.index > part.index {
-              _ = read_part<G>(parts[later.index], none, entries, here, edit problems)
-            }
-          }
-
-          return none
+      } else if value is :block([entry]) and entry.key?.text() == case.name {
+        here = place.of_field(case.name, entry.line)
+        if case.size > 1 {
+          return read_values(case.index, entry.value, here, edit problems)
         }
+
+        return case { for _<F> => try read<F>(entry.value, here, edit problems) }
       }
     }
 
-    problems.push(no_case(choices, value, place))
+    problems.push(tables.several_cases(value, place) else wrong_type(choices(), value, place))
     none
+  }
+
+  fn choices() -> Text {
+    var written = List<Text>()
+    for case in Self {
+      written.push(if case.size == 0 { copy case.name } else { "\{ {case.name} = … }" })
+    }
+
+    written.join(" or ")
+  }
+
+  // Reads the block of a case that holds several values. `chosen` is that case's index.
+  fn read_values(chosen: Int, value: Value, place: Place, edit problems: List<Problem>) -> Self? {
+    claim problems.size >= (old problems).size
+    claim if result is not none and problems.size == (old problems).size {
+      value is :block(entries) and every index, entry in entries {
+        entry.is_gap() or case_has_place_for(chosen, entries, index)
+      }
+    }
+
+    if value is :broken { return none }
+    entries = try entries_of(value, place, edit problems)
+    var parts = List<Part>()
+    for case in Self {
+      if case.index != chosen { continue }
+      for part in case { parts.push(Part { name: part.name, index: part.index }) }
+      records.refuse_strays(parts, entries, place, edit problems)
+      return ({
+        case {
+          for part<F> => read_part<F>(parts[part.index], none, entries, place, edit problems)
+            else fail BadValue { index: part.index }
+        }
+      }) catch BadValue(bad) {
+        check_values_after(bad.index, chosen, entries, place, edit problems)
+        return none
+      }
+    }
+
+    panic("the chosen case is one of this type's")
+  }
+
+  // Building a case stops at its first bad value, but the later ones may have problems too.
+  fn check_values_after(
+    bad: Int,
+    chosen: Int,
+    entries: [Entry],
+    place: Place,
+    edit problems: List<Problem>,
+  ) {
+    claim problems.size >= (old problems).size
+
+    for case in Self {
+      for part<F> in case {
+        if case.index != chosen or part.index <= bad { continue }
+        later = Part { name: part.name, index: part.index }
+        _ = read_part<F>(later, none, entries, place, edit problems)
+      }
+    }
   }
 
   fn shape() -> Shape {
