@@ -3,13 +3,13 @@
 import grants
 import methodfile { Daltons, Millidaltons, Minutes, Ppm }
 
-type Polarity = positive | negative
-type Charge = Int where 1 <= it <= 6
+pub type Polarity = positive | negative
+pub type Charge = Int where 1 <= it <= 6
 
-data Adduct { name: Text, shift: Daltons, charge: Charge = 1 }
-data Window { start: Minutes, end: Minutes } where 0 <= start < end
+pub data Adduct { name: Text, shift: Daltons, charge: Charge = 1 }
+pub data Window { start: Minutes, end: Minutes } where 0 <= start < end
 
-data Method {
+pub data Method {
   name: Text,
   polarity: Polarity,
   precursor_tolerance: Ppm where 0 < it <= 50,

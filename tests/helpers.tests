@@ -52,6 +52,11 @@ pub fn messages<T: Field>(source: any Source) -> List<Text> {
   problems<T>(source).map(problem => "{problem}")
 }
 
+// Returns each problem's kind, and then all that a chemist would see.
+pub fn in_full<T: Field>(source: any Source) -> List<Text> {
+  problems<T>(source).map(problem => "{problem.kind.name} {problem}")
+}
+
 // Returns each problem's file, line, field and kind.
 pub fn summary<T: Field>(source: any Source) -> List<Text> {
   problems<T>(source).map(problem => "{problem.line} {problem.field} {problem.kind.name}")

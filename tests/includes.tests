@@ -1,5 +1,7 @@
 import system { FakeDisk }
-import ./helpers { File, One, cited, loaded, messages, on_disk, put, report, summary }
+import ../demo/main as demo
+import ./helpers { File, One, cited, in_full, loaded, messages, on_disk, put, report, summary }
+import ./study_helpers { base, study }
 
 with Fs, Disk, FileInfo, FileControl = FakeDisk.new()
 
@@ -167,4 +169,15 @@ test "a file that's included twice keeps each of a line's problems, once" {
     `a:1: can't include "gone": gone: no such file or folder`,
     `a:1: can't include "../secret": it's outside the method folder`,
   ]
+}
+
+test "a base that's included twice makes each field a duplicate of itself" {
+  for name in ["a", "b"] { put("{name}", "include base") }
+  var expected = List<Text>()
+  for index, line in base.lines() {
+    (field, _) = line.cut(' ')
+    expected.push("duplicate base:{index + 1}: {field}: is already given at base:{index + 1}")
+  }
+
+  expect in_full<demo.Method>(study(["include a", "include b"])) == expected
 }

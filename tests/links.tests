@@ -1,11 +1,12 @@
-// A symbolic link never changes what a method loads as. The ticket's own cases are in
-// demo/main.tests.
+// A symbolic link never changes what a method loads as.
 import file_details
 import grants
 import io
 import methodfile
 import system { FakeDisk }
-import ./helpers { File, loaded, on_disk, put, report }
+import ../demo/main as demo
+import ./helpers { File, in_full, loaded, on_disk, put, report }
+import ./study_helpers { base, study }
 
 with Fs, Disk, FileInfo, FileControl = FakeDisk.new()
 
@@ -113,4 +114,66 @@ test "a failing disk never hides a link" {
   put_folders("../base")
   name = each("to_b/m", "a/to_m")
   simulate(() => { expect loaded<Method>(File { name }) fails _ })
+}
+
+// The top folder's base has 5 ppm, and the one in v2 has 2 ppm.
+fn put_linked_folder() {
+  put("base", base)
+  put("v2/base", base.replace("5 ppm", "2 ppm"))
+  put("v2/study/m", "include ../base")
+  put("v2/near", "include base")
+  put("outer", "include cur/m")
+  put("back", "include cur/../base")
+  file_details.make_symlink("v2/study", "lab/cur")
+  file_details.make_symlink("v2/near", "lab/latest")
+  file_details.make_symlink("v2", "lab/now")
+  file_details.make_symlink("v2/base", "lab/plain")
+}
+
+test "an include that a link would lead astray is refused, and names the link" {
+  put_linked_folder()
+  (name, cited, link) = each(
+    ("cur/m", "cur/m:1", "cur"),
+    ("outer", "cur/m:1", "cur"),
+    ("latest", "latest:1", "latest"),
+    ("back", "back:1", "cur"),
+  )
+  method = loaded<demo.Method>(File { name }) catch :refused([problem]) {
+    expect problem.kind is :include and "{problem.line}" == cited
+    expect problem.message.contains("\"{link}\"") and problem.message.contains("link")
+    return
+  }
+
+  panic("it loaded with {F64(method.precursor_tolerance)} ppm")
+}
+
+test "any other method loads through a link, or with just its own files granted" {
+  put_linked_folder()
+  name = each("v2/study/m", "now/study/m", "now/near", "plain")
+  expect loaded<demo.Method>(File { name }).precursor_tolerance == 2
+  files = grants.readable_files("lab", ["v2/study/m", "v2/base"], 1000)
+  expect methodfile.load<demo.Method>(files, "v2/study/m").precursor_tolerance == 2
+}
+
+test "a link to a table is only a table if its own name says so" {
+  put("v2/a.csv", "name,shift (Da)\nA,1")
+  file_details.make_symlink("v2/a.csv", "lab/new.csv")
+  file_details.make_symlink("v2/a.csv", "lab/new")
+  expect loaded<demo.Method>(study([
+    "include base",
+    `override adducts = { include new.csv }`,
+  ])).adducts == [demo.Adduct { name: "A", shift: 1 }]
+  expect in_full<demo.Method>(study(["include base", `override adducts = { include new }`]))
+      is [first, second]
+    and first.starts_with(`syntax new:1: "name,shift (Da)" has a comma`)
+    and second.starts_with(`syntax new:2: "A,1" has a comma`)
+}
+
+test "a grant of single files lets a .. undo a link, and reads nothing through one" {
+  put_linked_folder()
+  put("m", "include cur/../base")
+  beside = grants.readable_files("lab", ["m", "base"], 1000)
+  expect methodfile.load<demo.Method>(beside, "m").precursor_tolerance == 5
+  through = grants.readable_files("lab", ["cur/m", "base"], 1000)
+  expect methodfile.load<demo.Method>(through, "cur/m") fails :unreadable(_)
 }

@@ -1,8 +1,9 @@
-// What counts as an override, and what's still checked around one. The ticket's own cases are in
-// demo/main.tests.
+// What counts as an override, and what's still checked around one.
 import methodfile { Field, Millidaltons, Ppm }
 import system { FakeDisk }
-import ./helpers { One, loaded, messages, on_disk, put, summary, value }
+import ../demo/main as demo
+import ./helpers { One, in_full, loaded, messages, on_disk, put, summary, value }
+import ./study_helpers { base, study }
 
 with Fs, Disk, FileInfo, FileControl = FakeDisk.new()
 
@@ -177,4 +178,100 @@ test "in any block that has names, an override takes effect or is refused" (how:
   expect_edited_or_refused<Map<Int, Keyed>>(`1 = { % }`, "a", how)
   expect_edited_or_refused<One<Holder>>(`x = { keyed = { % } }`, "a", how)
   expect_edited_or_refused<One<Holder>>(`x = { mixed = { 1, x = {}, keyed = { % } } }`, "a", how)
+}
+
+test "a study that overrides two settings is the base with those lines edited" {
+  method = loaded<demo.Method>(study([
+    "include base",
+    "override precursor_tolerance = 3 ppm",
+    "override fragment_tolerance = 0.002 Da",
+  ]))
+  expect method == demo.Method {
+    ..loaded<demo.Method>(study([base])),
+    precursor_tolerance: 3,
+    fragment_tolerance: 2,
+  }
+
+  edited = base.replace("5 ppm", "3 ppm").replace("10 mDa", "0.002 Da")
+  expect methodfile.to_text(method) == methodfile.to_text(loaded<demo.Method>(study([edited])))
+}
+
+test "an override replaces a whole block or list, and may include a table" {
+  put("a.csv", "name,shift (Da)\n[M+Na]+,22.989221")
+  method = loaded<demo.Method>(study([
+    "include base",
+    `override retention { start = 30 s, end = 20 min }`,
+    `override adducts = { include a.csv }`,
+  ]))
+  expect method.retention == demo.Window { start: 0.5, end: 20 }
+  expect method.adducts == [demo.Adduct { name: "[M+Na]+", shift: 22.989221 }]
+}
+
+test "blocks aren't merged" {
+  expect in_full<demo.Method>(study(["include base", `override retention = { end = 20 min }`]))
+    == ["missing_field m:2: retention.start: is missing"]
+}
+
+test "the last override wins, and a rule between fields is judged on it and cited at it" {
+  put("site", "include base\noverride max_charge = 3")
+  method = loaded<demo.Method>(study([
+    "include site",
+    "override max_charge = 4",
+    "override min_charge = 4",
+  ]))
+  expect method.min_charge == 4 and method.max_charge == 4
+  expect in_full<demo.Method>(study([
+    "include site",
+    "override min_charge = 2",
+    "override min_charge = 4",
+  ]))
+    == [
+      "unmet_rule m:3: min_charge: must meet `min_charge <= max_charge`, "
+        + "but min_charge is 4 and max_charge is 3",
+    ]
+}
+
+test "an entry without the word is still a duplicate, even after an override" {
+  expect in_full<demo.Method>(study(["include base", "max_charge = 3"]))
+    == ["duplicate m:2: max_charge: is already given at base:6"]
+  expect in_full<demo.Method>(study(["override max_charge = 3", "include base"]))
+    == ["duplicate base:6: max_charge: is already given at m:1"]
+}
+
+test "an override's name, range and unit are checked" {
+  expect in_full<demo.Method>(study([
+    "include base",
+    "override precursor_tolerance = 80 ppm",
+    "override fragment_tolerance = 5 ppm",
+    "override polarty = negative",
+  ]))
+    == [
+      "unmet_rule m:2: precursor_tolerance: must be above 0 ppm and at most 50 ppm, but is 80 ppm",
+      "wrong_unit m:3: fragment_tolerance: expected a number and then mDa or Da, "
+        + `but found "5 ppm", and converting that needs a mass`,
+      `unknown_field m:4: "polarty" isn't a field here, where there's name, polarity, `
+        + "precursor_tolerance, fragment_tolerance, retention, min_charge, max_charge, adducts",
+    ]
+}
+
+test "a nested record's block may override what it includes" {
+  put("w", "start = 2 min\nend = 9 min")
+  method = loaded<demo.Method>(study([
+    "include base",
+    `override retention = {`,
+    "include w",
+    "override end = 15 min",
+    `}`,
+  ]))
+  expect method.retention == demo.Window { start: 2, end: 15 }
+}
+
+test "a record's rule isn't judged on a replaced field, but is in a replaced record" {
+  mended = base.replace("start = 1 min", "start = -5 min, override start = 1 min")
+  expect loaded<demo.Method>(study([mended])).retention == demo.Window { start: 1, end: 12 }
+
+  put("m", "include base\noverride retention = \{ start = 1 min, end = 12 min }")
+  put("base", base.replace("start = 1 min", "start = -5 min"))
+  expect in_full<demo.Method>(on_disk)
+    == ["unmet_rule base:5: retention.start: must meet `0 <= start < end`, but start is -5 min"]
 }

@@ -1,8 +1,9 @@
-// A slip on a line gets one problem, and brings no false ones. The ticket's own cases are in
-// demo/main.tests.
+// A slip on a line gets one problem, and brings no false ones.
 import methodfile { Ppm }
 import system { FakeDisk }
-import ./helpers { One, on_disk, problems, put, summary }
+import ../demo/main as demo
+import ./helpers { One, cited, in_full, in_utf16, on_disk, problems, put, summary }
+import ./study_helpers { base, study }
 
 with Fs, Disk, FileInfo, FileControl = FakeDisk.new()
 
@@ -223,4 +224,60 @@ test "an unclosed quote doesn't hide a brace that has no partner" {
     == ["m:2  syntax", "m:3  syntax", "m:3 level unmet_rule"]
   expect summary<Study>("{start}\nlevel = 7")
     == ["m:2  syntax", "m:2  syntax", "m:3 level unmet_rule"]
+}
+
+test "a field that a slip hides isn't called missing" {
+  expect cited<demo.Method>(study([base.replace("min, end", each("min,end", "min end", "minend"))]))
+    == ["m:5 syntax"]
+}
+
+test "a rule isn't judged without a field that a slip hides" {
+  slip = "override name = X,override max_charge = 4"
+  expect cited<demo.Method>(study(["include base", "override min_charge = 3", slip]))
+    == ["m:3 syntax"]
+}
+
+test "a field that's nowhere in a slip is still called missing" {
+  spoiled = base.replace("polarity = positive\n", "").replace("5 ppm", "5,5 ppm")
+  expect cited<demo.Method>(study([spoiled])) == ["m:1 missing_field", "m:2 syntax"]
+  expect in_full<demo.Method>(study([spoiled]))[0] == "missing_field m:1: polarity: is missing"
+}
+
+test "an unclosed quote doesn't get the braces on its line called never closed" {
+  row = each(`name = "A, shift = 1 Da`, `name = 5" A, shift = 1 Da`)
+  expect in_full<demo.Method>(study([
+    "include base",
+    "override adducts = \{ \{ {row} } }",
+    "override max_charge = 9",
+  ]))
+    == [
+      "syntax m:2: a quote isn't closed on its line",
+      "unmet_rule m:3: max_charge: must be at least 1 and at most 6, but is 9",
+    ]
+}
+
+test "a slip, an empty entry and two bad tables each hold back only what they may hide" {
+  put("base", base)
+  put("a.csv", "name,shift (ppm),charge\nA,x,9\nB,1")
+  put("u.csv", in_utf16("name,shift", is_big_endian: false))
+  put(
+    "m",
+    [
+      "include base",
+      "override min_charge = 3",
+      "override name = X,override max_charge = 4",
+      `override adducts = { include a.csv, include u.csv, , { name = D } }`,
+    ].join("\n"),
+  )
+  expect in_full<demo.Method>(on_disk) == [
+    `syntax m:3: "X,override max_charge" has a comma with no space after it, so add a space, `
+      + "use a decimal point, or put the text in quotes",
+    "syntax m:4: there's nothing before this comma, so remove it or write `none`",
+    "missing_field m:4: adducts[5].shift: is missing",
+    "wrong_unit a.csv:1: shift: expected a column in mDa or Da, "
+      + `but found the column "shift (ppm)", and converting that needs a mass`,
+    "unmet_rule a.csv:2: adducts[1].charge: must be at least 1 and at most 6, but is 9",
+    "syntax a.csv:3: expected 3 cells, as in the row of headings, but found 2",
+    "syntax u.csv:1: this file is UTF-16, and has to be saved as UTF-8",
+  ]
 }

@@ -2,7 +2,9 @@
 import grants
 import methodfile
 import system { FakeDisk }
+import ../demo/main as demo
 import ./helpers { File, One, loaded, messages, on_disk, put, summary }
+import ./study_helpers { base }
 import ./table_helpers { Method, just_the_table, put_table }
 
 with Fs, Disk, FileInfo, FileControl = FakeDisk.new()
@@ -115,4 +117,13 @@ test "the method file itself is never a table" {
   put("a.csv", `{ name = a }`)
   expect loaded<List<Ion>>(File { name: "a.csv" }) == [Ion { name: "a" }]
   expect methodfile.from_text<List<Ion>>("a.csv", `{ name = a }`) == [Ion { name: "a" }]
+}
+
+test "a # after a space starts a comment in a method, but doesn't comment out a table's row" {
+  put("base", base)
+  put("a.csv", "name,shift (Da)\n#[M+Na]+,22.9")
+  put("m", "include base\noverride name = Plate #3\noverride adducts = \{ include a.csv }")
+  method = loaded<demo.Method>(on_disk)
+  expect method.name == "Plate"
+    and method.adducts == [demo.Adduct { name: "#[M+Na]+", shift: 22.9 }]
 }

@@ -1,7 +1,8 @@
-// A UTF-16 file gets one problem, whatever it holds and wherever it's read. The ticket's own cases
-// are in demo/main.tests.
+// A UTF-16 file gets one problem, whatever it holds and wherever it's read.
 import system { FakeDisk }
-import ./helpers { in_utf16, messages, on_disk, problems, put, summary }
+import ../demo/main as demo
+import ./helpers { File, in_full, in_utf16, messages, on_disk, problems, put, summary }
+import ./study_helpers { base, study }
 
 with Fs, Disk, FileInfo, FileControl = FakeDisk.new()
 
@@ -39,4 +40,24 @@ test "around an included one, the report is as if the file were lost" (saved: Sa
   put(name, saved.bytes())
   expect summary<Method>(on_disk) == others + ["{name}:1  syntax"]
   expect problems<Method>(on_disk).last()?.message.contains("UTF-16") == true
+}
+
+const advice = "this file is UTF-16, and has to be saved as UTF-8"
+
+test "a UTF-16 method is told what it is, and what includes it is still checked" {
+  saved = in_utf16(base.replace("\n", each("\r\n", "\n")), is_big_endian: each(false, true))
+  put("base", saved)
+  put("m", "include base\noverride max_charge = 9")
+  expect in_full<demo.Method>(File { name: "base" }) == ["syntax base:1: {advice}"]
+  expect in_full<demo.Method>(on_disk) == [
+    "unmet_rule m:2: max_charge: must be at least 1 and at most 6, but is 9",
+    "syntax base:1: {advice}",
+  ]
+}
+
+test "so is a UTF-16 table" {
+  rows = ["name\tshift (Da)", "[M+H]+\t1.007"].join(each("\r\n", "\n"))
+  put("a.tsv", in_utf16(rows, is_big_endian: each(false, true)))
+  expect in_full<demo.Method>(study(["include base", `override adducts = { include a.tsv }`]))
+    == ["syntax a.tsv:1: {advice}"]
 }
