@@ -21,14 +21,14 @@ test "a table belongs in a List, a Set or an array of records, however those are
   expect takes_table<Adducts?>() and takes_table<Box<List<Frozen<Adduct>>>>()
 }
 
-test "it belongs nowhere else" {
+test "a table belongs nowhere but in a collection of records" {
   expect not takes_table<Adduct>() and not takes_table<Map<Text, Adduct>>()
   expect not takes_table<(Adduct, Adduct)>() and not takes_table<Adducts??>()
   expect not takes_table<List<Int>>() and not takes_table<List<(Int, Int)>>()
   expect not takes_table<List<Adduct?>>() and not takes_table<List<Source>>()
 }
 
-test "such a list is found inside any block, even that of a type that contains itself" {
+test "a list of records is found inside any block, even that of a type that contains itself" {
   expect takes_table<Source>(["listed"]) and takes_table<Source>(["both", "adducts"])
   expect takes_table<Source>(["pair", "1"]) and not takes_table<Source>(["pair", "0"])
   expect takes_table<Map<Text, Adducts>>(["any"]) and takes_table<Adducts??>(["0"])

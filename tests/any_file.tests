@@ -110,7 +110,7 @@ test "rows load just if each tolerance is written in its own unit" (rows: Rows) 
   }
 }
 
-test "a stray fragment among the rows breaks none of those rules" (
+test "rows with a stray fragment load in range and in the right units, or are refused" (
   rows: Rows,
   stray: Fragment,
   place: u8,

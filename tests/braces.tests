@@ -19,7 +19,7 @@ test "a wrapped block isn't blamed for an extra brace further down" {
     == ["syntax m:8: {extra_brace}"]
 }
 
-test "nor is it blamed for a brace that's missing further down" {
+test "a wrapped block isn't blamed for a brace that's missing further down" {
   expect in_full<demo.Method>(study([
     "include base",
     `override retention = { start = 1 min,`,

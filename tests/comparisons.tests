@@ -55,7 +55,7 @@ test "a comparison is reported exactly when it's false, and no other rule is gue
 
 data Capped { charges: List<Int>, limit: Int } where charges.all(charge => charge <= limit)
 
-test "any other rule is reported once the fields are right" {
+test "a rule that isn't a plain comparison is reported once the fields are right" {
   expect messages<Capped>("limit = 1\ncharges = \{ 2 }")
     == ["m:2: charges: must meet `charges.all(charge => charge <= limit)`"]
 }
@@ -125,7 +125,7 @@ test "a rule is cited at the field that breaks it, and not at a good one that it
 data Washed { window: Window = Window { end: 10 }, end: Minutes, limit: Minutes }
   where window.end <= limit, window.end * 2 <= limit
 
-test "nor is it cited at a field that only shares its name with one that it mentions" {
+test "a rule isn't cited at a field that only shares its name with one that it mentions" {
   expect summary<Washed>("end = 1 min\nlimit = {each(9, 19)} min") == ["m:2 limit unmet_rule"]
 }
 
@@ -151,7 +151,7 @@ test "whichever comparisons are false, the line that's cited has a number from o
 data Doubled { n: Int } where @n * 2 <= 3
 data Stepped { n: Int } where every step in 0..n { step < 1 }
 
-test "any other rule is cited at a field that it mentions, however it does" {
+test "a rule that isn't a plain comparison is cited at a field that it mentions, however it does" {
   expect summary<Doubled>("\nn = 2") == ["m:2 n unmet_rule"]
   expect summary<Stepped>("\nn = 2") == ["m:2 n unmet_rule"]
 }

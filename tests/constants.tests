@@ -12,19 +12,19 @@ test "a rule is cited at the field that's compared with its constant" {
     == ["m:2: end: must meet `0 <= start < end <= max_time`, but end is 70 min"]
 }
 
-test "unless one of its other comparisons is false" {
+test "a rule that has a constant is cited at another of its comparisons, if that one is false" {
   expect messages<Capped>("start = -1 min\nend = 70 min")
     == ["m:1: start: must meet `0 <= start < end <= max_time`, but start is -1 min"]
 }
 
-test "it still waits for the rest of its record" {
+test "a comparison with a constant waits for the rest of its record" {
   expect messages<Capped>("start = 1 min\nend = {each(50, 70)} min\nother = x")
     == [`m:3: other: expected a whole number, but found "x"`]
 }
 
 data Bounded { start: Minutes = 2, end: Minutes } where min_time <= start < end <= max_time
 
-test "if several fields are, it has all their values, and cites the first that the file gives" {
+test "a rule that compares several fields with constants gives them all, and cites the first" {
   said = "must meet `min_time <= start < end <= max_time`, but start is 2 min and end is 70 min"
   expect messages<Bounded>("start = 2 min\nend = 70 min") == ["m:1: start: {said}"]
   expect messages<Bounded>("end = 70 min\nstart = 2 min") == ["m:2: start: {said}"]
@@ -74,7 +74,7 @@ test "however a constant is spelled, a field that only misses it is cited as if 
 
 data Between { a: Int, b: Int, c: Int } where lowest <= a < b < c <= highest
 
-test "whatever is false, the report has the value of a field that's at fault" (
+test "whatever is false in a rule with constants, the report has a value that's at fault" (
   numbers: [Small; 3],
   first: u8,
 ) {
@@ -100,7 +100,7 @@ data Named { a: Int, name: Text } where 0 <= a and name != reserved, "pick anoth
 data Listed { a: Int, names: List<Text> } where 0 <= a <= names.size <= highest
 type Early = Bounded where 0 <= it.start < it.end <= highest
 
-test "so does one about text, a size or a refined record" {
+test "a rule that compares text, a size or a refined record with a constant gives the value" {
   expect citations<Named>("a = 1\nname = blank")
     == [`m:2: name: must meet …, but name is "blank" (pick another name)`]
   expect citations<Listed>("a = 1\nnames = \{ a, b, c, d }")
@@ -124,7 +124,7 @@ Skipping is Field {
 data Either { a: Int, b: Int } where a < 0 or b <= highest
 data Doubled { a: Int, b: Int } where a * 2 <= 1 and b <= highest
 
-test "no other rule is taken for one that misses a constant" {
+test "a rule isn't said to miss a constant if something else could have made it false" {
   expected: List<Text> = ["m:1: a: must meet …"]
   expect citations<Called>("a = 1\nb = 4\nc = 1") == expected
   expect citations<Mirrored>("a = 1\nb = 4\nc = 1") == expected
@@ -136,6 +136,6 @@ test "no other rule is taken for one that misses a constant" {
 
 data Waiting { a: Int, b: Int, other: Int } where a < b and b is ..=constants.highest
 
-test "nor is a pattern with a constant judged before Stet has found its rule false" {
+test "a pattern with a constant isn't judged before Stet has found its rule false" {
   expect messages<Waiting>("a = {each(1, 5)}, b = 4") == ["m:1: other: is missing"]
 }

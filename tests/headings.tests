@@ -68,7 +68,7 @@ test "no rule is judged on the default of a field whose cell waits" {
   expect summary<List<Span>>(on_disk) is [only] and only.starts_with("a.csv:1 ")
 }
 
-test "rules are still judged on the other columns, and on a default that nothing can replace" {
+test "beside a refused heading, rules are judged on other columns and on sure defaults" {
   put_table("high,low,nmae\n3,4,a\n3,,a\nx,1,a\n,1,a", "include a.csv")
   expect summary<List<Span>>(on_disk) == [
     "a.csv:1  unknown_field",

@@ -147,7 +147,7 @@ test "an include that a link would lead astray is refused, and names the link" {
   panic("it loaded with {F64(method.precursor_tolerance)} ppm")
 }
 
-test "any other method loads through a link, or with just its own files granted" {
+test "a method that no link leads astray loads through one, or with just its own files granted" {
   put_linked_folder()
   name = each("v2/study/m", "now/study/m", "now/near", "plain")
   expect loaded<demo.Method>(File { name }).precursor_tolerance == 2

@@ -27,19 +27,19 @@ test "a record may have overrides wherever it is" {
 
 type Stage = ramp(Int, first: Span, last: Span)
 
-test "so may one in a case that only names some of its values" {
+test "a record may have overrides in a case that only names some of its values" {
   put("m", "x = \{ ramp = \{ 1, last = {span}, include rest } }")
   put("rest", "first = {span}")
   final = Span { end: 2 }
   expect loaded<One<Stage>>(on_disk).x == :ramp(1, first: final, last: final)
 }
 
-test "a case whose values all have names is like a record" {
+test "a case whose values all have names may have overrides" {
   expect value<Gate>(`{ between = { start = 1, end = 2, override start = 0 } }`)
     == :between(start: 0, end: 2)
 }
 
-test "a variant, a tuple or a list refuses one" {
+test "a variant, a tuple or a list refuses an override" {
   expect summary<One<Gate>>(`x = { override after = 1 }`) == ["m:1 x wrong_type"]
   expect summary<One<Gate>>(`x = { mixed = { 1, end = 2, override end = 3 } }`)
     == ["m:1 x.mixed unknown_field"]
@@ -47,7 +47,7 @@ test "a variant, a tuple or a list refuses one" {
   expect summary<List<Int>>("1, override a = 3") == ["m:1 [2] syntax"]
 }
 
-test "the word is plain text in an item or a value, and is written in quotes in a Map's key" {
+test "override is plain text in an item or a value, and is written in quotes in a Map's key" {
   keyed = Map.of_pairs([(copy "a", 1), (copy "override a", 2)])
   expect methodfile.to_text(keyed) == "a = 1\n\"override a\" = 2\n"
   expect loaded<Map<Text, Int>>("a = 1\n\"override a\" = 2\n") == keyed
@@ -58,31 +58,31 @@ test "the word is plain text in an item or a value, and is written in quotes in 
 
 data Classes { tolerances: Map<Text, Ppm> }
 
-test "a Map refuses one, and doesn't take it for a new key" {
+test "a Map refuses an override, and doesn't take it for a new key" {
   expect messages<Classes>("tolerances = \{\nPC = 5 ppm\noverride PC = 3 ppm\n}")
     == ["m:3: only a record's field can be overridden"]
 }
 
-test "a Map's key may be the word alone, or start with it in quotes" {
+test "a Map's key may be the word override alone, or start with it in quotes" {
   classes = loaded<Classes>("tolerances = \{\nPC = 5 ppm\n\"override PC\" = 3 ppm\n}")
   expect classes.tolerances.keys() == ["PC", "override PC"]
   expect loaded<Classes>(methodfile.to_text(classes)) == classes
   expect loaded<Classes>(`tolerances = { override = 5 ppm }`).tolerances.keys() == ["override"]
 }
 
-test "it has to be one whole word, in lower case and outside quotes" {
+test "override has to be one whole word, in lower case and outside quotes" {
   key = each("Override end", "OVERRIDE end", "overrideend", `"override end"`, "override")
   expect summary<Span>("end = 1\n{key} = 2") == ["m:2  unknown_field"]
   expect summary<Span>("end = 1\noverride override end = 2") == ["m:2  unknown_field"]
 }
 
-test "the field's name may be in quotes, as it may without the word" {
+test "an overridden field's name may be in quotes" {
   expect loaded<Span>(`end = 1, override "end" = 2`) == Span { end: 2 }
   expect loaded<One<Span>>(`x { end = 1 }, override "x" { end = 2 }`).x == Span { end: 2 }
   expect summary<Span>(`end = 1, override "override end" = 2`) == ["m:1  unknown_field"]
 }
 
-test "outside a record that's one syntax problem, and isn't taken for the name alone" {
+test "outside a record, an override of a name in quotes is one syntax problem" {
   expected: List<Text> = ["m:1: only a record's field can be overridden"]
   text = `x = { override "after" = 1 }`
   expect messages<One<Map<Text, Int>>>(text) == expected and messages<One<Gate>>(text) == expected
@@ -91,11 +91,11 @@ test "outside a record that's one syntax problem, and isn't taken for the name a
   expect messages<One<Gate>>(`x = { mixed = { 1, end = 2, override "end" = 3 } }`) == expected
 }
 
-test "under a misspelled field, it isn't called misplaced" {
+test "under a misspelled field, an override isn't called misplaced" {
   expect summary<One<Span?>>(`y = { override "end" = 1 }`) == ["m:1  unknown_field"]
 }
 
-test "it needs a name and a value" {
+test "an override needs a name and a value" {
   line = each("override", "override end", "override end =", "override include a")
   expect summary<Span>("end = 1\n{line}") == ["m:2  syntax"]
 }
@@ -133,7 +133,7 @@ test "a rule between fields doesn't fall back on a replaced value" {
 
 data Doubled { low: Int, high: Int } where low * 2 <= high
 
-test "a rule that isn't a plain comparison goes by the last override too" {
+test "a rule that isn't a plain comparison goes by the last override" {
   expect loaded<Doubled>("low = 3, high = 4, override low = 2") == Doubled { low: 2, high: 4 }
   expect summary<Doubled>("low = x, high = 4\noverride low = 1\noverride low = 3")
     == ["m:1 low wrong_type", "m:3 low unmet_rule"]
@@ -207,7 +207,7 @@ test "an override replaces a whole block or list, and may include a table" {
   expect method.adducts == [demo.Adduct { name: "[M+Na]+", shift: 22.989221 }]
 }
 
-test "blocks aren't merged" {
+test "an override's block isn't merged with the one that it replaces" {
   expect in_full<demo.Method>(study(["include base", `override retention = { end = 20 min }`]))
     == ["missing_field m:2: retention.start: is missing"]
 }

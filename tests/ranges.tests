@@ -54,7 +54,7 @@ test "a record's own ranges are all reported, each at its field's line" {
   ]
 }
 
-test "they're reported even if another field is wrong or missing" {
+test "a record's own ranges are reported even if another field is wrong or missing" {
   expect summary<Limits>("\nhigh = 6\nend = 5 ppm")
     == ["m:1 low missing_field", "m:2 high unmet_rule", "m:3 end wrong_unit"]
 }

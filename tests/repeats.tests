@@ -9,7 +9,7 @@ test "a repeat isn't counted when another field is wrong" {
     == ["m:1 names[3] duplicate", "m:2 other wrong_type"]
 }
 
-test "nor when the set is too large without it" {
+test "a repeat isn't counted when its set is too large without it" {
   expect messages<Named>(`names = { a, b, a, c }`) == [
     "m:1: names[3]: is already in the set",
     "m:1: names: its number of items must be at most 2, but is 3",
@@ -19,7 +19,7 @@ test "nor when the set is too large without it" {
 data Charged { charges: Set<Int>, other: Int = 0 } where charges.size <= 2
 data Keyed { names: Map<Text, Int>, other: Int = 0 } where names.size <= 1
 
-test "nor if it's spelled another way, or is a Map's key" {
+test "a repeat isn't counted if it's spelled another way, or is a Map's key" {
   expect summary<Charged>("charges = \{ 1, 2, 2.0 }\nother = x")
     == ["m:1 charges[3] duplicate", "m:2 other wrong_type"]
   expect summary<Keyed>("names = \{ a = 1, a = 2 }\nother = x")

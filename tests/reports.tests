@@ -75,6 +75,6 @@ test "no control character gets into a report, wherever a file has it" {
   expect_safe_report(Char(u8(each(0..=32))))
 }
 
-test "nor does any other that's unsafe to print" (char: Char) {
+test "no character that's unsafe to print gets into a report" (char: Char) {
   for tried in [char, '\u{7f}', '\u{9b}', '\u{2028}', '\u{202e}'] { expect_safe_report(tried) }
 }

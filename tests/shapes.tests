@@ -25,7 +25,7 @@ test "each bad value of a case is reported" {
 
 type Triple = of(Int, Int, Int)
 
-test "so is each bad value after the second" {
+test "each bad value of a case is reported, even after the second" {
   expect summary<One<Triple>>(`x = { of = { a, b, c } }`)
     == ["m:1 x.of[1] wrong_type", "m:1 x.of[2] wrong_type", "m:1 x.of[3] wrong_type"]
 }

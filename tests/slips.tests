@@ -117,7 +117,7 @@ test "however a good file is laid out, a slip in it is told of, and nothing else
   }
 }
 
-test "that goes for each slip in each place, on one line or on many" {
+test "each slip in each place is a good file's only problem, on one line or on many" {
   text = laid_out(each(0, Layout.max_value()))
   for slip in 0..slips.size {
     for at in places_of(slip, text) { expect_just_the_slip(text, slip, at) }
@@ -200,7 +200,7 @@ test "a brace in an unclosed quote may be text, or in a comment" {
     == ["m:1  syntax", "m:3 level unmet_rule"]
 }
 
-test "it may be either in a list's row" {
+test "in a list's row, a brace in an unclosed quote may be text, or in a comment" {
   row = each(
     `{ name = "A{, shift = 1 }`,
     `{ name = "A}, shift = 1 }`,

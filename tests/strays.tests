@@ -98,7 +98,10 @@ test "an entry added to any kind of block is refused, or changes the record" {
 
 type Stray = Int where 0 <= it < strays.size
 
-test "so is one that's added to any record's file" (stray: Stray, record: Blocks) {
+test "an entry added to any record's file is refused, or changes the record" (
+  stray: Stray,
+  record: Blocks,
+) {
   expect_to_count(strays[stray], record)
 }
 

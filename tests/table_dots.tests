@@ -64,7 +64,7 @@ test "a method file that has a table's name is still told of a block" {
     and problem.message.ends_with(`but found a { } block`)
 }
 
-test "dots lead nowhere else" {
+test "a heading's dots lead nowhere but into a record or a case" {
   put_table(
     "{each("x.everything", "x.after.y", "x.pair.0", "x.pair.", "x.", "x..after")}\n1",
     "include a.csv",

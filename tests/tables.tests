@@ -25,7 +25,7 @@ test "a table's rows go where it's included, in a List, a Set or an array" {
   expect summary<One<[Ion; 3]>>(on_disk) == ["m:1 x wrong_type"]
 }
 
-test "the list may be a Map's key, or in a tuple that another file finishes" {
+test "a table's list may be a Map's key, or in a tuple that another file finishes" {
   put_table(ions, `{ include a.csv } = { include a.csv }`)
   expect loaded<Map<List<Ion>, List<Ion>>>(on_disk) == Map.of_pairs([(a_and_b, a_and_b)])
   put_table(ions, "1, include lists/rest")
@@ -35,7 +35,7 @@ test "the list may be a Map's key, or in a tuple that another file finishes" {
 
 type Scan = targeted(Int, ions: List<Ion>)
 
-test "or in a case that only names some of its values" {
+test "a table's list may be in a case that only names some of its values" {
   put_table(ions, `x = { targeted = { 1, ions = { include a.csv } } }`)
   expect loaded<One<Scan>>(on_disk).x == :targeted(1, ions: a_and_b)
 }
@@ -53,7 +53,7 @@ test "a cell is plain text, in quotes or not, apart from none in an optional" {
 
 type Source = nothing | listed(List<Ion>)
 
-test "anywhere else, a table is one problem, whatever it holds" {
+test "outside a collection of records, a table is one problem, whatever it holds" {
   put_table(each(ions, "", "name,chrage\n\"a"), "x = \{\ninclude a.csv\n}")
   expected: List<Text> = [
     `m:2: can't include "a.csv": a table belongs in a list, a set or an array of records`,

@@ -71,7 +71,7 @@ test "a number is called too large just if it is, however many digits it has" (
   }
 }
 
-test "so is an endless exponent, or an infinity in a type that has none" {
+test "an endless exponent is too large, and so is an infinity in a type that has none" {
   number = each("1e99999999999999999999", "-1e99999999999999999999", "inf", "-inf")
   expect is_told_too_large<Int>(number) and is_told_too_large<Shift>(number)
   expect is_told_too_large<Duration>("{number} min")
@@ -90,7 +90,7 @@ test "what isn't a number isn't called too large" {
   }
 }
 
-test "a message that gives the type's limits is kept" {
+test "a number that's too large for a sized integer is told the type's limits" {
   expect refusal<i32>("1e20")
     == `expected a whole number from -2147483648 to 2147483647, but found "1e20"`
   expect refusal<i128>("1e99") == `expected a whole number that fits in 128 bits, but found "1e99"`

@@ -16,7 +16,7 @@ test "ppm and millidaltons are never mixed" {
 type Window = Millidaltons where it > 0
 type Tolerance = relative(Ppm) | absolute(Window)
 
-test "nor are they mixed inside another type" {
+test "ppm and millidaltons aren't mixed inside another type" {
   expect summary<One<Window?>>("x = 5 ppm") == ["m:1 x wrong_unit"]
   expect summary<One<List<Ppm>>>(`x = { 5 ppm, 0 mDa }`) == ["m:1 x[2] wrong_unit"]
   expect summary<One<Tolerance>>(`x = { absolute = 5 ppm }`) == ["m:1 x.absolute wrong_unit"]

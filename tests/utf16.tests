@@ -33,7 +33,10 @@ const uses = [
   ("a.tsv", `misspelled = { include a.tsv }`),
 ]
 
-test "around an included one, the report is as if the file were lost" (saved: Saved, choice: u8) {
+test "around an included UTF-16 file, the report is as if the file were lost" (
+  saved: Saved,
+  choice: u8,
+) {
   (name, method) = uses[Int(choice) % uses.size]
   put("m", method)
   others = summary<Method>(on_disk).filter(problem => not problem.ends_with("include"))
@@ -55,7 +58,7 @@ test "a UTF-16 method is told what it is, and what includes it is still checked"
   ]
 }
 
-test "so is a UTF-16 table" {
+test "a UTF-16 table is told what it is" {
   rows = ["name\tshift (Da)", "[M+H]+\t1.007"].join(each("\r\n", "\n"))
   put("a.tsv", in_utf16(rows, is_big_endian: each(false, true)))
   expect in_full<demo.Method>(study(["include base", `override adducts = { include a.tsv }`]))

@@ -34,7 +34,7 @@ test "a float near a bound is judged as Stet judges it" {
 
 data Widths { a: F32, b: F64, other: Int } where a < b
 
-test "so are floats of two widths, which differ even if they're written alike" {
+test "floats of two widths are judged as Stet judges them, even if they're written alike" {
   number = near_proton()
   expect_same_verdict<Widths>("a = {number}, b = {number}")
 }
@@ -42,7 +42,7 @@ test "so are floats of two widths, which differ even if they're written alike" {
 type Real = F64 where not it.is_nan()
 type Single = F32 where not it.is_nan()
 
-test "so are any two floats" (a: Single, b: Real) {
+test "any two floats are compared as Stet compares them" (a: Single, b: Real) {
   expect_same_verdict<Widths>("a = {a}, b = {b}")
 }
 
@@ -72,7 +72,7 @@ test "a range is judged as Stet judges it, however it's spelled" {
 data Letter { a: Char, other: Int } where 'a' <= a < 'µ'
 data Sign { a: Char, other: Int } where a is '+' | '-' | '.' | '|' | '0'..='9'
 
-test "so is a Char's" {
+test "a Char's range is judged as Stet judges it" {
   text = "a = {each("+", "-", ".", "|", "/", "0", "9", ":", "a", "z", "µ", "é")}"
   expect_same_verdict<Letter>(text)
   expect_same_verdict<Sign>(text)
@@ -81,7 +81,7 @@ test "so is a Char's" {
 data Pair { a: (Int, Int), other: Int } where 0 <= a.0 < a.1
 data Array { a: [Int; 2], other: Int } where 0 <= a[0] < a[1]
 
-test "so are values that go by their position" {
+test "values that go by their position are judged as Stet judges them" {
   text = "a = \{ {each(-1..=1)}, {each(-1..=1)} }"
   expect_same_verdict<Pair>(text)
   expect_same_verdict<Array>(text)
@@ -91,7 +91,7 @@ data Counted { a: List<Int>, b: Int, other: Int } where a.size is 1..=2
 data Filled { a: List<Int>, b: Int, other: Int } where not a.is_empty() and b > 0
 data Led { a: List<Int>, b: Int, other: Int } where a.size > 0 and a[0] <= b
 
-test "so are sizes" {
+test "sizes are judged as Stet judges them" {
   text = "a = \{ {"1, ".repeat(each(0..=3))}}, b = {each(0, 1)}"
   expect_same_verdict<Counted>(text)
   expect_same_verdict<Filled>(text)
@@ -113,7 +113,7 @@ data Negated { a: Int, other: Int } where not (a is 1..=2 and a > 1)
 data Conditional { a: Int, other: Int } where if a > 0 { a > 1 and a < 3 and a != 0 } else { true }
 data Spaced { a: Char, other: Int } where a is ' ' | '\'' | '0'..='3'
 
-test "no other rule is said to be broken when it isn't" {
+test "a rule that can't be judged from the file isn't said to be broken when it holds" {
   number = each(-4..=4)
   expect_no_false_verdict<Alternative>("a = {number}")
   expect_no_false_verdict<ToConstant>("a = {number}")
@@ -126,7 +126,7 @@ test "no other rule is said to be broken when it isn't" {
 data Keyed { a: Map<Int, Int>, other: Int } where a[0] <= 1
 data Indexed { a: List<Int>, size: Int, other: Int } where a[size] <= 1
 
-test "nor is a key or a field's name taken for a position or a size" {
+test "in a rule, a key or a field's name isn't taken for a position or a size" {
   expect_no_false_verdict<Keyed>(`a = { 1 = 5, 0 = 1 }`)
   expect_no_false_verdict<Indexed>(`a = { 1, 1 }, size = 0`)
 }
