@@ -8,15 +8,26 @@ stet add "$package" lab/methodfile > added.txt 2>&1
 risks=$(sed -n 's/^`lab.methodfile` has \(.*could panic[^.]*\)\..*/\1/p' added.txt)
 test -n "$risks" && grep -qF "\"$risks\"" "$package/README.md" || { cat added.txt; exit 1; }
 
-echo '  may use files.read' >> package.stet
+# A program that only reads from memory needs no grant.
 mkdir src
+cat > src/main.stet <<'END'
+import lab/methodfile
+fn main() { _ = methodfile.from_text<List<Int>>("m", "1") }
+END
+stet run src/main.stet
 
-# README.md's program builds, and loads its method file.
+echo '  may use files.read' >> package.stet
+
+# README.md's example runs as it's shown, with good tolerances and then with bad ones.
+mkdir -p methods/lists
 readme_block stet > src/main.stet
-cp -r "$package/demo/methods" methods
 readme_block method > methods/lipids.method
+readme_block adducts > methods/lists/positive.adducts
+test "$(stet run src/main.stet)" = "Plasma lipids: 4 adducts"
 stet build -o program
 test "$(./program)" = "Plasma lipids: 4 adducts"
+readme_block method | sed 's/5 ppm/80 ppm/; s/0.01 Da/10 ppm/' > methods/lipids.method
+test "$(./program)" = "$(readme_block problems)"
 
 # Expects the build to stop with the words $1, given the declarations $2 of a type Method.
 refused() {
