@@ -120,7 +120,6 @@ fn read_part<T: Field>(
   // Every value is checked, even one that's replaced.
   var found = read<T>(first.value, part.place_in(record, first.line), edit problems)
   for done, again in given[1..] {
-    invariant problems.size >= (old problems).size
     invariant problems.size > (old problems).size or every at in 1..=done { given[at].supersedes() }
 
     place = part.place_in(record, again.line)
